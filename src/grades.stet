@@ -13,10 +13,6 @@ pub type Grade =
 
 pub fn Grade.is_within(self, tolerance: Grade) -> Bool { Int(self) <= Int(tolerance) }
 
-pub fn Grade.worse(self, other: Grade) -> Grade {
-  if @is_within(other) { other } else { self }
-}
-
 // Grades a conversion of a single value, which gave `after` for `before`.
 pub fn judge(conversion: Conversion, before: Value, after: Value) -> Grade {
   if conversion.inverse is some(inverse)

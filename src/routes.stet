@@ -1,0 +1,77 @@
+// Finds the best route through the table for a single value.
+
+import ./conversions { Conversion }
+import ./grades
+import ./steps { Converted, Step }
+import ./values { Kind, Value }
+
+type Route { source: Kind, target: Kind, conversions: List<Conversion> }
+
+// A route only passes through the exact numbers. A float would round digits on their way to an
+// integer, a bool would turn the word "no" into 0, and text would add nothing.
+fn is_stopover(kind: Kind) -> Bool { kind is :int | :decimal }
+
+const all_routes: List<Route> = find_routes()
+
+// Lists every route that visits no kind twice, shortest first.
+fn find_routes() -> List<Route> {
+  var routes = List<Route>()
+  for conversion in Conversion.all {
+    if conversion.source is some(source) and conversion.target is some(target) {
+      routes.push(Route { source, target, conversions: [conversion] })
+    }
+  }
+
+  var next = 0
+  while next < routes.size {
+    routes.append(routes[next].extensions())
+    next += 1
+  }
+
+  routes
+}
+
+fn Route.extensions(self) -> List<Route> {
+  if not is_stopover(@target) { return [] }
+  Conversion.all.filter_map(next => {
+    target = try next.target
+    if next.source != @target or @conversions.any(made => made.source == target) { return none }
+    Route { source: @source, target, conversions: @conversions + [next] }
+  })
+}
+
+// Returns none if the value can't take this route.
+fn Route.follow(self, value: Value) -> Converted? {
+  var converted = Converted { value }
+  for conversion in @conversions {
+    // Only the last step may lose something. Otherwise 0.5 would become 0, and from there false.
+    if converted.grade() is :lossy { return none }
+
+    after = try conversion.apply(converted.value)
+    converted.steps.push(Step {
+      conversion,
+      grade: grades.judge(conversion, converted.value, after),
+    })
+
+    converted.value = after
+  }
+
+  converted
+}
+
+// Takes the route that has the best grade for this value, and of those the shortest.
+pub fn best_route(value: Value, target: Kind) -> Converted? {
+  source = value.kind()
+  if source == target { return Converted { value } }
+
+  var best: Converted? = none
+  for route in all_routes {
+    if route.source != source or route.target != target { continue }
+    found = route.follow(value) else continue
+    if found.grade() is :exact { return found }
+    if best is some(earlier) and earlier.grade().is_within(found.grade()) { continue }
+    best = found
+  }
+
+  best
+}
