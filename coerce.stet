@@ -1,9 +1,51 @@
 // Converts loosely typed values to the types that you ask for, and grades each conversion as exact,
 // respelled or lossy.
+//
+//     outcome = coerce.convert(:text("007"), :int, tolerance: :respelled)
+//     outcome.value  // :int(7)
+//     outcome.steps  // text_to_int (respelled)
 
 pub module
 
+import ./src/conversions
+import ./src/grades
+import ./src/refusals
+import ./src/search
+import ./src/steps as step_list
+import ./src/types
 import ./src/values
 
 pub type Value = values.Value
 pub type Kind = values.Kind
+pub type Type = types.Type
+pub type Grade = grades.Grade
+pub type Conversion = conversions.Conversion
+pub type Step = step_list.Step
+pub type Refusal = refusals.Refusal
+pub type Reason = refusals.Reason
+
+// A converted value, and every conversion that was made, in order.
+pub type Outcome { pub readonly value: Value, pub readonly steps: List<Step> }
+
+// Converts a value by the route that has the best grade for it, and fails if there's no route, or
+// if that grade is worse than `tolerance`. The tolerance never changes which route is taken.
+pub fn convert(value: Value, target: Type, tolerance: Grade) -> Outcome fails refusals.Refusal {
+  found = search.best(value, target)
+  if found.steps.first_where(step => not step.grade.is_within(tolerance)) is some(step) {
+    fail Refusal { reason: :over_tolerance(step.conversion, step.grade) }
+  }
+
+  Outcome { value: found.value, steps: found.steps }
+}
+
+// The worst grade of any step. It's exact if there were no steps.
+pub fn Outcome.grade(self) -> Grade { step_list.worst_grade(@steps) }
+
+// Works out the original value, by undoing each step. Returns none unless the grade is exact.
+pub fn Outcome.reverse(self) -> Value? {
+  if @grade() is not :exact { return none }
+
+  var value = copy @value
+  for step in reverse @steps { step.undo(edit value) }
+  value
+}

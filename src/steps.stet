@@ -16,3 +16,13 @@ pub fn worst_grade(steps: [Step]) -> Grade {
 }
 
 pub fn Converted.grade(self) -> Grade { worst_grade(@steps) }
+
+pub Step is Shown {
+  fn text(self) -> Text { "{@conversion.name} ({@grade.name})" }
+}
+
+// Undoes an exact step, on the value as that step left it.
+pub fn Step.undo(self, edit value: Value) {
+  inverse = @conversion.inverse else panic("an exact conversion has an inverse")
+  value = inverse.apply(replace(edit value, :null)) else panic("an exact step can be undone")
+}

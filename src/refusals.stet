@@ -1,0 +1,22 @@
+// Why a value wasn't converted.
+
+import ./conversions { Conversion }
+import ./grades { Grade }
+import ./types { Type }
+import ./values { Kind }
+
+pub type Reason =
+  | no_route(Kind, Type)  // No tolerance would let this value, of this kind, become this type.
+  | over_tolerance(Conversion, Grade)  // The best route has this step, which has this grade.
+
+// It never holds the value, so it's safe to log.
+pub data Refusal { reason: Reason }
+
+pub Refusal is Shown {
+  fn text(self) -> Text {
+    match @reason {
+      :no_route(kind, target) => "this {kind.name} can't be converted to {target}"
+      :over_tolerance(conversion, grade) => "{conversion.name} would be {grade.name}"
+    }
+  }
+}
