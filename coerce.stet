@@ -9,6 +9,7 @@ pub module
 
 import ./src/conversions
 import ./src/grades
+import ./src/places
 import ./src/refusals
 import ./src/search
 import ./src/steps as step_list
@@ -21,6 +22,7 @@ pub type Type = types.Type
 pub type Grade = grades.Grade
 pub type Conversion = conversions.Conversion
 pub type Step = step_list.Step
+pub type Segment = places.Segment
 pub type Refusal = refusals.Refusal
 pub type Reason = refusals.Reason
 
@@ -29,10 +31,10 @@ pub type Outcome { pub readonly value: Value, pub readonly steps: List<Step> }
 
 // Converts a value by the route that has the best grade for it, and fails if there's no route, or
 // if that grade is worse than `tolerance`. The tolerance never changes which route is taken.
-pub fn convert(value: Value, target: Type, tolerance: Grade) -> Outcome fails refusals.Refusal {
+pub fn convert(value: Value, target: Type, tolerance: Grade) -> Outcome fails Refusal {
   found = search.best(value, target)
   if found.steps.first_where(step => not step.grade.is_within(tolerance)) is some(step) {
-    fail Refusal { reason: :over_tolerance(step.conversion, step.grade) }
+    fail Refusal { place: step.place, reason: :over_tolerance(step.conversion, step.grade) }
   }
 
   Outcome { value: found.value, steps: found.steps }

@@ -50,3 +50,45 @@ test "an exact outcome is reversed along the route that it took" {
 test "an outcome that isn't exact can't be reversed" {
   expect convert(:text(each("07", "7.5")), :int, :lossy).reverse() is none
 }
+
+fn ints(numbers: [Int]) -> Value { :list(numbers.map(number => Value.int(number))) }
+
+test "a single item is wrapped where a list belongs" {
+  outcome = convert(:text("5"), :list(:int), :exact)
+  expect outcome.value == ints([5])
+  expect outcome.reverse() == Value.text("5")
+  expect steps_of(:text("5"), :list(:int)) == "text_to_int (exact), item_to_list (exact)"
+}
+
+test "a list of one is unwrapped exactly, and a longer one loses the rest" {
+  expect steps_of(:list([:text("5")]), :int) == "list_to_item (exact), text_to_int (exact)"
+  expect steps_of(ints([5, 6]), :int) == "list_to_item (lossy)"
+  expect convert(ints([5, 6]), :int, :lossy).value == Value.int(5)
+  expect steps_of(ints([]), :int) == "refused: this list can't be converted to int"
+}
+
+test "each item is graded by itself, and the list has the worst grade" {
+  mixed = Value.list([:int(1), :text("02"), :float(3.5), :float(4.0)])
+  expect steps_of(mixed, :list(:int))
+    == "[1]: text_to_int (respelled), [2]: float_to_int (lossy), [3]: float_to_int (exact)"
+  expect convert(mixed, :list(:int), :lossy).grade() == :lossy
+  expect convert(mixed, :list(:int), :respelled) fails Refusal { place: [:item(2)], .. }
+}
+
+test "an item that has no route is never skipped" {
+  expect steps_of(:list([ints([1]), :list([:int(2), :text("x")])]), :list(:list(:int)))
+    == "refused: [1][1]: this text can't be converted to int"
+}
+
+test "an extra list around a list is taken off, if that saves its items" {
+  original = Value.list([:list([ints([1, 2])])])
+  outcome = convert(original, :list(:text), :exact)
+  expect outcome.value == Value.list([:text("1"), :text("2")])
+  expect outcome.reverse() == original
+  expect convert(original, :list(:list(:int)), :exact).value == Value.list([ints([1, 2])])
+}
+
+test "if something has to be lost, items are kept where they can be" {
+  expect convert(:list([:list([:float(1.5), :float(2.5)])]), :list(:int), :lossy).value
+    == ints([1, 2])
+}

@@ -2,6 +2,7 @@
 
 import ./conversions { Conversion }
 import ./grades { Grade }
+import ./places { Segment }
 import ./types { Type }
 import ./values { Kind }
 
@@ -10,13 +11,15 @@ pub type Reason =
   | over_tolerance(Conversion, Grade)  // The best route has this step, which has this grade.
 
 // It never holds the value, so it's safe to log.
-pub data Refusal { reason: Reason }
+pub data Refusal { place: List<Segment> = [], reason: Reason }
 
 pub Refusal is Shown {
   fn text(self) -> Text {
-    match @reason {
+    message = match @reason {
       :no_route(kind, target) => "this {kind.name} can't be converted to {target}"
       :over_tolerance(conversion, grade) => "{conversion.name} would be {grade.name}"
     }
+
+    places.locate(@place, message)
   }
 }

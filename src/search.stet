@@ -1,12 +1,17 @@
 // Finds the best conversion of a whole value to a type, whatever its grade.
+//
+// A list is unwrapped before its item is converted, and an item is wrapped after. So a step's place
+// is never longer than the type is deep, however deeply the input is nested.
 
+import ./grades { Grade }
+import ./places { Segment }
 import ./refusals { Refusal }
 import ./routes
-import ./steps { Converted }
+import ./steps { Converted, Step }
 import ./types { Type }
 import ./values { Kind, Value }
 
-pub fn best(value: Value, target: Type) -> Converted {
+pub fn best(value: Value, target: Type) -> Converted fails Refusal {
   match target {
     :anything => Converted { value }
     :null => to_kind(value, :null, target)
@@ -15,9 +20,69 @@ pub fn best(value: Value, target: Type) -> Converted {
     :float => to_kind(value, :float, target)
     :decimal => to_kind(value, :decimal, target)
     :text => to_kind(value, :text, target)
+    :list(item_type) => to_list(value, item_type)
   }
 }
 
-fn to_kind(value: Value, kind: Kind, target: Type) -> Converted {
-  routes.best_route(value, kind) else fail Refusal { reason: :no_route(value.kind(), target) }
+fn no_route(value: Value, target: Type) -> Refusal {
+  Refusal { reason: :no_route(value.kind(), target) }
+}
+
+fn to_kind(value: Value, kind: Kind, target: Type) -> Converted fails Refusal {
+  if value is :list(items) and not items.is_empty() { return from_first_item(items, target) }
+  routes.best_route(value, kind) else fail no_route(value, target)
+}
+
+fn from_first_item(items: [Value], target: Type) -> Converted fails Refusal {
+  after_unwrapping(best(items[0], target), if items.size == 1 { :exact } else { :lossy })
+}
+
+fn after_unwrapping(take converted: Converted, grade: Grade) -> Converted {
+  converted.steps.insert(0, Step { conversion: :list_to_item, grade })
+  converted
+}
+
+// A list is never wrapped whole, since wrapping each of its items has as good a grade.
+fn to_list(value: Value, item_type: Type) -> Converted fails Refusal {
+  :list(items) = value else return wrapped(best(value, item_type))
+  [:list(_)] = items else return each_item(items, item_type)
+
+  // [[1, 2]] would lose its 2 on the way to a list of int, unless the outer list is taken off.
+  nested = each_item(items, item_type) catch _ { return unnested(items, item_type) }
+  if nested.grade() is :exact { return nested }
+  flat = unnested(items, item_type) catch _ { return nested }
+  if flat.is_better_than(nested) { flat } else { nested }
+}
+
+fn wrapped(take item: Converted) -> Converted {
+  item.steps.push(Step { conversion: :item_to_list, grade: :exact })
+  Converted { value: :list([take item.value]), steps: take item.steps }
+}
+
+// Takes off every outer list that only holds another list. Taking off fewer never has a better
+// grade, since the items can be wrapped again.
+fn unnested(items: [Value], item_type: Type) -> Converted fails Refusal {
+  [:list(inner)] = items else return each_item(items, item_type)
+  after_unwrapping(unnested(inner, item_type), :exact)
+}
+
+fn each_item(items: [Value], item_type: Type) -> Converted fails Refusal {
+  var results = List<Value>(), made = List<Step>()
+  for index, item in items {
+    converted = best_at(:item(index), item, item_type)
+    results.push(take converted.value)
+    made.append(take converted.steps)
+  }
+
+  Converted { value: :list(results), steps: made }
+}
+
+// Converts a part of a value, and gives places as they're seen from the whole.
+fn best_at(segment: Segment, part: Value, target: Type) -> Converted fails Refusal {
+  var converted = best(part, target) catch refusal {
+    fail Refusal { place: [segment] + refusal.place, reason: refusal.reason }
+  }
+
+  for edit step in converted.steps { step.place.insert(0, segment) }
+  converted
 }

@@ -1,6 +1,6 @@
 // The types that a caller can ask for.
 
-pub type Type = anything | null | bool | int | float | decimal | text
+pub type Type = anything | null | bool | int | float | decimal | text | list(Type)
 
 pub Type is Shown {
   fn text(self) -> Text { @describe() }
@@ -15,5 +15,6 @@ fn Type.describe(self) -> Text {
     :float => "float"
     :decimal => "decimal"
     :text => "text"
+    :list(item) => "list of {item.describe()}"
   }
 }

@@ -1,0 +1,18 @@
+// Places inside a value.
+
+// A place is a list of these, from the outside in. The whole value's place is empty.
+pub type Segment = item(Size)
+
+// Puts a place such as "[2][0]: " in front of a message, unless it's the whole value.
+pub fn locate(place: [Segment], message: Str) -> Text {
+  if place.is_empty() { return message }
+
+  var text = ""
+  for segment in place {
+    match segment {
+      :item(index) => text.add("[{index}]")
+    }
+  }
+
+  "{text}: {message}"
+}
