@@ -92,3 +92,33 @@ test "if something has to be lost, items are kept where they can be" {
   expect convert(:list([:list([:float(1.5), :float(2.5)])]), :list(:int), :lossy).value
     == ints([1, 2])
 }
+
+test "of several types, one that loses nothing is chosen, whatever the tolerance allows" {
+  number = Type.one_of([:int, :float])
+  expect convert(:text("3.5"), number, :lossy).value == Value.float(3.5)
+  expect convert(:text("3"), number, :lossy).value == Value.int(3)
+
+  float_first = Type.one_of([:float, :int])
+  expect convert(:text("3"), float_first, :lossy).value == Value.float(3.0)
+  expect convert(:text("9007199254740993"), float_first, :lossy).value
+    == Value.int(9007199254740993)
+  expect convert(ints([1, 2]), :one_of([:int, :list(:text)]), :lossy).grade() == :exact
+}
+
+test "a value that already has one of the types is left alone" {
+  expect steps_of(:text("3"), :one_of([:int, :text])) == ""
+  expect steps_of(each(Value.null, Value.text("")), Type.text.or_null()) == ""
+}
+
+test "blank text is null only where null is allowed" {
+  expect steps_of(:text(""), Type.int.or_null()) == "text_to_null (respelled)"
+  expect steps_of(:text(""), :int) == "refused: this text can't be converted to int"
+}
+
+test "when no choice works, the refusal is from the one that got furthest" {
+  expect steps_of(:text("x"), Type.int.or_null())
+    == "refused: this text can't be converted to one of (int, null)"
+  expect steps_of(:list([:int(1), :text("x")]), Type.list(:int).or_null())
+    == "refused: [1]: this text can't be converted to int"
+  expect convert(:null, :one_of([]), :lossy) fails Refusal { reason: :no_route(:null, _), .. }
+}

@@ -21,11 +21,29 @@ pub fn best(value: Value, target: Type) -> Converted fails Refusal {
     :decimal => to_kind(value, :decimal, target)
     :text => to_kind(value, :text, target)
     :list(item_type) => to_list(value, item_type)
+    :one_of(choices) => best_choice(value, choices, target)
   }
 }
 
 fn no_route(value: Value, target: Type) -> Refusal {
   Refusal { reason: :no_route(value.kind(), target) }
+}
+
+fn best_choice(value: Value, choices: [Type], target: Type) -> Converted fails Refusal {
+  var chosen: Converted? = none, closest = no_route(value, target)
+  for choice in choices {
+    found = best(value, choice) catch refusal {
+      // The choice that got furthest into the value says the most about what's wrong with it.
+      if refusal.place.size > closest.place.size { closest = refusal }
+      continue
+    }
+
+    if found.steps.is_empty() { return found }
+    if chosen is some(earlier) and not found.is_better_than(earlier) { continue }
+    chosen = found
+  }
+
+  chosen else fail closest
 }
 
 fn to_kind(value: Value, kind: Kind, target: Type) -> Converted fails Refusal {
