@@ -122,3 +122,38 @@ test "when no choice works, the refusal is from the one that got furthest" {
     == "refused: [1]: this text can't be converted to int"
   expect convert(:null, :one_of([]), :lossy) fails Refusal { reason: :no_route(:null, _), .. }
 }
+
+fn order_type() -> Type {
+  line = Type.with_fields([("quantity", :int)])
+  Type.with_fields([("paid", :bool), ("note", Type.text.or_null()), ("lines", :list(line))])
+}
+
+fn line_of(take quantity: Value) -> Value { Value.with_fields([("quantity", quantity)]) }
+
+test "a record's fields are converted, and those that aren't named are kept" {
+  original =
+    Value.with_fields([("lines", line_of(:text("2"))), ("x", :text("1")), ("paid", :int(0))])
+  outcome = convert(original, order_type(), :exact)
+  expect outcome.value == Value.with_fields([
+    ("lines", :list([line_of(:int(2))])),
+    ("x", :text("1")),
+    ("paid", :bool(false)),
+  ])
+  expect outcome.reverse() == original
+  expect steps_of(original, order_type())
+    == "lines.quantity: text_to_int (exact), lines: item_to_list (exact), paid: int_to_bool (exact)"
+}
+
+test "a refusal says which field is wrong or missing" {
+  lines = Value.list([line_of(:int(1)), line_of(:null)])
+  expect steps_of(Value.with_fields([("paid", :bool(true)), ("lines", lines)]), order_type())
+    == "refused: lines[1].quantity: this null can't be converted to int"
+  expect steps_of(Value.with_fields([("paid", :bool(true))]), order_type())
+    == "refused: lines: this field is missing"
+  expect steps_of(:int(1), order_type()) == "refused: this int can't be converted to record"
+}
+
+test "a record in a list of one is unwrapped" {
+  expect steps_of(:list([line_of(:int(1))]), Type.with_fields([("quantity", :float)]))
+    == "list_to_item (exact), quantity: int_to_float (exact)"
+}

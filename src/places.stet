@@ -1,9 +1,9 @@
 // Places inside a value.
 
 // A place is a list of these, from the outside in. The whole value's place is empty.
-pub type Segment = item(Size)
+pub type Segment = item(Size) | field(Text)
 
-// Puts a place such as "[2][0]: " in front of a message, unless it's the whole value.
+// Puts a place such as "lines[2].price: " in front of a message, unless it's the whole value.
 pub fn locate(place: [Segment], message: Str) -> Text {
   if place.is_empty() { return message }
 
@@ -11,6 +11,7 @@ pub fn locate(place: [Segment], message: Str) -> Text {
   for segment in place {
     match segment {
       :item(index) => text.add("[{index}]")
+      :field(name) => text.add(if text.is_empty() { name } else { ".{name}" })
     }
   }
 

@@ -8,6 +8,7 @@ import ./values { Kind }
 
 pub type Reason =
   | no_route(Kind, Type)  // No tolerance would let this value, of this kind, become this type.
+  | missing_field  // The field isn't there, and its type doesn't allow null.
   | over_tolerance(Conversion, Grade)  // The best route has this step, which has this grade.
 
 // It never holds the value, so it's safe to log.
@@ -17,6 +18,7 @@ pub Refusal is Shown {
   fn text(self) -> Text {
     message = match @reason {
       :no_route(kind, target) => "this {kind.name} can't be converted to {target}"
+      :missing_field => "this field is missing"
       :over_tolerance(conversion, grade) => "{conversion.name} would be {grade.name}"
     }
 

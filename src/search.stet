@@ -21,6 +21,7 @@ pub fn best(value: Value, target: Type) -> Converted fails Refusal {
     :decimal => to_kind(value, :decimal, target)
     :text => to_kind(value, :text, target)
     :list(item_type) => to_list(value, item_type)
+    :record(field_types) => to_record(value, field_types, target)
     :one_of(choices) => best_choice(value, choices, target)
   }
 }
@@ -93,6 +94,31 @@ fn each_item(items: [Value], item_type: Type) -> Converted fails Refusal {
   }
 
   Converted { value: :list(results), steps: made }
+}
+
+fn to_record(value: Value, field_types: Map<Text, Type>, target: Type) -> Converted fails Refusal {
+  if value is :list(items) and not items.is_empty() { return from_first_item(items, target) }
+  :record(fields) = value else fail no_route(value, target)
+
+  for name, field_type in field_types {
+    if not fields.has(name) and not field_type.allows_null() {
+      fail Refusal { place: [:field(name)], reason: :missing_field }
+    }
+  }
+
+  var results = Map<Text, Value>(), made = List<Step>()
+  for name, field in fields {
+    field_type = field_types.get(name) else {
+      results[name] = field
+      continue
+    }
+
+    converted = best_at(:field(name), field, field_type)
+    results[name] = take converted.value
+    made.append(take converted.steps)
+  }
+
+  Converted { value: :record(results), steps: made }
 }
 
 // Converts a part of a value, and gives places as they're seen from the whole.

@@ -29,6 +29,11 @@ fn apply_at(conversion: Conversion, place: [Segment], edit value: Value) {
       :list(items) = edit value else panic("a step's place is in the value")
       apply_at(conversion, place[1..], edit items[index])
     }
+    :field(name) => {
+      :record(fields) = edit value else panic("a step's place is in the value")
+      edit field = fields.get(name) else panic("a step's place is in the value")
+      apply_at(conversion, place[1..], edit field)
+    }
   }
 }
 

@@ -9,9 +9,21 @@ pub type Type =
   | decimal
   | text
   | list(Type)
-  | one_of(List<Type>)  // The one with the best grade is chosen, and of those the first.
+  | record(Map<Text, Type>)  // Fields that aren't named here are kept as they are.
+  | one_of(List<Type>)       // The one with the best grade is chosen, and of those the first.
 
+pub fn Type.with_fields(take fields: List<(Text, Type)>) -> Type { :record(Map.of_pairs(fields)) }
+
+// As a field's type, this also lets the field be missing.
 pub fn Type.or_null(take self) -> Type { :one_of([self, :null]) }
+
+pub fn Type.allows_null(self) -> Bool {
+  match self {
+    :anything | :null => true
+    :one_of(choices) => choices.any(choice => choice.allows_null())
+    :bool | :int | :float | :decimal | :text | :list(_) | :record(_) => false
+  }
+}
 
 pub Type is Shown {
   fn text(self) -> Text { @describe() }
@@ -27,6 +39,7 @@ fn Type.describe(self) -> Text {
     :decimal => "decimal"
     :text => "text"
     :list(item) => "list of {item.describe()}"
+    :record(_) => "record"
     :one_of(choices) => "one of ({choices.map(choice => choice.describe()).join(", ")})"
   }
 }

@@ -14,6 +14,10 @@ pub type Value =
 
 pub type Kind = null | bool | int | float | decimal | text | list | record
 
+pub fn Value.with_fields(take fields: List<(Text, Value)>) -> Value {
+  :record(Map.of_pairs(fields))
+}
+
 pub fn Value.kind(self) -> Kind {
   match self {
     :null => :null
