@@ -7,8 +7,10 @@
 
 pub module
 
+import json
 import ./src/conversions
 import ./src/grades
+import ./src/json_text
 import ./src/places
 import ./src/refusals
 import ./src/search
@@ -25,6 +27,7 @@ pub type Step = step_list.Step
 pub type Segment = places.Segment
 pub type Refusal = refusals.Refusal
 pub type Reason = refusals.Reason
+pub type NotFinite = json_text.NotFinite
 
 // A converted value, and every conversion that was made, in order.
 pub type Outcome { pub readonly value: Value, pub readonly steps: List<Step> }
@@ -50,4 +53,17 @@ pub fn Outcome.reverse(self) -> Value? {
   var value = copy @value
   for step in reverse @steps { step.undo(edit value) }
   value
+}
+
+// Reads JSON. A number becomes an int if it's written as one and fits, and otherwise a decimal, so
+// none is rounded. `options` has the limits on size and depth.
+pub fn from_json(source: [u8], options: json.Options = json.Options {}) -> Value fails json.Error {
+  json_text.read(json.parse_with(source, options).root())
+}
+
+// Writes JSON on one line, which `json.decode` can then read into a type of your own.
+pub fn to_json(value: Value) -> Text fails NotFinite {
+  var out = ""
+  json_text.write(value, edit out)
+  out
 }

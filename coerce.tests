@@ -157,3 +157,32 @@ test "a record in a list of one is unwrapped" {
   expect steps_of(:list([line_of(:int(1))]), Type.with_fields([("quantity", :float)]))
     == "list_to_item (exact), quantity: int_to_float (exact)"
 }
+
+test "JSON is written back as it was read" {
+  source = `{"a":[1,-2.5,true,null,"x\"\n"],"b\t":{},"c":[],"d":123456789012345678901234567891}`
+  expect to_json(from_json(source)) == source
+}
+
+test "a number in JSON isn't rounded before it's graded" {
+  expect convert(from_json("9007199254740993.0"), :int, :exact).value == Value.int(9007199254740993)
+  expect convert(from_json("3.0"), :int, :exact).value == Value.int(3)
+  expect steps_of(from_json("3.00000000000000000001"), :int) == "decimal_to_int (lossy)"
+  expect steps_of(from_json("18446744073709551617"), :float) == "decimal_to_float (lossy)"
+}
+
+test "JSON that can't be read faithfully is refused" {
+  source = each("[1,", `{"a":1,"a":2}`, "1e99999999999999999999")
+  expect from_json(source) fails json.Error { .. }
+}
+
+test "the caller sets how deep JSON may be" {
+  deep = "[".repeat(150) + "7" + "]".repeat(150)
+  expect from_json(deep) fails json.Error { .. }
+  value = from_json(deep, json.Options { max_depth: 150 })
+  expect convert(value, :int, :exact).reverse() == value
+}
+
+test "a float is written as the number that it stands for, if it is one" {
+  expect to_json(:list([:float(0.1), :float(1152921504606846976.0)])) == "[0.1,1152921504606846976]"
+  expect to_json(:list([:float(each(F64.nan(), F64.infinity()))])) fails NotFinite {}
+}
