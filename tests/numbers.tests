@@ -1,0 +1,99 @@
+// Tries the grades of single values against answers that were worked out some other way.
+
+import big
+import coerce { Type, Value }
+import decimal { Unbounded }
+
+fn exactly(text: Str) -> Value { :decimal(Unbounded.read(text) else panic("not a number")) }
+
+// The values in a group mean the same, and no two groups do. A group has a value of each kind that
+// can hold its meaning.
+fn groups() -> List<List<Value>> {
+  [
+    [:null],
+    [:bool(false), :int(0), :float(0.0), :float(-0.0), exactly("0"), :text("0"), :text("-0.0")],
+    [:bool(true), :int(1), :float(1.0), exactly("1"), :text("1"), :text(" +01 "), :text("10e-1")],
+    [:int(-3), :float(-3.0), exactly("-3"), :text("-3"), :text("-3.")],
+    [:float(0.1), exactly("0.1"), :text("0.1"), :text(".10")],
+    [exactly("0.10000000000000000001"), :text("0.10000000000000000001")],
+    [:float(3.5), exactly("3.5"), :text("3.5")],
+    [:int(9007199254740993), exactly("9007199254740993"), :text("9007199254740993.0")],
+    [:int(1 << 60), :float(1152921504606846976.0), exactly("{1 << 60}"), :text("{1 << 60}")],
+    [:int(1152921504606847000), exactly("1152921504606847000"), :text("1152921504606847000")],
+    [:int(Int.max_value()), exactly("9223372036854775807"), :text("9223372036854775807")],
+    [exactly("9223372036854775809"), :text("9223372036854775809")],
+    [:float(1e30), exactly("1e30"), :text("1e30"), :text("1" + "0".repeat(30))],
+    [exactly("1e400"), :text("1e400")],
+    [exactly("1e-400"), :text("1e-400")],
+    [:float(F64.infinity()), :text("inf")],
+    [:float(-F64.infinity()), :text("-Infinity")],
+    [:text("seven")],
+  ]
+}
+
+test "a value converts without loss just when the type can hold its meaning, and then keeps it" {
+  target = each(Type.null, Type.bool, Type.int, Type.float, Type.decimal, Type.text)
+  for group in groups() {
+    holders = group.filter(value => value.kind().name == "{target}")
+    for value in group {
+      outcome = coerce.convert(value, target, :respelled) catch _ {
+        expect holders.is_empty()
+        continue
+      }
+
+      // Text has too many spellings to list, so it's converted back.
+      if target is :text {
+        expect outcome.grade() == :exact and outcome.reverse() == value
+      } else {
+        expect holders.has(outcome.value)
+      }
+    }
+  }
+}
+
+test "any int survives as text, however it's spelled" (bits: u64, small: Int) {
+  for int in [Int.wrap(bits), small] {
+    expect coerce.convert(:text("{int}"), :int, :exact).value == Value.int(int)
+    for text in [" {int}\n", int.zero_pad(40), "{int}.000", "{int}e0", "{int}.0e+0"] {
+      outcome = coerce.convert(:text(text), :int, :lossy)
+      expect outcome.value == Value.int(int) and outcome.grade() == :respelled
+    }
+
+    cut = coerce.convert(:text("{int}.99999999999999999999"), :int, :lossy)
+    expect cut.value == Value.int(int) and cut.grade() == :lossy
+  }
+}
+
+test "a long string of digits is that very integer, or is refused" (high: u32, low: u64) {
+  digits = "{high}{low}"
+  exact = big.Integer.parse_decimal(digits) else panic("these are digits")
+  if exact.to_int() is some(int) {
+    expect coerce.convert(:text(digits), :int, :respelled).value == Value.int(int)
+  } else {
+    expect coerce.convert(:text(digits), :int, :lossy) fails coerce.Refusal { .. }
+  }
+}
+
+test "an int becomes a float without loss just when the two are equal" (bits: u64, zeros: u8) {
+  int = Int.wrap(bits <<% u64(zeros % 16))
+  for value in [Value.int(int), Value.text("{int}"), exactly("{int}")] {
+    outcome = coerce.convert(value, :float, :lossy)
+    expect outcome.value == Value.float(F64(int))
+    is_equal = big.Integer.from_float(F64(int)) == big.Integer.from_int(int)
+    expect (outcome.grade() != :lossy) == is_equal
+  }
+}
+
+test "any float that converts exactly comes back bit for bit" (bits: u64, plain: F64) {
+  for float in [F64.from_bits(bits), plain, plain.trunc(), -0.0] {
+    for target in [Type.bool, Type.int, Type.decimal, Type.text] {
+      outcome = coerce.convert(:float(float), target, :exact) catch _ {
+        expect target is not :text
+        continue
+      }
+
+      expect outcome.reverse() is some(:float(back))
+        and (back.bits() == float.bits() or (back.is_nan() and float.is_nan()))
+    }
+  }
+}
