@@ -35,6 +35,12 @@ pub type Outcome { pub readonly value: Value, pub readonly steps: List<Step> }
 // Converts a value by the route that has the best grade for it, and fails if there's no route, or
 // if that grade is worse than `tolerance`. The tolerance never changes which route is taken.
 pub fn convert(value: Value, target: Type, tolerance: Grade) -> Outcome fails Refusal {
+  claim if succeeds {
+    every step in result.steps { Int(step.grade) <= Int(tolerance) }
+  }
+
+  claim if succeeds { Int(result.grade()) <= Int(tolerance) }
+
   found = search.best(value, target)
   if found.steps.first_where(step => not step.grade.is_within(tolerance)) is some(step) {
     fail Refusal { place: step.place, reason: :over_tolerance(step.conversion, step.grade) }

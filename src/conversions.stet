@@ -30,6 +30,8 @@ pub table Conversion | source: Kind? | target: Kind? | inverse: Conversion? {
 
 // Returns none if this conversion can make nothing of the value.
 pub fn Conversion.apply(self, take value: Value) -> Value? {
+  claim if result is some(after) and @target is some(kind) { after.kind() == kind }
+
   match (self, take value) {
     (:text_to_null, :text(text)) if is_null_word(text) => Value.null
     (:text_to_bool, :text(text)) => Value.bool(try read_flag(text))

@@ -13,6 +13,18 @@ fn is_stopover(kind: Kind) -> Bool { kind is :int | :decimal }
 
 const all_routes: List<Route> = find_routes()
 
+// The build works these out, so that proofs can rely on them.
+const routes_arrive: Bool =
+  all_routes.all(route => route.conversions.last()?.target == route.target)
+
+const routes_avoid_floats: Bool = all_routes.all(route => {
+  route.source is :float or route.target is :float or not route.conversions.any(involves_float)
+})
+
+pub fn involves_float(conversion: Conversion) -> Bool {
+  conversion.source == :float or conversion.target == :float
+}
+
 // Lists every route that visits no kind twice, shortest first.
 fn find_routes() -> List<Route> {
   var routes = List<Route>()
@@ -42,12 +54,21 @@ fn Route.extensions(self) -> List<Route> {
 
 // Returns none if the value can't take this route.
 fn Route.follow(self, value: Value) -> Converted? {
+  claim if result is some(found) {
+    found.steps.size == @conversions.size
+      and every at, step in found.steps { step.conversion == @conversions[at] }
+  }
+
+  claim if result is some(found) and @conversions.last()?.target is some(kind) {
+    found.value.kind() == kind
+  }
+
   var converted = Converted { value }
   for conversion in @conversions {
     // Only the last step may lose something. Otherwise 0.5 would become 0, and from there false.
     if converted.grade() is :lossy { return none }
 
-    after = try conversion.apply(converted.value)
+    after = try conversion.apply(copy converted.value)
     converted.steps.push(Step {
       conversion,
       grade: grades.judge(conversion, converted.value, after),
@@ -61,6 +82,24 @@ fn Route.follow(self, value: Value) -> Converted? {
 
 // Takes the route that has the best grade for this value, and of those the shortest.
 pub fn best_route(value: Value, target: Kind) -> Converted? {
+  claim if result is some(found) { found.value.kind() == target }
+  claim if value.kind() == target { identical(result, some(Converted { value })) }
+
+  // No route in the table has a better grade for this value.
+  claim every route in all_routes {
+    if route.source == value.kind()
+        and route.target == target
+        and route.follow(value) returns some(other) {
+      result is some(found) and found.grade().is_within(other.grade())
+    }
+  }
+
+  // A float only has a part in a route that starts or ends with one.
+  claim if result is some(found) and value is not :float(_) and target is not :float {
+    every step in found.steps { not involves_float(step.conversion) }
+  }
+
+  prove routes_arrive and routes_avoid_floats
   source = value.kind()
   if source == target { return Converted { value } }
 
