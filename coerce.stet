@@ -13,6 +13,7 @@ import ./src/grades
 import ./src/json_text
 import ./src/places
 import ./src/refusals
+import ./src/routes
 import ./src/search
 import ./src/steps as step_list
 import ./src/types
@@ -40,6 +41,12 @@ pub fn convert(value: Value, target: Type, tolerance: Grade) -> Outcome fails Re
   }
 
   claim if succeeds { Int(result.grade()) <= Int(tolerance) }
+
+  claim if succeeds { types.has_type(result.value, target) }
+  claim if types.has_type(value, target) { succeeds and result.steps.is_empty() }
+  claim if succeeds and value is :text(_) and target is :int {
+    every step in result.steps { not routes.involves_float(step.conversion) }
+  }
 
   found = search.best(value, target)
   if found.steps.first_where(step => not step.grade.is_within(tolerance)) is some(step) {

@@ -15,6 +15,10 @@ pub fn Grade.is_within(self, tolerance: Grade) -> Bool { Int(self) <= Int(tolera
 
 // Grades a conversion of a single value, which gave `after` for `before`.
 pub fn judge(conversion: Conversion, before: Value, after: Value) -> Grade {
+  claim if result is :exact and before is not :list(_) | :record(_) {
+    conversion.inverse is some(inverse) and identical(inverse.apply(after), some(before))
+  }
+
   if conversion.inverse is some(inverse)
       and inverse.apply(after) is some(back)
       and is_same(back, before) {

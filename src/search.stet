@@ -8,22 +8,31 @@ import ./places { Segment }
 import ./refusals { Refusal }
 import ./routes
 import ./steps { Converted, Step }
-import ./types { Type }
-import ./values { Kind, Value }
+import ./types { Type, has_type }
+import ./values { Value }
 
 pub fn best(value: Value, target: Type) -> Converted fails Refusal {
-  match target {
-    :anything => Converted { value }
-    :null => to_kind(value, :null, target)
-    :bool => to_kind(value, :bool, target)
-    :int => to_kind(value, :int, target)
-    :float => to_kind(value, :float, target)
-    :decimal => to_kind(value, :decimal, target)
-    :text => to_kind(value, :text, target)
-    :list(item_type) => to_list(value, item_type)
-    :record(field_types) => to_record(value, field_types, target)
-    :one_of(choices) => best_choice(value, choices, target)
+  claim if succeeds { has_type(result.value, target) }
+  claim if has_type(value, target) { succeeds and result.steps.is_empty() }
+  claim if succeeds and value is :text(_) and target is :int {
+    every step in result.steps { not routes.involves_float(step.conversion) }
   }
+
+  found = match target {
+    :anything => return Converted { value }
+    :list(item_type) => return to_list(value, item_type)
+    :one_of(choices) => return best_choice(value, choices, target)
+    _ if value is :list(items) and not items.is_empty() => return from_first_item(items, target)
+    :record(field_types) => to_record(value, field_types)
+    :null => routes.best_route(value, :null)
+    :bool => routes.best_route(value, :bool)
+    :int => routes.best_route(value, :int)
+    :float => routes.best_route(value, :float)
+    :decimal => routes.best_route(value, :decimal)
+    :text => routes.best_route(value, :text)
+  }
+
+  found else fail no_route(value, target)
 }
 
 fn no_route(value: Value, target: Type) -> Refusal {
@@ -31,6 +40,14 @@ fn no_route(value: Value, target: Type) -> Refusal {
 }
 
 fn best_choice(value: Value, choices: [Type], target: Type) -> Converted fails Refusal {
+  claim if succeeds {
+    any choice in choices { has_type(result.value, choice) }
+  }
+
+  claim if any choice in choices { has_type(value, choice) } {
+    succeeds and result.steps.is_empty()
+  }
+
   var chosen: Converted? = none, closest = no_route(value, target)
   for choice in choices {
     found = best(value, choice) catch refusal {
@@ -47,12 +64,9 @@ fn best_choice(value: Value, choices: [Type], target: Type) -> Converted fails R
   chosen else fail closest
 }
 
-fn to_kind(value: Value, kind: Kind, target: Type) -> Converted fails Refusal {
-  if value is :list(items) and not items.is_empty() { return from_first_item(items, target) }
-  routes.best_route(value, kind) else fail no_route(value, target)
-}
-
 fn from_first_item(items: [Value], target: Type) -> Converted fails Refusal {
+  claim if succeeds { has_type(result.value, target) }
+
   after_unwrapping(best(items[0], target), if items.size == 1 { :exact } else { :lossy })
 }
 
@@ -63,6 +77,9 @@ fn after_unwrapping(take converted: Converted, grade: Grade) -> Converted {
 
 // A list is never wrapped whole, since wrapping each of its items has as good a grade.
 fn to_list(value: Value, item_type: Type) -> Converted fails Refusal {
+  claim if succeeds { has_type(result.value, :list(item_type)) }
+  claim if has_type(value, :list(item_type)) { succeeds and result.steps.is_empty() }
+
   :list(items) = value else return wrapped(best(value, item_type))
   [:list(_)] = items else return each_item(items, item_type)
 
@@ -81,11 +98,18 @@ fn wrapped(take item: Converted) -> Converted {
 // Takes off every outer list that only holds another list. Taking off fewer never has a better
 // grade, since the items can be wrapped again.
 fn unnested(items: [Value], item_type: Type) -> Converted fails Refusal {
+  claim if succeeds { has_type(result.value, :list(item_type)) }
+
   [:list(inner)] = items else return each_item(items, item_type)
   after_unwrapping(unnested(inner, item_type), :exact)
 }
 
 fn each_item(items: [Value], item_type: Type) -> Converted fails Refusal {
+  claim if succeeds { has_type(result.value, :list(item_type)) }
+  claim if every item in items { has_type(item, item_type) } {
+    succeeds and result.steps.is_empty()
+  }
+
   var results = List<Value>(), made = List<Step>()
   for index, item in items {
     converted = best_at(:item(index), item, item_type)
@@ -96,10 +120,14 @@ fn each_item(items: [Value], item_type: Type) -> Converted fails Refusal {
   Converted { value: :list(results), steps: made }
 }
 
-fn to_record(value: Value, field_types: Map<Text, Type>, target: Type) -> Converted fails Refusal {
-  if value is :list(items) and not items.is_empty() { return from_first_item(items, target) }
-  :record(fields) = value else fail no_route(value, target)
+// Returns none if the value isn't a record.
+fn to_record(value: Value, field_types: Map<Text, Type>) -> Converted? fails Refusal {
+  claim if succeeds and result is some(found) { has_type(found.value, :record(field_types)) }
+  claim if has_type(value, :record(field_types)) {
+    succeeds and result is some(found) and found.steps.is_empty()
+  }
 
+  :record(fields) = value else return none
   for name, field_type in field_types {
     if not fields.has(name) and not field_type.allows_null() {
       fail Refusal { place: [:field(name)], reason: :missing_field }
@@ -108,6 +136,11 @@ fn to_record(value: Value, field_types: Map<Text, Type>, target: Type) -> Conver
 
   var results = Map<Text, Value>(), made = List<Step>()
   for name, field in fields {
+    invariant every done, _ in fields { results.has(done) == not _rest.has(done) }
+    invariant every done, converted in results {
+      fields.has(done) and if field_types.get(done) is some(wanted) { has_type(converted, wanted) }
+    }
+
     field_type = field_types.get(name) else {
       results[name] = field
       continue
@@ -123,6 +156,9 @@ fn to_record(value: Value, field_types: Map<Text, Type>, target: Type) -> Conver
 
 // Converts a part of a value, and gives places as they're seen from the whole.
 fn best_at(segment: Segment, part: Value, target: Type) -> Converted fails Refusal {
+  claim if succeeds { has_type(result.value, target) }
+  claim if has_type(part, target) { succeeds and result.steps.is_empty() }
+
   var converted = best(part, target) catch refusal {
     fail Refusal { place: [segment] + refusal.place, reason: refusal.reason }
   }

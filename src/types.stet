@@ -1,5 +1,7 @@
 // The types that a caller can ask for.
 
+import ./values { Value }
+
 pub type Type =
   | anything
   | null
@@ -18,10 +20,29 @@ pub fn Type.with_fields(take fields: List<(Text, Type)>) -> Type { :record(Map.o
 pub fn Type.or_null(take self) -> Type { :one_of([self, :null]) }
 
 pub fn Type.allows_null(self) -> Bool {
+  claim result == has_type(:null, self)
+
   match self {
     :anything | :null => true
     :one_of(choices) => choices.any(choice => choice.allows_null())
     :bool | :int | :float | :decimal | :text | :list(_) | :record(_) => false
+  }
+}
+
+pub spec fn has_type(value: Value, target: Type) -> Bool {
+  match target {
+    :anything => true
+    :null => value is :null
+    :bool => value is :bool(_)
+    :int => value is :int(_)
+    :float => value is :float(_)
+    :decimal => value is :decimal(_)
+    :text => value is :text(_)
+    :list(item_type) => value is :list(items) and every item in items { has_type(item, item_type) }
+    :record(field_types) => value is :record(fields) and every name, field_type in field_types {
+      has_type(fields.get(name) else Value.null, field_type)
+    }
+    :one_of(choices) => any choice in choices { has_type(value, choice) }
   }
 }
 
