@@ -44,6 +44,7 @@ pub fn convert(value: Value, target: Type, tolerance: Grade) -> Outcome fails Re
 
   claim if succeeds { types.has_type(result.value, target) }
   claim if types.has_type(value, target) { succeeds and result.steps.is_empty() }
+  claim if succeeds and result.steps.is_empty() { identical(result.value, value) }
   claim if succeeds and value is :text(_) and target is :int {
     every step in result.steps { not routes.involves_float(step.conversion) }
   }

@@ -83,6 +83,7 @@ fn Route.follow(self, value: Value) -> Converted? {
 // Takes the route that has the best grade for this value, and of those the shortest.
 pub fn best_route(value: Value, target: Kind) -> Converted? {
   claim if result is some(found) { found.value.kind() == target }
+  claim if result is some(found) and found.steps.is_empty() { value.kind() == target }
   claim if value.kind() == target { identical(result, some(Converted { value })) }
 
   // No route in the table has a better grade for this value.

@@ -14,6 +14,7 @@ import ./values { Value }
 pub fn best(value: Value, target: Type) -> Converted fails Refusal {
   claim if succeeds { has_type(result.value, target) }
   claim if has_type(value, target) { succeeds and result.steps.is_empty() }
+  claim if succeeds and result.steps.is_empty() { identical(result.value, value) }
   claim if succeeds and value is :text(_) and target is :int {
     every step in result.steps { not routes.involves_float(step.conversion) }
   }
@@ -48,6 +49,8 @@ fn best_choice(value: Value, choices: [Type], target: Type) -> Converted fails R
     succeeds and result.steps.is_empty()
   }
 
+  claim if succeeds and result.steps.is_empty() { identical(result.value, value) }
+
   var chosen: Converted? = none, closest = no_route(value, target)
   for choice in choices {
     found = best(value, choice) catch refusal {
@@ -66,6 +69,7 @@ fn best_choice(value: Value, choices: [Type], target: Type) -> Converted fails R
 
 fn from_first_item(items: [Value], target: Type) -> Converted fails Refusal {
   claim if succeeds { has_type(result.value, target) }
+  claim if succeeds { not result.steps.is_empty() }
 
   after_unwrapping(best(items[0], target), if items.size == 1 { :exact } else { :lossy })
 }
@@ -79,6 +83,7 @@ fn after_unwrapping(take converted: Converted, grade: Grade) -> Converted {
 fn to_list(value: Value, item_type: Type) -> Converted fails Refusal {
   claim if succeeds { has_type(result.value, :list(item_type)) }
   claim if has_type(value, :list(item_type)) { succeeds and result.steps.is_empty() }
+  claim if succeeds and result.steps.is_empty() { identical(result.value, value) }
 
   :list(items) = value else return wrapped(best(value, item_type))
   [:list(_)] = items else return each_item(items, item_type)
@@ -99,6 +104,7 @@ fn wrapped(take item: Converted) -> Converted {
 // grade, since the items can be wrapped again.
 fn unnested(items: [Value], item_type: Type) -> Converted fails Refusal {
   claim if succeeds { has_type(result.value, :list(item_type)) }
+  claim if succeeds and items is [:list(_)] { not result.steps.is_empty() }
 
   [:list(inner)] = items else return each_item(items, item_type)
   after_unwrapping(unnested(inner, item_type), :exact)
@@ -108,6 +114,10 @@ fn each_item(items: [Value], item_type: Type) -> Converted fails Refusal {
   claim if succeeds { has_type(result.value, :list(item_type)) }
   claim if every item in items { has_type(item, item_type) } {
     succeeds and result.steps.is_empty()
+  }
+
+  claim if succeeds and result.steps.is_empty() {
+    result.value is :list(kept) and identical(kept, items)
   }
 
   var results = List<Value>(), made = List<Step>()
@@ -127,6 +137,10 @@ fn to_record(value: Value, field_types: Map<Text, Type>) -> Converted? fails Ref
     succeeds and result is some(found) and found.steps.is_empty()
   }
 
+  claim if succeeds and result is some(found) and found.steps.is_empty() {
+    identical(found.value, value)
+  }
+
   :record(fields) = value else return none
   for name, field_type in field_types {
     if not fields.has(name) and not field_type.allows_null() {
@@ -136,6 +150,11 @@ fn to_record(value: Value, field_types: Map<Text, Type>) -> Converted? fails Ref
 
   var results = Map<Text, Value>(), made = List<Step>()
   for name, field in fields {
+    invariant results.size + _rest.size() == fields.size
+    invariant if made.is_empty() {
+      identical(results.entry_list(), fields.entry_list()[..results.size])
+    }
+
     invariant every done, _ in fields { results.has(done) == not _rest.has(done) }
     invariant every done, converted in results {
       fields.has(done) and if field_types.get(done) is some(wanted) { has_type(converted, wanted) }
@@ -151,6 +170,7 @@ fn to_record(value: Value, field_types: Map<Text, Type>) -> Converted? fails Ref
     made.append(take converted.steps)
   }
 
+  proof maps_go_by_entries()
   Converted { value: :record(results), steps: made }
 }
 
@@ -158,6 +178,7 @@ fn to_record(value: Value, field_types: Map<Text, Type>) -> Converted? fails Ref
 fn best_at(segment: Segment, part: Value, target: Type) -> Converted fails Refusal {
   claim if succeeds { has_type(result.value, target) }
   claim if has_type(part, target) { succeeds and result.steps.is_empty() }
+  claim if succeeds and result.steps.is_empty() { identical(result.value, part) }
 
   var converted = best(part, target) catch refusal {
     fail Refusal { place: [segment] + refusal.place, reason: refusal.reason }
