@@ -4,6 +4,7 @@ import json
 import ./numbers
 import ./values { Value }
 
+// allow(may-not-terminate): it walks a parsed document, whose depth the parser has limited.
 pub fn read(node: json.Node) -> Value fails json.Error {
   match node.value() {
     :null => :null

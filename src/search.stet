@@ -11,7 +11,9 @@ import ./steps { Converted, Step }
 import ./types { Type, has_type }
 import ./values { Value }
 
+// allow(deep-input): it only goes as deep as the value and the type that the caller has built.
 pub fn best(value: Value, target: Type) -> Converted fails Refusal {
+  claim terminates
   claim if succeeds { has_type(result.value, target) }
   claim if has_type(value, target) { succeeds and result.steps.is_empty() }
   claim if succeeds and result.steps.is_empty() { identical(result.value, value) }
