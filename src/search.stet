@@ -3,7 +3,6 @@
 // A list is unwrapped before its item is converted, and an item is wrapped after. So a step's place
 // is never longer than the type is deep, however deeply the input is nested.
 
-import ./grades { Grade }
 import ./places { Segment }
 import ./refusals { Refusal }
 import ./routes
@@ -25,7 +24,7 @@ pub fn best(value: Value, target: Type) -> Converted fails Refusal {
     :anything => return Converted { value }
     :list(item_type) => return to_list(value, item_type)
     :one_of(choices) => return best_choice(value, choices, target)
-    _ if value is :list(items) and not items.is_empty() => return from_first_item(items, target)
+    _ if value is :list(items) and not items.is_empty() => return from_first_item(items, target, [])
     :record(field_types) => to_record(value, field_types)
     :null => routes.best_route(value, :null)
     :bool => routes.best_route(value, :bool)
@@ -53,11 +52,11 @@ fn best_choice(value: Value, choices: [Type], target: Type) -> Converted fails R
 
   claim if succeeds and result.steps.is_empty() { identical(result.value, value) }
 
-  var chosen: Converted? = none, closest = no_route(value, target)
+  var chosen: Converted? = none, closest: Refusal? = none
   for choice in choices {
     found = best(value, choice) catch refusal {
       // The choice that got furthest into the value says the most about what's wrong with it.
-      if refusal.place.size > closest.place.size { closest = refusal }
+      if refusal.place.size > (closest?.place.size else 0) { closest = refusal }
       continue
     }
 
@@ -66,19 +65,29 @@ fn best_choice(value: Value, choices: [Type], target: Type) -> Converted fails R
     chosen = found
   }
 
-  chosen else fail closest
+  chosen else fail (closest else no_route(value, target))
 }
 
-fn from_first_item(items: [Value], target: Type) -> Converted fails Refusal {
+// `made` has the steps that took off the lists around this one.
+fn from_first_item(items: [Value], target: Type, take made: List<Step>) -> Converted fails Refusal {
   claim if succeeds { has_type(result.value, target) }
   claim if succeeds { not result.steps.is_empty() }
 
-  after_unwrapping(best(items[0], target), if items.size == 1 { :exact } else { :lossy })
+  made.push(Step {
+    conversion: :list_to_item,
+    grade: if items.size == 1 { :exact } else { :lossy },
+  })
+
+  if items[0] is :list(inner) and not inner.is_empty() {
+    return from_first_item(inner, target, made)
+  }
+
+  preceded_by(made, best(items[0], target))
 }
 
-fn after_unwrapping(take converted: Converted, grade: Grade) -> Converted {
-  converted.steps.insert(0, Step { conversion: :list_to_item, grade })
-  converted
+fn preceded_by(take made: List<Step>, take converted: Converted) -> Converted {
+  made.append(take converted.steps)
+  Converted { value: take converted.value, steps: made }
 }
 
 // A list is never wrapped whole, since wrapping each of its items has as good a grade.
@@ -91,9 +100,9 @@ fn to_list(value: Value, item_type: Type) -> Converted fails Refusal {
   [:list(_)] = items else return each_item(items, item_type)
 
   // [[1, 2]] would lose its 2 on the way to a list of int, unless the outer list is taken off.
-  nested = each_item(items, item_type) catch _ { return unnested(items, item_type) }
+  nested = each_item(items, item_type) catch _ { return unnested(items, item_type, []) }
   if nested.grade() is :exact { return nested }
-  flat = unnested(items, item_type) catch _ { return nested }
+  flat = unnested(items, item_type, []) catch _ { return nested }
   if flat.is_better_than(nested) { flat } else { nested }
 }
 
@@ -104,12 +113,15 @@ fn wrapped(take item: Converted) -> Converted {
 
 // Takes off every outer list that only holds another list. Taking off fewer never has a better
 // grade, since the items can be wrapped again.
-fn unnested(items: [Value], item_type: Type) -> Converted fails Refusal {
+fn unnested(items: [Value], item_type: Type, take made: List<Step>) -> Converted fails Refusal {
   claim if succeeds { has_type(result.value, :list(item_type)) }
-  claim if succeeds and items is [:list(_)] { not result.steps.is_empty() }
+  claim if succeeds and (items is [:list(_)] or not (old made).is_empty()) {
+    not result.steps.is_empty()
+  }
 
-  [:list(inner)] = items else return each_item(items, item_type)
-  after_unwrapping(unnested(inner, item_type), :exact)
+  [:list(inner)] = items else return preceded_by(made, each_item(items, item_type))
+  made.push(Step { conversion: :list_to_item, grade: :exact })
+  unnested(inner, item_type, made)
 }
 
 fn each_item(items: [Value], item_type: Type) -> Converted fails Refusal {
