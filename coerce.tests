@@ -105,6 +105,15 @@ test "of several types, one that loses nothing is chosen, whatever the tolerance
   expect convert(ints([1, 2]), :one_of([:int, :list(:text)]), :lossy).grade() == :exact
 }
 
+test "if every type loses something, the smallest loss is chosen" {
+  pi = Value.text("3.14159265358979323846")
+  expect convert(pi, :one_of([:int, :float]), :lossy).value == Value.float(3.141592653589793)
+  expect steps_of(:int((1 << 53) + 1), :one_of([:bool, :float])) == "int_to_float (lossy)"
+
+  halves = Value.list([:float(1.5), :float(2.5)])
+  expect convert(halves, :one_of([:float, :list(:int)]), :lossy).value == ints([1, 2])
+}
+
 test "a value that already has one of the types is left alone" {
   expect steps_of(:text("3"), :one_of([:int, :text])) == ""
   expect steps_of(each(Value.null, Value.text("")), Type.text.or_null()) == ""

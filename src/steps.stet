@@ -47,12 +47,25 @@ pub data Converted { value: Value, steps: List<Step> = [] }
 
 pub fn Converted.grade(self) -> Grade { worst_grade(@steps) }
 
-// The grade decides. Between two that are lossy, it's better to keep every item of a list.
+// The grade decides, and between two that are lossy, the smaller loss.
 pub fn Converted.is_better_than(self, other: Converted) -> Bool {
   if @grade() != other.grade() { return @grade().is_within(other.grade()) }
-  other.drops_items() and not @drops_items()
+  Int(@worst_loss()) < Int(other.worst_loss())
 }
 
-fn Converted.drops_items(self) -> Bool {
-  @steps.any(step => step.conversion is :list_to_item and step.grade is :lossy)
+// From the smallest to the largest.
+type Loss = nothing | precision | fraction | quantity | items
+
+fn Converted.worst_loss(self) -> Loss {
+  @steps.map(step => step.loss()).max_by(loss => Int(loss)) else :nothing
+}
+
+fn Step.loss(self) -> Loss {
+  if @grade is not :lossy { return :nothing }
+  match @conversion {
+    :list_to_item => :items
+    :int_to_bool => :quantity
+    :float_to_int | :decimal_to_int => :fraction
+    else => :precision
+  }
 }

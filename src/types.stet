@@ -12,7 +12,7 @@ pub type Type =
   | text
   | list(Type)
   | record(Map<Text, Type>)  // Fields that aren't named here are kept as they are.
-  | one_of(List<Type>)       // The one with the best grade is chosen, and of those the first.
+  | one_of(List<Type>)       // The one that loses least is chosen, and of those the first.
 
 pub fn Type.with_fields(take fields: List<(Text, Type)>) -> Type { :record(Map.of_pairs(fields)) }
 
