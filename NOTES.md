@@ -17,3 +17,27 @@
 5. My digits never pass through a float on the way to an integer.
 6. What I get has the type that I asked for, and a value that already had it is left alone.
 7. Every conversion that was made is listed, with its place and its grade.
+
+## Other rules that a user would notice
+- The policy is the tolerance alone. Callers can't add conversions or turn any off.
+- Words and numbers in text may have ASCII space around them and be in any case. Numbers are plain
+  decimals with an optional exponent, so "1,000" and "0x10" have no route.
+- "NaN", "inf" and "Infinity" convert to floats. All NaNs count as one value. A finite number that's
+  too large for a float has no route to one, and one that's too small becomes 0, which is lossy.
+- -0.0 to an int or a decimal is respelled, since the sign doesn't come back.
+- A decimal has no spelling, so JSON's 1.10 is the decimal 1.1, and a long run of zeros is written
+  back with an exponent. Text whose exponent is 2^56 or more isn't read as a decimal.
+- Words for flags aren't numbers, so "no" has no route to 0. Null never becomes 0, false, text or an
+  empty list.
+- On a single value's route, only the last step may lose something. So 0.5 has no route to a flag.
+- An item or a field that has no route is never skipped: the whole value is refused. The exception
+  is a list where one item belongs, whose later items are dropped unread, which is lossy. An empty
+  list has no route to an item.
+- Fields that the type doesn't name are kept as they are. A missing field stays missing if its type
+  allows null, and is otherwise refused.
+- Among several types, a value that already has one is left alone. Then the best grade wins, then
+  the smallest loss (precision, a fraction, a number made a flag, items), and then the first listed.
+- A step's place is in the value as the steps before it left it. Lists are unwrapped first and items
+  are wrapped last, so those levels don't show in places.
+- `from_json` has the limits of std's parser, 100 levels unless the caller raises that. It refuses a
+  repeated name, and reads half a surrogate pair as U+FFFD. `to_json` refuses NaN and the infinities.
