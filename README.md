@@ -72,8 +72,9 @@ may be longer. NOTES.md has the finer rules.
 - No step of a result is graded worse than the tolerance.
 - A result has the type that was asked for. A value that already has it is accepted with no steps,
   and a result with no steps is the very value that was given.
-- For a single value (not a list or a record), no route in the table has a better grade than the
-  one that's taken. That the list of routes is complete is only tested.
+- For a single value (not a list or a record), the route finder picks a route whose grade is as good
+  as that of any that it lists. That it lists them all, and that `convert` keeps its answer, is only
+  tested.
 - No step on the route from text to an int is to or from a float.
 - The search for a route always ends.
 

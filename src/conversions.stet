@@ -30,6 +30,7 @@ pub table Conversion | source: Kind? | target: Kind? | inverse: Conversion? {
 
 // Returns none if this conversion can make nothing of the value.
 pub fn Conversion.apply(self, take value: Value) -> Value? {
+  claim if result is not none and @source is some(kind) { (old value).kind() == kind }
   claim if result is some(after) and @target is some(kind) { after.kind() == kind }
 
   match (self, take value) {

@@ -11,7 +11,11 @@ pub type Grade =
   | respelled  // It means the same, but the way that it was written is gone.
   | lossy      // It no longer means the same.
 
-pub fn Grade.is_within(self, tolerance: Grade) -> Bool { Int(self) <= Int(tolerance) }
+pub fn Grade.is_within(self, tolerance: Grade) -> Bool {
+  claim result == (self is :exact or tolerance is :lossy or self == tolerance)
+
+  Int(self) <= Int(tolerance)
+}
 
 // Grades a conversion of a single value, which gave `after` for `before`.
 pub fn judge(conversion: Conversion, before: Value, after: Value) -> Grade {

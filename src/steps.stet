@@ -38,6 +38,9 @@ fn apply_at(conversion: Conversion, place: [Segment], edit value: Value) {
 }
 
 pub fn worst_grade(steps: [Step]) -> Grade {
+  claim every step in steps { step.grade.is_within(result) }
+  claim result is :exact or any step in steps { step.grade == result }
+
   if steps.any(step => step.grade is :lossy) { return :lossy }
   if steps.any(step => step.grade is :respelled) { :respelled } else { :exact }
 }
