@@ -37,6 +37,9 @@
   allows null, and is otherwise refused.
 - Among several types, a value that already has one is left alone. Then the best grade wins, then
   the smallest loss (precision, a fraction, a number made a flag, items), and then the first listed.
+- Where a list belongs and the value is a list that only holds another list, the outer lists are
+  taken off if that loses less, or if there's no route with them on. So `[[1, 2]]` to a list of int
+  is `[1, 2]`. If both ways drop items, they stay on, so `[[[1, 2], [3, 4]]]` becomes `[1]`.
 - A step's place is in the value as the steps before it left it. Lists are unwrapped first and items
   are wrapped last, so those levels don't show in places.
 - `from_json` has the limits of std's parser, 100 levels unless the caller raises that. It refuses a

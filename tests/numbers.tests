@@ -97,3 +97,27 @@ test "any float that converts exactly comes back bit for bit" (bits: u64, plain:
     }
   }
 }
+
+// What a value becomes, or none if it's refused. No tolerance but the widest may accept it.
+fn lossily(value: Value, target: Type) -> Value? {
+  expect coerce.convert(value, target, :respelled) fails coerce.Refusal { .. }
+  outcome = coerce.convert(value, target, :lossy) catch _ { return none }
+  outcome.value
+}
+
+test "a lossy single value gives these answers" {
+  for half in [Value.float(-3.5), :text("-3.5"), exactly("-3.5")] {
+    expect lossily(half, :int) == Value.int(-3)
+    expect lossily(half, :bool) is none
+  }
+
+  for seven in [Value.int(-7), :float(7.0), :text("07"), :text("7.0"), exactly("7")] {
+    expect lossily(seven, :bool) == Value.bool(true)
+    expect lossily(seven, :null) is none
+  }
+
+  expect lossily(:text("0.10000000000000000001"), :float) == Value.float(0.1)
+  expect lossily(exactly("1e-400"), :float) == Value.float(0.0)
+  expect lossily(exactly("1e400"), each(Type.float, Type.int)) is none
+  expect lossily(:float(each(F64.nan(), F64.infinity())), each(Type.int, Type.decimal)) is none
+}

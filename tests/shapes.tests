@@ -1,10 +1,23 @@
-// Tries nested values and types against a slow model, which wraps and unwraps at every chance.
-// The model only asks the package about single values, which numbers.tests covers.
+// Tries nested values and types against two slow models. One wraps and unwraps at every chance, and
+// says what the best grade is. The other follows NOTES.md, and says which value comes out, even if
+// something is lost. They only ask the package about single values, which numbers.tests covers.
 
 import coerce { Grade, Kind, Segment, Type, Value }
 
 // A Value can't be generated, so these stand in. There are few leaves, so that they often fit.
-type Sample = null | yes | one | half | digit | padded | word | list(List<Sample>) | record(Fields)
+type Sample =
+  | null
+  | yes
+  | one
+  | half
+  | huge
+  | digit
+  | padded
+  | word
+  | list(List<Sample>)
+  | boxed(Sample)  // A list of one item.
+  | record(Fields)
+
 type Fields { a: List<Sample>, b: List<Sample> }
 
 fn Sample.value(self) -> Value {
@@ -13,16 +26,32 @@ fn Sample.value(self) -> Value {
     :yes => :bool(true)
     :one => :int(1)
     :half => :float(0.5)
+    :huge => :int((1 << 53) + 1)
     :digit => :text("1")
     :padded => :text("01")
     :word => :text("x")
     :list(items) => :list(items.map(item => item.value()))
+    :boxed(item) => :list([item.value()])
     :record(Fields { a, b }) => {
       var fields = Map<Text, Value>()
       if a.first() is some(field) { fields["a"] = field.value() }
       if b.first() is some(field) { fields["b"] = field.value() }
       :record(fields)
     }
+  }
+}
+
+// A generated Type seldom names a Sample's fields, so this stands in for one that does.
+type Shape = bool | int | float | list(Shape) | either(Shape, Shape) | record(Shape, Shape)
+
+fn Shape.target(self) -> Type {
+  match self {
+    :bool => :bool
+    :int => :int
+    :float => :float
+    :list(item) => :list(item.target())
+    :either(first, second) => :one_of([first.target(), second.target()])
+    :record(a, b) => Type.with_fields([("a", a.target()), ("b", b.target().or_null())])
   }
 }
 
@@ -62,6 +91,73 @@ fn can_convert(value: Value, target: Type, tolerance: Grade) -> Bool {
   }
 }
 
+type Lost = nothing | spelling | precision | fraction | quantity | items
+data Expected { value: Value, lost: Lost = :nothing }
+
+fn Expected.losing(take self, lost: Lost) -> Expected {
+  Expected { value: @value, lost: if Int(lost) > Int(@lost) { lost } else { @lost } }
+}
+
+// The first of those that lose least.
+fn least(options: [Expected?]) -> Expected? {
+  options.filter_map(option => option).min_by(option => Int(option.lost))
+}
+
+// What a conversion should give when any loss is allowed, or none if it should be refused.
+fn expected(value: Value, target: Type) -> Expected? {
+  if has_type(value, target) { return Expected { value } }
+  match (value, target) {
+    (_, :one_of(choices)) => least(choices.map(choice => expected(value, choice)))
+    (:list(items), :list(item_type)) => {
+      var core = copy items
+      while core is [:list(inner)] { core = copy inner }
+      least([expected_items(items, item_type), expected_items(core, item_type)])
+    }
+    (_, :list(item_type)) => expected_items([value], item_type)
+    (:list(items), _) => {
+      first = try expected(try items.first(), target)
+      first.losing(if items.size > 1 { :items } else { :nothing })
+    }
+    (:record(fields), :record(types)) => expected_fields(fields, types)
+    (:record(_), _) | (_, :record(_)) => none
+    else => expected_single(value, target)
+  }
+}
+
+fn expected_items(items: [Value], item_type: Type) -> Expected? {
+  parts = items.filter_map(item => expected(item, item_type))
+  if parts.size < items.size { return none }
+  Expected {
+    value: :list(parts.map(part => part.value)),
+    lost: parts.max_by(part => Int(part.lost))?.lost else :nothing,
+  }
+}
+
+fn expected_fields(fields: Map<Text, Value>, types: Map<Text, Type>) -> Expected? {
+  var results = copy fields, lost = Lost.nothing
+  for name, wanted in types {
+    if not fields.has(name) and has_type(:null, wanted) { continue }
+    part = (try expected(try fields.get(name), wanted)).losing(lost)
+    results[name] = part.value
+    lost = part.lost
+  }
+
+  Expected { value: :record(results), lost }
+}
+
+fn expected_single(value: Value, target: Type) -> Expected? {
+  outcome = coerce.convert(value, target, :lossy) catch _ { return none }
+  lost: Lost = match (outcome.grade(), target) {
+    (:exact, _) => :nothing
+    (:respelled, _) => :spelling
+    (:lossy, :int) => :fraction
+    (:lossy, :bool) => :quantity
+    (:lossy, _) => :precision
+  }
+
+  Expected { value: outcome.value, lost }
+}
+
 // Makes one listed step again, and checks that it has the grade that it has when it's made alone.
 fn replay(step: coerce.Step, place: [Segment], edit value: Value) {
   match place.first() {
@@ -84,14 +180,20 @@ fn replay(step: coerce.Step, place: [Segment], edit value: Value) {
 }
 
 fn check_rules(value: Value, target: Type) {
+  wanted = expected(value, target)
   for tolerance in Grade.all {
     is_lossless =
       can_convert(value, target, if tolerance is :lossy { :respelled } else { tolerance })
-    outcome = coerce.convert(value, target, tolerance) catch _ {
+    outcome = coerce.convert(value, target, tolerance) catch refusal {
       expect not is_lossless
+      expect (refusal.reason is :over_tolerance(_, _)) == (wanted is not none)
+      expect tolerance is not :lossy or wanted is none
       continue
     }
 
+    // Unlike `==`, the JSON also shows the order of the fields.
+    expect outcome.value == wanted?.value
+    expect coerce.to_json(outcome.value) == coerce.to_json(wanted?.value else Value.null)
     expect (outcome.grade() != :lossy) == is_lossless
     expect Int(outcome.grade()) <= Int(tolerance)
     expect has_type(outcome.value, target)
@@ -108,11 +210,15 @@ test "any value and any type follow the rules" (sample: Sample, target: Type) {
   check_rules(sample.value(), target)
 }
 
+test "any value and any type with its fields follow the rules" (sample: Sample, shape: Shape) {
+  check_rules(sample.value(), shape.target())
+}
+
 fn record_of(take field: Value) -> Value { Value.with_fields([("a", field)]) }
 
 // Values up to four lists deep, with one or two items at each level.
 fn small_values() -> List<Value> {
-  leaves = [Sample.null, :one, :half, :digit, :padded, :word].map(leaf => leaf.value())
+  leaves = [Sample.null, :one, :half, :huge, :digit, :padded, :word].map(leaf => leaf.value())
   var level = leaves + [Value.list([]), record_of(:text("1")), record_of(:list([:int(1), :int(0)]))]
   var values = copy level
   for _ in 0..4 {
@@ -143,5 +249,18 @@ test "every small value and small type follow the rules" {
   types = small_types()
   for value in small_values() {
     for target in types { check_rules(value, target) }
+  }
+}
+
+test "a list in a list follows the rules, whichever of its items have routes" {
+  set_time_limit(120s)
+  items = [`1`, `"01"`, `0.5`, `"x"`, `[]`, `[1,2]`, `[1,"x"]`, `[[1,"x"]]`, `[[0.5,1]]`]
+  types = small_types()
+  for first in items {
+    for second in items {
+      for source in ["[[{first},{second}]]", "[[[{first},{second}]]]"] {
+        for item_type in types { check_rules(coerce.from_json(source), :list(item_type)) }
+      }
+    }
   }
 }
