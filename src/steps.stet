@@ -2,6 +2,7 @@
 
 import ./conversions { Conversion }
 import ./grades { Grade }
+import ./losses { Loss }
 import ./places { Segment }
 import ./values { Value }
 
@@ -50,25 +51,26 @@ pub data Converted { value: Value, steps: List<Step> = [] }
 
 pub fn Converted.grade(self) -> Grade { worst_grade(@steps) }
 
+pub fn Converted.loss(self) -> Loss { worst_loss(@steps) }
+
 // The grade decides, and between two that are lossy, the smaller loss.
 pub fn Converted.is_better_than(self, other: Converted) -> Bool {
-  if @grade() != other.grade() { return @grade().is_within(other.grade()) }
-  Int(@worst_loss()) < Int(other.worst_loss())
+  @loss().is_less_than(other.loss())
 }
 
-// From the smallest to the largest.
-type Loss = nothing | precision | fraction | quantity | items
-
-fn Converted.worst_loss(self) -> Loss {
-  @steps.map(step => step.loss()).max_by(loss => Int(loss)) else :nothing
+pub fn worst_loss(steps: [Step]) -> Loss {
+  var worst = Loss.nothing
+  for step in steps { worst = losses.larger(worst, step.loss()) }
+  worst
 }
 
-fn Step.loss(self) -> Loss {
-  if @grade is not :lossy { return :nothing }
-  match @conversion {
-    :list_to_item => :items
-    :int_to_bool => :quantity
-    :float_to_int | :decimal_to_int => :fraction
-    else => :precision
-  }
+pub table loss_of(grade: Grade, conversion: Conversion) -> Loss {
+  :exact     | _                                => :nothing
+  :respelled | _                                => :spelling
+  :lossy     | :list_to_item                    => :items
+  :lossy     | :int_to_bool                     => :quantity
+  :lossy     | :float_to_int or :decimal_to_int => :fraction
+  :lossy     | _                                => :precision
 }
+
+internal fn Step.loss(self) -> Loss { loss_of(@grade, @conversion) }
