@@ -3,6 +3,7 @@
 // A list is unwrapped before its item is converted, and an item is wrapped after. So a step's place
 // is never longer than the type is deep, however deeply the input is nested.
 
+import ./forecasts
 import ./places { Segment }
 import ./refusals { Refusal }
 import ./routes
@@ -100,10 +101,29 @@ fn to_list(value: Value, item_type: Type) -> Converted fails Refusal {
   [:list(_)] = items else return each_item(items, item_type)
 
   // [[1, 2]] would lose its 2 on the way to a list of int, unless the outer list is taken off.
+  // Trying both ways is quickest, unless the same question would come up again inside each.
+  if forks_again(items) {
+    if forecasts.favors_unnesting(value, item_type) { return unnested(items, item_type, []) }
+    return each_item(items, item_type)
+  }
+
   nested = each_item(items, item_type) catch _ { return unnested(items, item_type, []) }
   if nested.grade() is :exact { return nested }
   flat = unnested(items, item_type, []) catch _ { return nested }
   if flat.is_better_than(nested) { flat } else { nested }
+}
+
+// Whether there's another list that only holds a list, inside what `unnested` would leave of this.
+fn forks_again(items: [Value]) -> Bool {
+  if items is [:list(inner)] { forks_again(inner) } else { items.any(holds_fork) }
+}
+
+fn holds_fork(value: Value) -> Bool {
+  match value {
+    :list(items) => items is [:list(_)] or items.any(holds_fork)
+    :record(fields) => fields.any((_, field) => holds_fork(field))
+    else => false
+  }
 }
 
 fn wrapped(take item: Converted) -> Converted {

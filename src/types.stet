@@ -1,6 +1,6 @@
 // The types that a caller can ask for.
 
-import ./values { Value }
+import ./values { Kind, Value }
 
 pub type Type =
   | anything
@@ -18,6 +18,19 @@ pub fn Type.with_fields(take fields: List<(Text, Type)>) -> Type { :record(Map.o
 
 // As a field's type, this also lets the field be missing.
 pub fn Type.or_null(take self) -> Type { :one_of([self, :null]) }
+
+// The kind of value that this asks for, if that's a single value.
+internal fn Type.single_kind(self) -> Kind? {
+  match self {
+    :null => :null
+    :bool => :bool
+    :int => :int
+    :float => :float
+    :decimal => :decimal
+    :text => :text
+    :anything | :list(_) | :record(_) | :one_of(_) => none
+  }
+}
 
 pub fn Type.allows_null(self) -> Bool {
   claim result == has_type(:null, self)

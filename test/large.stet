@@ -1,7 +1,7 @@
 // Converts large, long and deep inputs, which would never finish if any work were quadratic in
 // their size or exponential in their depth.
 
-import coerce { Type, Value }
+import coerce { Grade, Type, Value }
 import json
 
 fn check<E>(what: Str, is_right: fn() -> Bool fails E) fails E {
@@ -13,6 +13,44 @@ fn check<E>(what: Str, is_right: fn() -> Bool fails E) fails E {
 fn reverses(value: Value, target: Type, step_count: Int) -> Bool {
   outcome = coerce.convert(value, target, :exact)
   outcome.steps.size == step_count and outcome.reverse() == value
+}
+
+// Repeats a level around a text and an int that may be null. Each has a list that only holds a
+// list, where a list belongs, so there are two ways to convert it. `level` is JSON, with `_` for
+// what it goes around.
+fn forks(level: Str, core: Str, around: fn(Type) -> Type) -> (Value, Type) {
+  var source = "\"{core}\"", target = Type.int.or_null()
+  for _ in 0..100 {
+    source = level.replace("_", source)
+    target = around(target)
+  }
+
+  (coerce.from_json(source, json.Options { max_depth: 1_000 }), target)
+}
+
+fn grade_of(request: (Value, Type)) -> Grade? {
+  (value, target) = request
+  outcome = coerce.convert(value, target, :lossy) catch _ { return none }
+  outcome.grade()
+}
+
+fn list_in_field(item: Type) -> Type { Type.with_fields([("a", :list(item))]) }
+
+fn check_forks() {
+  plain = forks(`{"a":[[_]]}`, "01", list_in_field)
+  check("100 forks", () => grade_of(plain) == :respelled)
+
+  unnested = forks(`{"a":[[_,null]]}`, "01", item => list_in_field(item).or_null())
+  check("100 forks that are taken off", () => grade_of(unnested) == :respelled)
+
+  kept = forks(`{"a":[[_,"x"]]}`, "01", item => list_in_field(item).or_null())
+  check("100 forks that are kept", () => grade_of(kept) == :lossy)
+
+  refused = forks(`{"a":[[_,null]]}`, "x", item => list_in_field(item).or_null())
+  check("100 forks with no route", () => grade_of(refused) is none)
+
+  lists = forks(`[[_,1]]`, "01", item => :list(:list(item)))
+  check("100 forks with no records", () => grade_of(lists) == :respelled)
 }
 
 fn main() {
@@ -33,4 +71,5 @@ fn main() {
   })
 
   check("10,000 levels", () => reverses(deep, :list(:list(:list(:bool))), 109_997))
+  check_forks()
 }

@@ -264,3 +264,28 @@ test "a list in a list follows the rules, whichever of its items have routes" {
     }
   }
 }
+
+// These are the values for which the package goes by a forecast, and doesn't try both ways.
+test "a list in a list follows the rules, if it holds another" (
+  first: Sample,
+  rest: List<Sample>,
+  shape: Shape,
+) {
+  inner = Sample.boxed(:list([first] + rest))
+  for held in [inner, :record(Fields { a: [inner], b: rest })] {
+    for items in [copy [held][..], [held] + rest, rest + [held]] {
+      check_rules(Sample.boxed(:list(items)).value(), :list(shape.target()))
+    }
+  }
+}
+
+test "a record in a list in a list follows the rules" {
+  fields = [`{}`, `{"a":[[1,2]]}`, `{"a":[["01","x"]],"b":0.5}`, `{"a":[[0.5]],"b":[[1]]}`, `1`]
+  record = Shape.record(each(Shape.int, :list(:int), :list(:list(:bool))), each(Shape.int, :float))
+  target = each(record, :list(record), :either(record, :list(record)), :either(:int, record))
+  for first in fields {
+    for second in fields {
+      check_rules(coerce.from_json("[[{first},{second}]]"), :list(target.target()))
+    }
+  }
+}
