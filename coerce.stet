@@ -12,6 +12,7 @@ import ./src/conversions
 import ./src/grades
 import ./src/json_text
 import ./src/places
+import ./src/reach { most_lost, reaches }
 import ./src/refusals
 import ./src/routes
 import ./src/search
@@ -47,6 +48,15 @@ pub fn convert(value: Value, target: Type, tolerance: Grade) -> Outcome fails Re
   claim if succeeds and result.steps.is_empty() { identical(result.value, value) }
   claim if succeeds and value is :text(_) and target is :int {
     every step in result.steps { not routes.involves_float(step.conversion) }
+  }
+
+  // It's accepted just when some way of converting it is within the tolerance, and then no way has
+  // a better grade than the one that's taken.
+  claim succeeds == reaches(value, target, most_lost(tolerance))
+  claim if succeeds {
+    every grade: Grade {
+      if reaches(value, target, most_lost(grade)) { result.grade().is_within(grade) }
+    }
   }
 
   found = search.best(value, target)

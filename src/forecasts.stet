@@ -5,6 +5,7 @@
 // the lists inside it at once, so it visits each part of the value once for each part of the type.
 
 import ./losses { Loss }
+import ./reach { all_reach, innermost, is_least, reaches }
 import ./routes
 import ./types { Type }
 import ./values { Value }
@@ -13,22 +14,89 @@ import ./values { Value }
 // to that same type.
 type Forecast { loss: Loss, items: List<Forecast> = [] }
 
-// Whether a list of `item_type` is better reached by taking off the outer lists of this one.
+spec fn Forecast.is_right(self, value: Value, target: Type) -> Bool {
+  is_least(@loss, value, target)
+    and if value is :list(items) {
+      @items.size == items.size
+        and every at in 0..items.size { @items[at].is_right(items[at], target) }
+    } else {
+      @items.is_empty()
+    }
+}
+
+// Whether a list that only holds a list should have its outer lists taken off, on its way to a list
+// of `item_type`. It should if that loses less, or if there's no route with them on.
 pub fn favors_unnesting(list: Value, item_type: Type) -> Bool {
+  // The way that it favors is as good as any.
+  claim if list is :list(items) {
+    every limit: Loss {
+      if reaches(list, :list(item_type), limit) {
+        all_reach(if result { innermost(items) } else { items }, item_type, limit)
+      }
+    }
+  }
+
+  claim if list is :list(items) and all_reach(items, item_type, :nothing) { not result }
+
   as_items = forecast(list, item_type)
-  (_, unnested) = as_lists(list, as_items)
   nested = worst(as_items.items)
-  nested is :everything or unnested.is_less_than(nested)
+  least = as_lists(list, item_type, as_items).loss
+  proof if list is :list(items) {
+    if reaches(list, :list(item_type), :everything) {
+      reach.wider_limit_reaches(list, :list(item_type), :everything, :items)
+    }
+
+    prove if nested is not :everything { all_reach(items, item_type, :everything) } by {
+      prove every item in items { reaches(item, item_type, :everything) } by {
+        reach.wider_limit_reaches(item, item_type, nested, :everything)
+      }
+    }
+
+    prove every limit: Loss {
+      limit is :everything or nested.is_within(limit) == all_reach(items, item_type, limit)
+    }
+
+    prove every limit: Loss {
+      if least.is_within(limit) and least.is_less_than(nested) {
+        all_reach(innermost(items), item_type, limit)
+      }
+    } by {
+      reach.none_or_all(items, item_type, least)
+      prove every item in innermost(items) { reaches(item, item_type, limit) } by {
+        reach.wider_limit_reaches(item, item_type, least, limit)
+      }
+    }
+
+    prove every limit: Loss {
+      if reaches(list, :list(item_type), limit) {
+        all_reach(items, item_type, limit) or all_reach(innermost(items), item_type, limit)
+      }
+    } by {
+      reach.none_or_all(items, item_type, limit)
+    }
+  }
+
+  nested is :everything or least.is_less_than(nested)
 }
 
 // allow(deep-input): it only goes as deep as the value and the type that the caller has built.
 fn forecast(value: Value, target: Type) -> Forecast {
+  claim result.is_right(value, target)
+
   match target {
     :anything => uniform(value, :nothing)
-    :list(item_type) => as_lists(value, forecast(value, item_type)).0
+    :list(item_type) => as_lists(value, item_type, forecast(value, item_type))
     :one_of(choices) => {
       var least = uniform(value, :everything)
-      for choice in choices { least = better_of(least, forecast(value, choice)) }
+      for at, choice in choices {
+        invariant least.is_right(value, :one_of(choices[..at]))
+
+        next = forecast(value, choice)
+        both = better_of(least, next)
+        proof one_more_choice(both, least, next, value, choices, at)
+        least = both
+      }
+
       least
     }
     else => by_first_items(value, target)
@@ -36,32 +104,68 @@ fn forecast(value: Value, target: Type) -> Forecast {
 }
 
 fn uniform(value: Value, loss: Loss) -> Forecast {
+  claim if loss is :nothing { result.is_right(value, :anything) }
+  claim if loss is :everything { result.is_right(value, :one_of([])) }
+
   :list(items) = value else return Forecast { loss }
-  Forecast { loss, items: items.map(item => uniform(item, loss)) }
+  var parts = List<Forecast>()
+  for item in items { parts.push(uniform(item, loss)) }
+  Forecast { loss, items: parts }
 }
 
 fn better_of(a: Forecast, b: Forecast) -> Forecast {
+  claim result.is_better_of(a, b)
+
   var items = List<Forecast>()
   for index, item in a.items { items.push(better_of(item, b.items[index])) }
   Forecast { loss: losses.smaller(a.loss, b.loss), items }
 }
 
-// Turns the forecast for a type into the one for a list of that type. The second result is what
-// would be lost if the value's outer lists were taken off.
-fn as_lists(value: Value, as_items: Forecast) -> (Forecast, Loss) {
-  :list(items) = value else return (Forecast { loss: as_items.loss }, as_items.loss)
-  nested = worst(as_items.items)
-  if items is [:list(_)] {
-    (inner, unnested) = as_lists(items[0], as_items.items[0])
-    return (Forecast { loss: losses.smaller(nested, unnested), items: [inner] }, unnested)
-  }
+spec fn Forecast.is_better_of(self, a: Forecast, b: Forecast) -> Bool {
+  @loss == losses.smaller(a.loss, b.loss)
+    and @items.size == a.items.size <= b.items.size
+    and every at in 0..@items.size { @items[at].is_better_of(a.items[at], b.items[at]) }
+}
 
+proof fn one_more_choice(
+  both: Forecast,
+  earlier: Forecast,
+  next: Forecast,
+  value: Value,
+  choices: List<Type>,
+  at: Int,
+) {
+  require 0 <= at < choices.size, both.is_better_of(earlier, next)
+  require earlier.is_right(value, :one_of(choices[..at])), next.is_right(value, choices[at])
+  claim both.is_right(value, :one_of(choices[..at + 1]))
+
+  if value is :list(items) {
+    prove every i in 0..items.size {
+      both.items[i].is_right(items[i], :one_of(choices[..at + 1]))
+    } by {
+      one_more_choice(both.items[i], earlier.items[i], next.items[i], items[i], choices, at)
+    }
+  }
+}
+
+// Turns the forecast for `item_type` into the one for a list of that type.
+fn as_lists(value: Value, item_type: Type, as_items: Forecast) -> Forecast {
+  proved require as_items.is_right(value, item_type)
+  claim result.is_right(value, :list(item_type))
+
+  :list(items) = value else return Forecast { loss: as_items.loss }
   var parts = List<Forecast>()
-  for index, item in items { parts.push(as_lists(item, as_items.items[index]).0) }
-  (Forecast { loss: nested, items: parts }, nested)
+  for index, item in items { parts.push(as_lists(item, item_type, as_items.items[index])) }
+
+  nested = worst(as_items.items)
+  loss = if items is [:list(_)] { losses.smaller(nested, parts[0].loss) } else { nested }
+  Forecast { loss, items: parts }
 }
 
 fn worst(forecasts: [Forecast]) -> Loss {
+  claim every part in forecasts { part.loss.is_within(result) }
+  claim result is :nothing or any part in forecasts { part.loss == result }
+
   var loss = Loss.nothing
   for part in forecasts { loss = losses.larger(loss, part.loss) }
   loss
@@ -69,6 +173,9 @@ fn worst(forecasts: [Forecast]) -> Loss {
 
 // The forecast for a record's type or a single value's, which a list reaches by its first item.
 fn by_first_items(value: Value, target: Type) -> Forecast {
+  proved require target is not :anything | :list(_) | :one_of(_)
+  claim result.is_right(value, target)
+
   :list(items) = value else return Forecast { loss: direct_loss(value, target) }
   var parts = List<Forecast>()
   for item in items { parts.push(by_first_items(item, target)) }
@@ -78,6 +185,9 @@ fn by_first_items(value: Value, target: Type) -> Forecast {
 }
 
 fn direct_loss(value: Value, target: Type) -> Loss {
+  proved require value is not :list(_), target is not :anything | :list(_) | :one_of(_)
+  claim is_least(result, value, target)
+
   if target.single_kind() is some(kind) {
     return routes.best_route(value, kind)?.loss() else Loss.everything
   }
@@ -85,6 +195,18 @@ fn direct_loss(value: Value, target: Type) -> Loss {
   (:record(fields), :record(field_types)) = (value, target) else return :everything
   var loss = Loss.nothing
   for name, field_type in field_types {
+    invariant every limit: Loss {
+      limit is :everything
+        or loss.is_within(limit) == every done, wanted in field_types {
+          _rest.has(done)
+            or if fields.get(done) is some(field) {
+              reaches(field, wanted, limit)
+            } else {
+              types.has_type(:null, wanted)
+            }
+        }
+    }
+
     if fields.get(name) is some(field) {
       loss = losses.larger(loss, forecast(field, field_type).loss)
     } else if not field_type.allows_null() {

@@ -12,6 +12,8 @@ pub type Loss =
 
 pub fn Loss.is_less_than(self, other: Loss) -> Bool { Int(self) < Int(other) }
 
+pub spec fn Loss.is_within(self, limit: Loss) -> Bool { Int(self) <= Int(limit) }
+
 pub fn larger(a: Loss, b: Loss) -> Loss {
   if a.is_less_than(b) { b } else { a }
 }

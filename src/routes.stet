@@ -17,6 +17,8 @@ const all_routes: List<Route> = find_routes()
 const routes_arrive: Bool =
   all_routes.all(route => route.conversions.last()?.target == route.target)
 
+const routes_are_single: Bool = all_routes.all(route => route.source is not :list | :record)
+
 const routes_avoid_floats: Bool = all_routes.all(route => {
   route.source is :float or route.target is :float or not route.conversions.any(involves_float)
 })
@@ -86,6 +88,8 @@ pub fn best_route(value: Value, target: Kind) -> Converted? {
   claim if result is some(found) and found.steps.is_empty() { value.kind() == target }
   claim if value.kind() == target { identical(result, some(Converted { value })) }
 
+  claim if value is :list(_) | :record(_) and value.kind() != target { result is none }
+
   // No route in the table has a better grade for this value.
   claim every route in all_routes {
     if route.source == value.kind()
@@ -100,7 +104,7 @@ pub fn best_route(value: Value, target: Kind) -> Converted? {
     every step in found.steps { not involves_float(step.conversion) }
   }
 
-  prove routes_arrive and routes_avoid_floats
+  prove routes_arrive and routes_are_single and routes_avoid_floats
   source = value.kind()
   if source == target { return Converted { value } }
 

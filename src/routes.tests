@@ -40,3 +40,28 @@ test "a word for a flag isn't a number, and null isn't anything" {
   expect route_of(:text("no"), each(Kind.int, Kind.float, Kind.decimal)) == "no route"
   expect route_of(:null, each(Kind.bool, Kind.int, Kind.text)) == "no route"
 }
+
+// The kinds of a route, as in "text int bool".
+fn Route.path(self) -> Text {
+  kinds = @conversions.map(conversion => conversion.target?.name else "item")
+  "{@source.name} {kinds.join(" ")}"
+}
+
+// The proofs take the list of routes as given, so here it is in full.
+test "the routes are the table's rows, and their chains through an int or a decimal" {
+  rows = Conversion.all.filter(row => row.source is not none and row.target is not none)
+  expect all_routes.count(route => route.conversions.size == 1) == rows.size
+  expect rows.all(row => all_routes.any(route => route.conversions == [row]))
+
+  chains = all_routes.filter(route => route.conversions.size > 1).map(route => route.path())
+  expect chains.sorted().join(", ")
+    == [
+      "bool int decimal, bool int decimal float, bool int decimal text, bool int float",
+      "bool int text, decimal int bool, decimal int float, decimal int text, float decimal int",
+      "float decimal int bool, float decimal int text, float decimal text, float int bool",
+      "float int decimal, float int decimal text, float int text, int decimal float",
+      "int decimal text, text decimal float, text decimal int, text decimal int bool",
+      "text decimal int float, text int bool, text int decimal, text int decimal float",
+      "text int float",
+    ].join(", ")
+}

@@ -4,10 +4,12 @@
 // is never longer than the type is deep, however deeply the input is nested.
 
 import ./forecasts
+import ./losses { Loss }
 import ./places { Segment }
+import ./reach { all_reach, innermost, reaches }
 import ./refusals { Refusal }
 import ./routes
-import ./steps { Converted, Step }
+import ./steps { Converted, Step, loses_at_most }
 import ./types { Type, has_type }
 import ./values { Value }
 
@@ -19,6 +21,10 @@ pub fn best(value: Value, target: Type) -> Converted fails Refusal {
   claim if succeeds and result.steps.is_empty() { identical(result.value, value) }
   claim if succeeds and value is :text(_) and target is :int {
     every step in result.steps { not routes.involves_float(step.conversion) }
+  }
+
+  claim every limit: Loss {
+    (succeeds and loses_at_most(result.steps, limit)) == (reaches(value, target, limit))
   }
 
   found = match target {
@@ -53,8 +59,18 @@ fn best_choice(value: Value, choices: [Type], target: Type) -> Converted fails R
 
   claim if succeeds and result.steps.is_empty() { identical(result.value, value) }
 
+  claim every limit: Loss {
+    (succeeds and loses_at_most(result.steps, limit))
+      == (any choice in choices { reaches(value, choice, limit) })
+  }
+
   var chosen: Converted? = none, closest: Refusal? = none
-  for choice in choices {
+  for at, choice in choices {
+    invariant every limit: Loss {
+      (chosen is some(earlier) and loses_at_most(earlier.steps, limit))
+        == any tried in choices[..at] { reaches(value, tried, limit) }
+    }
+
     found = best(value, choice) catch refusal {
       // The choice that got furthest into the value says the most about what's wrong with it.
       if refusal.place.size > (closest?.place.size else 0) { closest = refusal }
@@ -71,8 +87,16 @@ fn best_choice(value: Value, choices: [Type], target: Type) -> Converted fails R
 
 // `made` has the steps that took off the lists around this one.
 fn from_first_item(items: [Value], target: Type, take made: List<Step>) -> Converted fails Refusal {
+  proved require not items.is_empty(), target is not :anything | :list(_) | :one_of(_)
   claim if succeeds { has_type(result.value, target) }
   claim if succeeds { not result.steps.is_empty() }
+
+  claim every limit: Loss {
+    (succeeds and loses_at_most(result.steps, limit))
+      == (loses_at_most(old made, limit)
+        and (items.size == 1 or Loss.items.is_within(limit))
+        and reaches(items[0], target, limit))
+  }
 
   made.push(Step {
     conversion: :list_to_item,
@@ -97,8 +121,21 @@ fn to_list(value: Value, item_type: Type) -> Converted fails Refusal {
   claim if has_type(value, :list(item_type)) { succeeds and result.steps.is_empty() }
   claim if succeeds and result.steps.is_empty() { identical(result.value, value) }
 
+  claim every limit: Loss {
+    (succeeds and loses_at_most(result.steps, limit)) == (reaches(value, :list(item_type), limit))
+  }
+
   :list(items) = value else return wrapped(best(value, item_type))
   [:list(_)] = items else return each_item(items, item_type)
+
+  prove every limit: Loss {
+    reaches(value, :list(item_type), limit)
+      == (all_reach(items, item_type, limit) or all_reach(innermost(items), item_type, limit))
+  } by {
+    reach.none_or_all(items, item_type, limit)
+  }
+
+  proof if has_type(items[0], item_type) { reach.own_type_is_reached(items[0], item_type) }
 
   // [[1, 2]] would lose its 2 on the way to a list of int, unless the outer list is taken off.
   // Trying both ways is quickest, unless the same question would come up again inside each.
@@ -139,6 +176,11 @@ fn unnested(items: [Value], item_type: Type, take made: List<Step>) -> Converted
     not result.steps.is_empty()
   }
 
+  claim every limit: Loss {
+    (succeeds and loses_at_most(result.steps, limit))
+      == (loses_at_most(old made, limit) and all_reach(innermost(items), item_type, limit))
+  }
+
   [:list(inner)] = items else return preceded_by(made, each_item(items, item_type))
   made.push(Step { conversion: :list_to_item, grade: :exact })
   unnested(inner, item_type, made)
@@ -152,6 +194,10 @@ fn each_item(items: [Value], item_type: Type) -> Converted fails Refusal {
 
   claim if succeeds and result.steps.is_empty() {
     result.value is :list(kept) and identical(kept, items)
+  }
+
+  claim every limit: Loss {
+    (succeeds and loses_at_most(result.steps, limit)) == (all_reach(items, item_type, limit))
   }
 
   var results = List<Value>(), made = List<Step>()
@@ -175,6 +221,14 @@ fn to_record(value: Value, field_types: Map<Text, Type>) -> Converted? fails Ref
     identical(found.value, value)
   }
 
+  claim every limit: Loss {
+    value is :list(_)
+      or (succeeds and result is some(found) and loses_at_most(found.steps, limit))
+        == reaches(value, :record(field_types), limit)
+  }
+
+  claim if value is not :record(_) { succeeds and result is none }
+
   :record(fields) = value else return none
   for name, field_type in field_types {
     if not fields.has(name) and not field_type.allows_null() {
@@ -192,6 +246,12 @@ fn to_record(value: Value, field_types: Map<Text, Type>) -> Converted? fails Ref
     invariant every done, _ in fields { results.has(done) == not _rest.has(done) }
     invariant every done, converted in results {
       fields.has(done) and if field_types.get(done) is some(wanted) { has_type(converted, wanted) }
+    }
+
+    invariant every limit: Loss {
+      loses_at_most(made, limit) == every done, wanted in field_types {
+        _rest.has(done) or if fields.get(done) is some(part) { reaches(part, wanted, limit) }
+      }
     }
 
     field_type = field_types.get(name) else {
@@ -213,6 +273,10 @@ fn best_at(segment: Segment, part: Value, target: Type) -> Converted fails Refus
   claim if succeeds { has_type(result.value, target) }
   claim if has_type(part, target) { succeeds and result.steps.is_empty() }
   claim if succeeds and result.steps.is_empty() { identical(result.value, part) }
+
+  claim every limit: Loss {
+    (succeeds and loses_at_most(result.steps, limit)) == (reaches(part, target, limit))
+  }
 
   var converted = best(part, target) catch refusal {
     fail Refusal { place: [segment] + refusal.place, reason: refusal.reason }

@@ -58,7 +58,14 @@ pub fn Converted.is_better_than(self, other: Converted) -> Bool {
   @loss().is_less_than(other.loss())
 }
 
+pub spec fn loses_at_most(steps: [Step], limit: Loss) -> Bool {
+  every step in steps { step.loss().is_within(limit) }
+}
+
 pub fn worst_loss(steps: [Step]) -> Loss {
+  claim result is not :everything
+  claim every limit: Loss { result.is_within(limit) == loses_at_most(steps, limit) }
+
   var worst = Loss.nothing
   for step in steps { worst = losses.larger(worst, step.loss()) }
   worst

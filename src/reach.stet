@@ -1,0 +1,177 @@
+// Rule 4 in a proof's terms: which types a value can reach, and at what loss.
+
+import ./grades { Grade }
+import ./losses { Loss }
+import ./routes
+import ./steps { loses_at_most }
+import ./types { Type, has_type }
+import ./values { Kind, Value }
+
+// Whether there's some way to convert the value that loses no more than `limit`. It tries every
+// choice of type, and takes off any number of outer lists.
+pub spec fn reaches(value: Value, target: Type, limit: Loss) -> Bool {
+  match target {
+    :anything => true
+    :one_of(choices) => any choice in choices { reaches(value, choice, limit) }
+    :list(item_type) => if value is :list(items) {
+      (every item in items { reaches(item, item_type, limit) })
+        or (items is [:list(_)] and reaches(items[0], target, limit))
+    } else {
+      reaches(value, item_type, limit)
+    }
+    _ if value is :list(items) => items.size > 0
+      and (items.size == 1 or Loss.items.is_within(limit))
+      and reaches(items[0], target, limit)
+    :record(field_types) => value is :record(fields) and every name, field_type in field_types {
+      if fields.get(name) is some(field) {
+        reaches(field, field_type, limit)
+      } else {
+        has_type(:null, field_type)
+      }
+    }
+    else => target.single_kind() is some(kind) and has_route(value, kind, limit)
+  }
+}
+
+// For a single value, this goes by `best_route`, which claims to be as good as any in the table.
+pub spec fn has_route(value: Value, kind: Kind, limit: Loss) -> Bool {
+  opaque
+  value.kind() == kind
+    or (routes.best_route(value, kind) is some(found) and loses_at_most(found.steps, limit))
+}
+
+// The largest loss that a tolerance allows.
+pub spec fn most_lost(tolerance: Grade) -> Loss {
+  match tolerance {
+    :exact => :nothing
+    :respelled => :spelling
+    :lossy => :items
+  }
+}
+
+// Whether this is just what the best way loses, or else `everything` and there's no way.
+pub spec fn is_least(loss: Loss, value: Value, target: Type) -> Bool {
+  every limit: Loss {
+    limit is :everything or loss.is_within(limit) == reaches(value, target, limit)
+  }
+}
+
+pub spec fn all_reach(items: [Value], target: Type, limit: Loss) -> Bool {
+  every item in items { reaches(item, target, limit) }
+}
+
+// The items that are left once every outer list that only holds another list is taken off.
+pub spec fn innermost(items: [Value]) -> [Value] {
+  if items is [:list(inner)] { innermost(inner) } else { items }
+}
+
+pub proof fn wider_limit_reaches(value: Value, target: Type, limit: Loss, wider: Loss) {
+  require limit.is_within(wider) or wider is :items, reaches(value, target, limit)
+  claim reaches(value, target, wider)
+
+  if value is :record(fields) and target is :record(field_types) {
+    prove every name, field_type in field_types {
+      if fields.get(name) is some(field) { reaches(field, field_type, wider) }
+    } by {
+      if fields.get(name) is some(field) { wider_limit_reaches(field, field_type, limit, wider) }
+    }
+  }
+
+  if target is :one_of(choices) {
+    prove every choice in choices {
+      if reaches(value, choice, limit) { reaches(value, choice, wider) }
+    } by {
+      wider_limit_reaches(value, choice, limit, wider)
+    }
+  } else if value is :list(items) {
+    if items.size > 0 and reaches(items[0], target, limit) {
+      wider_limit_reaches(items[0], target, limit, wider)
+    }
+
+    if target is :list(item_type) and all_reach(items, item_type, limit) {
+      prove every item in items { reaches(item, item_type, wider) } by {
+        wider_limit_reaches(item, item_type, limit, wider)
+      }
+    }
+  } else if target is :list(item_type) {
+    wider_limit_reaches(value, item_type, limit, wider)
+  }
+}
+
+pub proof fn own_type_is_reached(value: Value, target: Type) {
+  require has_type(value, target)
+  claim reaches(value, target, :nothing)
+
+  if value is :record(fields) and target is :record(field_types) {
+    prove every name, field_type in field_types {
+      if fields.get(name) is some(field) { reaches(field, field_type, :nothing) }
+    } by {
+      if fields.get(name) is some(field) { own_type_is_reached(field, field_type) }
+    }
+  } else if value is :list(items) and target is :list(item_type) {
+    prove every item in items { reaches(item, item_type, :nothing) } by {
+      own_type_is_reached(item, item_type)
+    }
+  } else if target is :one_of(choices) {
+    prove every choice in choices {
+      if has_type(value, choice) { reaches(value, choice, :nothing) }
+    } by {
+      own_type_is_reached(value, choice)
+    }
+  } else if target.single_kind() is some(kind) {
+    prove has_route(value, kind, :nothing) by { unfold has_route(value, kind, :nothing) }
+  }
+}
+
+// A list of one item reaches whatever that item does, so unwrapping it sooner never helps.
+pub proof fn list_of_one_reaches(list: Value, item: Value, target: Type, limit: Loss) {
+  require list is :list([only]) and identical(only, item), reaches(item, target, limit)
+  claim reaches(list, target, limit)
+}
+
+// Taking off some of the outer lists is never better than taking off none or all of them.
+pub proof fn none_or_all(items: List<Value>, item_type: Type, limit: Loss) {
+  claim reaches(:list(items), :list(item_type), limit)
+    == (all_reach(items, item_type, limit) or all_reach(innermost(items), item_type, limit))
+
+  if items is [:list(inner)] {
+    none_or_all(inner, item_type, limit)
+    if inner is [only] and reaches(only, item_type, limit) {
+      list_of_one_reaches(items[0], only, item_type, limit)
+    }
+  }
+}
+
+// Without loss, a list can also be wrapped whole. That reaches nothing new, since each of its items
+// can be wrapped instead.
+pub proof fn wrapping_whole_adds_nothing(value: Value, item_type: Type, limit: Loss) {
+  require limit.is_within(:spelling), reaches(value, item_type, limit)
+  claim reaches(value, :list(item_type), limit)
+
+  if value is :list(items) {
+    if item_type is :one_of(choices) {
+      prove every choice in choices {
+        if reaches(value, choice, limit) { reaches(value, :list(item_type), limit) }
+      } by {
+        wrapping_whole_adds_nothing(value, choice, limit)
+        more_choices_reach(value, choice, choices, limit)
+      }
+    } else if item_type is :list(inner_type) {
+      if all_reach(items, inner_type, limit) {
+        prove every item in items { reaches(item, item_type, limit) } by {
+          wrapping_whole_adds_nothing(item, inner_type, limit)
+        }
+      }
+    }
+  }
+}
+
+proof fn more_choices_reach(value: Value, choice: Type, choices: List<Type>, limit: Loss) {
+  require any listed in choices { identical(listed, choice) }
+  require reaches(value, :list(choice), limit)
+  claim reaches(value, :list(:one_of(choices)), limit)
+
+  if value is :list([only]) and reaches(only, :list(choice), limit) {
+    more_choices_reach(only, choice, choices, limit)
+  }
+}
