@@ -14,6 +14,7 @@ import ./src/json_text
 import ./src/places
 import ./src/reach { most_lost, reaches }
 import ./src/refusals
+import ./src/replay
 import ./src/routes
 import ./src/search
 import ./src/steps as step_list
@@ -49,6 +50,10 @@ pub fn convert(value: Value, target: Type, tolerance: Grade) -> Outcome fails Re
   claim if succeeds and value is :text(_) and target is :int {
     every step in result.steps { not routes.involves_float(step.conversion) }
   }
+
+  // Making the listed steps in order, each at its place, turns the value into the result. Each has
+  // the grade that it deserves there.
+  claim if succeeds { replay.leads(value, result.steps, result.value) }
 
   // It's accepted just when some way of converting it is within the tolerance, and then no way has
   // a better grade than the one that's taken.

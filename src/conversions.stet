@@ -57,6 +57,15 @@ pub fn Conversion.apply(self, take value: Value) -> Value? {
   }
 }
 
+// What `apply` gives, for proofs. They'd otherwise have to allow for a list that can't be built.
+pub spec fn made_of(conversion: Conversion, value: Value) -> Value? {
+  match (conversion, value) {
+    (:item_to_list, _) => Value.list([value])
+    (:list_to_item, :list(items)) => items.first()
+    else => conversion.apply(value)
+  }
+}
+
 pub fn is_null_word(text: Str) -> Bool { text.trim().lower_ascii() is "" | "null" }
 
 // "1" and "0" aren't here, since they reach a flag by way of an int.

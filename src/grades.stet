@@ -1,7 +1,7 @@
 // Grades a conversion by what it does to the actual value, and not by its types.
 
 import decimal { Unbounded }
-import ./conversions { Conversion }
+import ./conversions { Conversion, made_of }
 import ./numbers
 import ./values { Value }
 
@@ -17,10 +17,19 @@ pub fn Grade.is_within(self, tolerance: Grade) -> Bool {
   Int(self) <= Int(tolerance)
 }
 
+// The grade that any conversion should have, if it gave `after` for `before`.
+pub spec fn deserved(conversion: Conversion, before: Value, after: Value) -> Grade {
+  if conversion.inverse is some(inverse) and identical(made_of(inverse, after), some(before)) {
+    return :exact
+  }
+
+  if meaning(before) is some(meant) and meaning(after) == meant { :respelled } else { :lossy }
+}
+
 // Grades a conversion of a single value, which gave `after` for `before`.
 pub fn judge(conversion: Conversion, before: Value, after: Value) -> Grade {
-  claim if result is :exact and before is not :list(_) | :record(_) {
-    conversion.inverse is some(inverse) and identical(inverse.apply(after), some(before))
+  claim if before is not :list(_) | :record(_) and conversion is not :item_to_list | :list_to_item {
+    result == deserved(conversion, before, after)
   }
 
   if conversion.inverse is some(inverse)

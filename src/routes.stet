@@ -2,6 +2,7 @@
 
 import ./conversions { Conversion }
 import ./grades
+import ./replay { leads }
 import ./steps { Converted, Step }
 import ./values { Kind, Value }
 
@@ -17,11 +18,15 @@ const all_routes: List<Route> = find_routes()
 const routes_arrive: Bool =
   all_routes.all(route => route.conversions.last()?.target == route.target)
 
-const routes_are_single: Bool = all_routes.all(route => route.source is not :list | :record)
+const routes_are_single: Bool = all_routes.all(route => {
+  route.source is not :list | :record and route.conversions.all(is_single)
+})
 
 const routes_avoid_floats: Bool = all_routes.all(route => {
   route.source is :float or route.target is :float or not route.conversions.any(involves_float)
 })
+
+fn is_single(conversion: Conversion) -> Bool { conversion is not :item_to_list | :list_to_item }
 
 pub fn involves_float(conversion: Conversion) -> Bool {
   conversion.source == :float or conversion.target == :float
@@ -65,8 +70,14 @@ fn Route.follow(self, value: Value) -> Converted? {
     found.value.kind() == kind
   }
 
+  claim if result is some(found) and @conversions.all(is_single) {
+    leads(value, found.steps, found.value)
+  }
+
   var converted = Converted { value }
   for conversion in @conversions {
+    invariant if @conversions.all(is_single) { leads(value, converted.steps, converted.value) }
+
     // Only the last step may lose something. Otherwise 0.5 would become 0, and from there false.
     if converted.grade() is :lossy { return none }
 
@@ -85,7 +96,7 @@ fn Route.follow(self, value: Value) -> Converted? {
 // Takes the route that has the best grade for this value, and of those the shortest.
 pub fn best_route(value: Value, target: Kind) -> Converted? {
   claim if result is some(found) { found.value.kind() == target }
-  claim if result is some(found) and found.steps.is_empty() { value.kind() == target }
+  claim if result is some(found) { leads(value, found.steps, found.value) }
   claim if value.kind() == target { identical(result, some(Converted { value })) }
 
   claim if value is :list(_) | :record(_) and value.kind() != target { result is none }

@@ -8,6 +8,7 @@ import ./losses { Loss }
 import ./places { Segment }
 import ./reach { all_reach, innermost, reaches }
 import ./refusals { Refusal }
+import ./replay { leads, part_of, with_part }
 import ./routes
 import ./steps { Converted, Step, loses_at_most }
 import ./types { Type, has_type }
@@ -18,13 +19,13 @@ pub fn best(value: Value, target: Type) -> Converted fails Refusal {
   claim terminates
   claim if succeeds { has_type(result.value, target) }
   claim if has_type(value, target) { succeeds and result.steps.is_empty() }
-  claim if succeeds and result.steps.is_empty() { identical(result.value, value) }
+  claim if succeeds { leads(value, result.steps, result.value) }
   claim if succeeds and value is :text(_) and target is :int {
     every step in result.steps { not routes.involves_float(step.conversion) }
   }
 
   claim every limit: Loss {
-    (succeeds and loses_at_most(result.steps, limit)) == (reaches(value, target, limit))
+    (succeeds and loses_at_most(result.steps, limit)) == reaches(value, target, limit)
   }
 
   found = match target {
@@ -57,7 +58,7 @@ fn best_choice(value: Value, choices: [Type], target: Type) -> Converted fails R
     succeeds and result.steps.is_empty()
   }
 
-  claim if succeeds and result.steps.is_empty() { identical(result.value, value) }
+  claim if succeeds { leads(value, result.steps, result.value) }
 
   claim every limit: Loss {
     (succeeds and loses_at_most(result.steps, limit))
@@ -89,7 +90,11 @@ fn best_choice(value: Value, choices: [Type], target: Type) -> Converted fails R
 fn from_first_item(items: [Value], target: Type, take made: List<Step>) -> Converted fails Refusal {
   proved require not items.is_empty(), target is not :anything | :list(_) | :one_of(_)
   claim if succeeds { has_type(result.value, target) }
-  claim if succeeds { not result.steps.is_empty() }
+  claim every original: Value {
+    if succeeds and leads(original, old made, :list(items)) {
+      leads(original, result.steps, result.value)
+    }
+  }
 
   claim every limit: Loss {
     (succeeds and loses_at_most(result.steps, limit))
@@ -111,6 +116,32 @@ fn from_first_item(items: [Value], target: Type, take made: List<Step>) -> Conve
 }
 
 fn preceded_by(take made: List<Step>, take converted: Converted) -> Converted {
+  claim result.steps == old made + (old converted).steps,
+    identical(result.value, (old converted).value)
+  claim every original: Value {
+    every between: Value {
+      if leads(original, old made, between)
+          and leads(between, (old converted).steps, result.value) {
+        leads(original, result.steps, result.value)
+      }
+    }
+  }
+
+  prove every original: Value {
+    every between: Value {
+      if leads(original, made, between) {
+        identical(
+          replay.replayed(original, made + converted.steps),
+          replay.replayed(between, converted.steps),
+        )
+      }
+    }
+  } by {
+    if leads(original, made, between) {
+      replay.one_after_another(original, made, between, converted.steps)
+    }
+  }
+
   made.append(take converted.steps)
   Converted { value: take converted.value, steps: made }
 }
@@ -119,10 +150,10 @@ fn preceded_by(take made: List<Step>, take converted: Converted) -> Converted {
 fn to_list(value: Value, item_type: Type) -> Converted fails Refusal {
   claim if succeeds { has_type(result.value, :list(item_type)) }
   claim if has_type(value, :list(item_type)) { succeeds and result.steps.is_empty() }
-  claim if succeeds and result.steps.is_empty() { identical(result.value, value) }
+  claim if succeeds { leads(value, result.steps, result.value) }
 
   claim every limit: Loss {
-    (succeeds and loses_at_most(result.steps, limit)) == (reaches(value, :list(item_type), limit))
+    (succeeds and loses_at_most(result.steps, limit)) == reaches(value, :list(item_type), limit)
   }
 
   :list(items) = value else return wrapped(best(value, item_type))
@@ -172,8 +203,10 @@ fn wrapped(take item: Converted) -> Converted {
 // grade, since the items can be wrapped again.
 fn unnested(items: [Value], item_type: Type, take made: List<Step>) -> Converted fails Refusal {
   claim if succeeds { has_type(result.value, :list(item_type)) }
-  claim if succeeds and (items is [:list(_)] or not (old made).is_empty()) {
-    not result.steps.is_empty()
+  claim every original: Value {
+    if succeeds and leads(original, old made, :list(items)) {
+      leads(original, result.steps, result.value)
+    }
   }
 
   claim every limit: Loss {
@@ -192,17 +225,24 @@ fn each_item(items: [Value], item_type: Type) -> Converted fails Refusal {
     succeeds and result.steps.is_empty()
   }
 
-  claim if succeeds and result.steps.is_empty() {
-    result.value is :list(kept) and identical(kept, items)
-  }
+  claim if succeeds { leads(:list(items), result.steps, result.value) }
 
   claim every limit: Loss {
-    (succeeds and loses_at_most(result.steps, limit)) == (all_reach(items, item_type, limit))
+    (succeeds and loses_at_most(result.steps, limit)) == all_reach(items, item_type, limit)
   }
 
   var results = List<Value>(), made = List<Step>()
   for index, item in items {
+    invariant results.size == index and leads(:list(items), made, :list(results + items[index..]))
+
     converted = best_at(:item(index), item, item_type)
+    spec before = Value.list(results + items[index..])
+    proof replay.one_after_another(:list(items), made, before, converted.steps)
+    prove identical(part_of(before, :item(index)), some(item))
+    prove identical(
+      (results + items[index..]).with_item_at(index, converted.value),
+      results + [converted.value] + items[index + 1..],
+    )
     results.push(take converted.value)
     made.append(take converted.steps)
   }
@@ -217,9 +257,7 @@ fn to_record(value: Value, field_types: Map<Text, Type>) -> Converted? fails Ref
     succeeds and result is some(found) and found.steps.is_empty()
   }
 
-  claim if succeeds and result is some(found) and found.steps.is_empty() {
-    identical(found.value, value)
-  }
+  claim if succeeds and result is some(found) { leads(value, found.steps, found.value) }
 
   claim every limit: Loss {
     value is :list(_)
@@ -239,9 +277,8 @@ fn to_record(value: Value, field_types: Map<Text, Type>) -> Converted? fails Ref
   var results = Map<Text, Value>(), made = List<Step>()
   for name, field in fields {
     invariant results.size + _rest.size() == fields.size
-    invariant if made.is_empty() {
-      identical(results.entry_list(), fields.entry_list()[..results.size])
-    }
+    invariant replay.replayed(value, made) is some(:record(now))
+      and identical(now.entry_list(), results.entry_list() + fields.entry_list()[results.size..])
 
     invariant every done, _ in fields { results.has(done) == not _rest.has(done) }
     invariant every done, converted in results {
@@ -260,6 +297,11 @@ fn to_record(value: Value, field_types: Map<Text, Type>) -> Converted? fails Ref
     }
 
     converted = best_at(:field(name), field, field_type)
+    proof if replay.replayed(value, made) is some(before) {
+      replay.one_after_another(value, made, before, converted.steps)
+      prove identical(part_of(before, :field(name)), some(field))
+    }
+
     results[name] = take converted.value
     made.append(take converted.steps)
   }
@@ -272,16 +314,32 @@ fn to_record(value: Value, field_types: Map<Text, Type>) -> Converted? fails Ref
 fn best_at(segment: Segment, part: Value, target: Type) -> Converted fails Refusal {
   claim if succeeds { has_type(result.value, target) }
   claim if has_type(part, target) { succeeds and result.steps.is_empty() }
-  claim if succeeds and result.steps.is_empty() { identical(result.value, part) }
+  claim every whole: Value {
+    if succeeds and identical(part_of(whole, segment), some(part)) {
+      leads(whole, result.steps, with_part(whole, segment, result.value))
+    }
+  }
 
   claim every limit: Loss {
-    (succeeds and loses_at_most(result.steps, limit)) == (reaches(part, target, limit))
+    (succeeds and loses_at_most(result.steps, limit)) == reaches(part, target, limit)
   }
 
   var converted = best(part, target) catch refusal {
     fail Refusal { place: [segment] + refusal.place, reason: refusal.reason }
   }
 
+  spec inner = converted.steps
   for edit step in converted.steps { step.place.insert(0, segment) }
+  prove replay.are_moved(converted.steps, inner, segment)
+  prove every whole: Value {
+    if identical(part_of(whole, segment), some(part)) {
+      leads(whole, converted.steps, with_part(whole, segment, converted.value))
+    }
+  } by {
+    replay.moved_steps_change_the_part(
+      whole, segment, part, inner, converted.steps, converted.value,
+    )
+  }
+
   converted
 }
