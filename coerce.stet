@@ -7,10 +7,12 @@
 
 pub module
 
+import decimal
 import json
 import ./src/conversions
 import ./src/grades
 import ./src/json_text
+import ./src/numbers
 import ./src/places
 import ./src/reach { most_lost, reaches }
 import ./src/refusals
@@ -19,6 +21,7 @@ import ./src/routes
 import ./src/search
 import ./src/steps as step_list
 import ./src/types
+import ./src/undoing { undone }
 import ./src/values
 
 pub type Value = values.Value
@@ -51,6 +54,10 @@ pub fn convert(value: Value, target: Type, tolerance: Grade) -> Outcome fails Re
     every step in result.steps { not routes.involves_float(step.conversion) }
   }
 
+  claim if succeeds and result.grade() is :exact {
+    identical(undone(result.value, result.steps), some(value))
+  }
+
   // Making the listed steps in order, each at its place, turns the value into the result. Each has
   // the grade that it deserves there.
   claim if succeeds { replay.leads(value, result.steps, result.value) }
@@ -69,6 +76,10 @@ pub fn convert(value: Value, target: Type, tolerance: Grade) -> Outcome fails Re
     fail Refusal { place: step.place, reason: :over_tolerance(step.conversion, step.grade) }
   }
 
+  proof if every step in found.steps { step.grade is :exact } {
+    undoing.exact_steps_are_undone(value, found.steps, found.value)
+  }
+
   Outcome { value: found.value, steps: found.steps }
 }
 
@@ -77,11 +88,19 @@ pub fn Outcome.grade(self) -> Grade { step_list.worst_grade(@steps) }
 
 // Works out the original value, by undoing each step. Returns none unless the grade is exact.
 pub fn Outcome.reverse(self) -> Value? {
-  if @grade() is not :exact { return none }
+  claim (result is not none) == (@grade() is :exact)
+  claim if result is not none { identical(result, undone(@value, @steps)) }
 
-  var value = copy @value
-  for step in reverse @steps { step.undo(edit value) }
-  value
+  // proved.stet rules out `cannot_undo`. The two after it only panic if a decimal can't be printed.
+  claim never panics except [
+    step_list.cannot_undo,
+    decimal.Unbounded.text,
+    numbers.whole_part,
+    "deep recursion",
+  ]
+
+  if @grade() is not :exact { return none }
+  step_list.undo_all(@steps, @value) else step_list.cannot_undo()
 }
 
 // Reads JSON. A number becomes an int if it's written as one and fits, and otherwise a decimal, so

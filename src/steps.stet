@@ -4,6 +4,7 @@ import ./conversions { Conversion }
 import ./grades { Grade }
 import ./losses { Loss }
 import ./places { Segment }
+import ./undoing { applied_at, undone }
 import ./values { Value }
 
 // One conversion that was made. Its place is in the value as the steps before it left it.
@@ -13,26 +14,43 @@ pub Step is Shown {
   fn text(self) -> Text { places.locate(@place, "{@conversion.name} ({@grade.name})") }
 }
 
-// Undoes an exact step, on the value as that step left it.
-pub fn Step.undo(self, edit value: Value) {
-  inverse = @conversion.inverse else panic("an exact conversion has an inverse")
-  apply_at(inverse, @place, edit value)
+// Undoes each step, from the last to the first. Returns none if one can't be undone, which is never
+// so for the exact steps that gave this value.
+pub fn undo_all(steps: [Step], take value: Value) -> Value? {
+  claim identical(result, undone(old value, steps))
+
+  for at, step in reverse steps {
+    invariant identical(undone(value, steps[..at]), undone(old value, steps))
+
+    if not apply_at(try step.conversion.inverse, step.place, edit value) { return none }
+  }
+
+  value
 }
 
-fn apply_at(conversion: Conversion, place: [Segment], edit value: Value) {
+// proved.stet shows that this is never reached.
+pub fn cannot_undo() -> never { panic("exact steps can be undone") }
+
+// Returns false if the place isn't in the value, or the conversion makes nothing of what's there.
+fn apply_at(conversion: Conversion, place: [Segment], edit value: Value) -> Bool {
+  claim result == (applied_at(conversion, place, old value) is not none)
+  claim if result {
+    identical(some(value), applied_at(conversion, place, old value))
+  }
+
   [segment, ..] = place else {
-    value = conversion.apply(replace(edit value, :null)) else panic("an exact step can be undone")
-    return
+    value = conversion.apply(replace(edit value, :null)) else return false
+    return true
   }
 
   match segment {
     :item(index) => {
-      :list(items) = edit value else panic("a step's place is in the value")
-      apply_at(conversion, place[1..], edit items[index])
+      :list(items) = edit value else return false
+      index < items.size and apply_at(conversion, place[1..], edit items[index])
     }
     :field(name) => {
-      :record(fields) = edit value else panic("a step's place is in the value")
-      edit field = fields.get(name) else panic("a step's place is in the value")
+      :record(fields) = edit value else return false
+      edit field = fields.get(name) else return false
       apply_at(conversion, place[1..], edit field)
     }
   }
