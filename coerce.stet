@@ -12,6 +12,7 @@ import json
 import ./src/conversions
 import ./src/grades
 import ./src/json_text
+import ./src/meanings { is_proved_harmless, means_the_same }
 import ./src/numbers
 import ./src/places
 import ./src/reach { most_lost, reaches }
@@ -58,6 +59,10 @@ pub fn convert(value: Value, target: Type, tolerance: Grade) -> Outcome fails Re
     identical(undone(result.value, result.steps), some(value))
   }
 
+  claim if succeeds and every step in result.steps { is_proved_harmless(step) } {
+    means_the_same(value, result.value)
+  }
+
   // Making the listed steps in order, each at its place, turns the value into the result. Each has
   // the grade that it deserves there.
   claim if succeeds { replay.leads(value, result.steps, result.value) }
@@ -78,6 +83,10 @@ pub fn convert(value: Value, target: Type, tolerance: Grade) -> Outcome fails Re
 
   proof if every step in found.steps { step.grade is :exact } {
     undoing.exact_steps_are_undone(value, found.steps, found.value)
+  }
+
+  proof if every step in found.steps { is_proved_harmless(step) } {
+    meanings.harmless_steps_keep_meaning(value, found.steps, found.value)
   }
 
   Outcome { value: found.value, steps: found.steps }

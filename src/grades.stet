@@ -32,6 +32,14 @@ pub fn judge(conversion: Conversion, before: Value, after: Value) -> Grade {
     result == deserved(conversion, before, after)
   }
 
+  // meanings.stet proves this, apart from between text and a float.
+  tested claim if result is :exact
+      and conversion.source is not none
+      and conversion.target is not none
+      and conversion.apply(before) == after {
+    meaning(before) is some(meant) and meaning(after) == meant
+  }
+
   if conversion.inverse is some(inverse)
       and inverse.apply(after) is some(back)
       and is_same(back, before) {
@@ -50,9 +58,9 @@ fn is_same(a: Value, b: Value) -> Bool {
 }
 
 // What a value says, whatever its kind and its spelling. A flag says 1 or 0.
-type Meaning = nothing | number(Unbounded) | infinity | negative_infinity | not_a_number
+pub type Meaning = nothing | number(Unbounded) | infinity | negative_infinity | not_a_number
 
-fn meaning(value: Value) -> Meaning? {
+pub fn meaning(value: Value) -> Meaning? {
   match value {
     :null => :nothing
     :bool(flag) => flag_meaning(flag)

@@ -49,3 +49,26 @@ test "any float becomes text exactly" (bits: u64) {
     expect grade_of(:float_to_text, :float(float)) == :exact
   }
 }
+
+test "a float and its exact text mean the same" (bits: u64, plain: F64) {
+  for float in [F64.from_bits(bits), plain, plain.trunc(), -0.0, F64.nan(), -F64.infinity()] {
+    text = Conversion.float_to_text.apply(:float(float)) else panic("any float can be text")
+    expect grade_of(:text_to_float, text) == :exact
+    expect meaning(text) is not none and meaning(text) == meaning(:float(float))
+  }
+}
+
+// The proofs take `meaning` as given, so this ties it to the numbers themselves.
+test "two ints or two floats only mean the same if they're equal" (a: Int, b: Int, bits: u64) {
+  large = Int.wrap(bits)
+  for (x, y) in [(a, b), (large, large +% 1), (large, 0 -% large), (large, large / 10)] {
+    expect (meaning(:int(x)) == meaning(:int(y))) == (x == y)
+    expect (meaning(:text("{x}.0")) == meaning(:int(y))) == (x == y)
+  }
+
+  float = F64.from_bits(bits)
+  for other in [F64.from_bits(bits +% 1), -float] {
+    is_equal = float == other or (float.is_nan() and other.is_nan())
+    expect (meaning(:float(float)) == meaning(:float(other))) == is_equal
+  }
+}

@@ -7,6 +7,8 @@ const clamped_exponent = 1 << 56
 
 // Reads text such as "-12.50" or "1e400" without rounding it.
 pub fn read_decimal(text: Str) -> Unbounded? {
+  if text.to_int() is some(int) { return Unbounded.of_int(int) }
+
   written = try decimal.split(text)
   number = try Unbounded.read(text)
   if written.exponent.abs() == clamped_exponent and number != Unbounded.of_int(0) { return none }
@@ -41,6 +43,7 @@ pub fn spell_float(float: F64) -> Text {
   if equal_int(float) is some(whole) { "{whole}" } else { "{float}" }
 }
 
-fn equal_int(float: F64) -> Int? {
-  if float == float.trunc() { float.to_int() } else { none }
+pub fn equal_int(float: F64) -> Int? {
+  int = try float.to_int()
+  if F64(int) == float { int } else { none }
 }
