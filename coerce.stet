@@ -10,6 +10,7 @@ pub module
 import decimal
 import json
 import ./src/conversions
+import ./src/digits
 import ./src/grades
 import ./src/json_text
 import ./src/meanings { is_proved_harmless, means_the_same }
@@ -51,9 +52,10 @@ pub fn convert(value: Value, target: Type, tolerance: Grade) -> Outcome fails Re
   claim if succeeds { types.has_type(result.value, target) }
   claim if types.has_type(value, target) { succeeds and result.steps.is_empty() }
   claim if succeeds and result.steps.is_empty() { identical(result.value, value) }
-  claim if succeeds and value is :text(_) and target is :int {
-    every step in result.steps { not routes.involves_float(step.conversion) }
-  }
+
+  // An int is read straight from its digits, and a float is only converted if the caller sent one.
+  claim if succeeds { digits.keeps_digits(value, result.value) }
+  claim if succeeds and digits.converts_a_float(result.steps) { digits.holds_float(value) }
 
   claim if succeeds and result.grade() is :exact {
     identical(undone(result.value, result.steps), some(value))
@@ -115,6 +117,8 @@ pub fn Outcome.reverse(self) -> Value? {
 // Reads JSON. A number becomes an int if it's written as one and fits, and otherwise a decimal, so
 // none is rounded. `options` has the limits on size and depth.
 pub fn from_json(source: [u8], options: json.Options = json.Options {}) -> Value fails json.Error {
+  claim if succeeds { not digits.holds_float(result) }
+
   json_text.read(json.parse_with(source, options).root())
 }
 

@@ -1,11 +1,14 @@
 // Reads values from JSON and writes them back, without rounding any number.
 
 import json
+import ./digits { holds_float }
 import ./numbers
 import ./values { Value }
 
 // allow(may-not-terminate): it walks a parsed document, whose depth the parser has limited.
 pub fn read(node: json.Node) -> Value fails json.Error {
+  claim if succeeds { not holds_float(result) }
+
   match node.value() {
     :null => :null
     :bool(flag) => :bool(flag)
@@ -28,6 +31,11 @@ pub fn read(node: json.Node) -> Value fails json.Error {
 
 // Never a float, since that would round the number before anything could grade the loss.
 fn number(written: Str) -> Value? {
+  claim if result is some(:int(int)) { parsed_int(written) == int }
+  claim if result is some(value) and value is not :int(_) {
+    value is :decimal(exact) and numbers.read_decimal(written) == exact
+  }
+
   if written.to_int() is some(int) { return :int(int) }
   :decimal(try numbers.read_decimal(written))
 }

@@ -1,6 +1,7 @@
 // Finds the best route through the table for a single value.
 
 import ./conversions { Conversion }
+import ./digits { converts_a_float, is_read_from }
 import ./grades
 import ./replay { leads }
 import ./steps { Converted, Step }
@@ -22,9 +23,21 @@ const routes_are_single: Bool = all_routes.all(route => {
   route.source is not :list | :record and route.conversions.all(is_single)
 })
 
+const routes_read_digits: Bool = all_routes.all(route => {
+  route.target is not :int or route.source is not :text | :decimal or route.reads_digits()
+})
+
+const routes_only_start_from_floats: Bool = all_routes.all(route => {
+  route.source is :float or route.conversions.all(conversion => conversion.source != :float)
+})
+
 const routes_avoid_floats: Bool = all_routes.all(route => {
   route.source is :float or route.target is :float or not route.conversions.any(involves_float)
 })
+
+fn Route.reads_digits(self) -> Bool {
+  @conversions is [:text_to_int] | [:decimal_to_int] | [:text_to_decimal, :decimal_to_int]
+}
 
 fn is_single(conversion: Conversion) -> Bool { conversion is not :item_to_list | :list_to_item }
 
@@ -74,8 +87,22 @@ fn Route.follow(self, value: Value) -> Converted? {
     leads(value, found.steps, found.value)
   }
 
+  claim if result is some(found) and @reads_digits() {
+    found.value is :int(int) and is_read_from(int, value)
+  }
+
   var converted = Converted { value }
-  for conversion in @conversions {
+  for done, conversion in @conversions {
+    invariant if done == 0 { identical(converted.value, value) }
+    invariant if done == 1 {
+      identical(@conversions[0].apply(value), some(converted.value))
+    }
+
+    invariant if done == 2 {
+      @conversions[0].apply(value) is some(first)
+        and identical(@conversions[1].apply(first), some(converted.value))
+    }
+
     invariant if @conversions.all(is_single) { leads(value, converted.steps, converted.value) }
 
     // Only the last step may lose something. Otherwise 0.5 would become 0, and from there false.
@@ -110,19 +137,32 @@ pub fn best_route(value: Value, target: Kind) -> Converted? {
     }
   }
 
+  claim if result?.value is some(:int(int)) { is_read_from(int, value) }
+  claim if result is some(found) and converts_a_float(found.steps) { value is :float(_) }
+
   // A float only has a part in a route that starts or ends with one.
   claim if result is some(found) and value is not :float(_) and target is not :float {
     every step in found.steps { not involves_float(step.conversion) }
   }
 
   prove routes_arrive and routes_are_single and routes_avoid_floats
+  prove routes_read_digits and routes_only_start_from_floats
   source = value.kind()
   if source == target { return Converted { value } }
 
   var best: Converted? = none
   for route in all_routes {
+    // These keep the proof quick.
+    invariant if best?.value is some(:int(int)) { is_read_from(int, value) }
+    invariant if best is some(found) and converts_a_float(found.steps) { value is :float(_) }
+
     if route.source != source or route.target != target { continue }
     found = route.follow(value) else continue
+
+    // These keep the proof quick.
+    prove if found.value is :int(int) { is_read_from(int, value) }
+    prove if converts_a_float(found.steps) { value is :float(_) }
+
     if found.grade() is :exact { return found }
     if best is some(earlier) and earlier.grade().is_within(found.grade()) { continue }
     best = found

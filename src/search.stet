@@ -3,6 +3,7 @@
 // A list is unwrapped before its item is converted, and an item is wrapped after. So a step's place
 // is never longer than the type is deep, however deeply the input is nested.
 
+import ./digits { converts_a_float, holds_float, keeps_digits }
 import ./forecasts
 import ./losses { Loss }
 import ./places { Segment }
@@ -20,14 +21,14 @@ pub fn best(value: Value, target: Type) -> Converted fails Refusal {
   claim if succeeds { has_type(result.value, target) }
   claim if has_type(value, target) { succeeds and result.steps.is_empty() }
   claim if succeeds { leads(value, result.steps, result.value) }
-  claim if succeeds and value is :text(_) and target is :int {
-    every step in result.steps { not routes.involves_float(step.conversion) }
-  }
+  claim if succeeds { keeps_digits(value, result.value) }
+  claim if succeeds and converts_a_float(result.steps) { holds_float(value) }
 
   claim every limit: Loss {
     (succeeds and loses_at_most(result.steps, limit)) == reaches(value, target, limit)
   }
 
+  proof digits.unchanged_keeps_digits(value)
   found = match target {
     :anything => return Converted { value }
     :list(item_type) => return to_list(value, item_type)
@@ -59,6 +60,8 @@ fn best_choice(value: Value, choices: [Type], target: Type) -> Converted fails R
   }
 
   claim if succeeds { leads(value, result.steps, result.value) }
+  claim if succeeds { keeps_digits(value, result.value) }
+  claim if succeeds and converts_a_float(result.steps) { holds_float(value) }
 
   claim every limit: Loss {
     (succeeds and loses_at_most(result.steps, limit))
@@ -90,6 +93,11 @@ fn best_choice(value: Value, choices: [Type], target: Type) -> Converted fails R
 fn from_first_item(items: [Value], target: Type, take made: List<Step>) -> Converted fails Refusal {
   proved require not items.is_empty(), target is not :anything | :list(_) | :one_of(_)
   claim if succeeds { has_type(result.value, target) }
+  claim if succeeds { keeps_digits(:list(items), result.value) }
+  claim if succeeds and converts_a_float(result.steps) {
+    converts_a_float(old made) or holds_float(:list(items))
+  }
+
   claim every original: Value {
     if succeeds and leads(original, old made, :list(items)) {
       leads(original, result.steps, result.value)
@@ -151,6 +159,8 @@ fn to_list(value: Value, item_type: Type) -> Converted fails Refusal {
   claim if succeeds { has_type(result.value, :list(item_type)) }
   claim if has_type(value, :list(item_type)) { succeeds and result.steps.is_empty() }
   claim if succeeds { leads(value, result.steps, result.value) }
+  claim if succeeds { keeps_digits(value, result.value) }
+  claim if succeeds and converts_a_float(result.steps) { holds_float(value) }
 
   claim every limit: Loss {
     (succeeds and loses_at_most(result.steps, limit)) == reaches(value, :list(item_type), limit)
@@ -203,6 +213,11 @@ fn wrapped(take item: Converted) -> Converted {
 // grade, since the items can be wrapped again.
 fn unnested(items: [Value], item_type: Type, take made: List<Step>) -> Converted fails Refusal {
   claim if succeeds { has_type(result.value, :list(item_type)) }
+  claim if succeeds { keeps_digits(:list(items), result.value) }
+  claim if succeeds and converts_a_float(result.steps) {
+    converts_a_float(old made) or holds_float(:list(items))
+  }
+
   claim every original: Value {
     if succeeds and leads(original, old made, :list(items)) {
       leads(original, result.steps, result.value)
@@ -226,6 +241,8 @@ fn each_item(items: [Value], item_type: Type) -> Converted fails Refusal {
   }
 
   claim if succeeds { leads(:list(items), result.steps, result.value) }
+  claim if succeeds { keeps_digits(:list(items), result.value) }
+  claim if succeeds and converts_a_float(result.steps) { holds_float(:list(items)) }
 
   claim every limit: Loss {
     (succeeds and loses_at_most(result.steps, limit)) == all_reach(items, item_type, limit)
@@ -258,6 +275,10 @@ fn to_record(value: Value, field_types: Map<Text, Type>) -> Converted? fails Ref
   }
 
   claim if succeeds and result is some(found) { leads(value, found.steps, found.value) }
+  claim if succeeds and result is some(found) { keeps_digits(value, found.value) }
+  claim if succeeds and result is some(found) and converts_a_float(found.steps) {
+    holds_float(value)
+  }
 
   claim every limit: Loss {
     value is :list(_)
@@ -280,6 +301,11 @@ fn to_record(value: Value, field_types: Map<Text, Type>) -> Converted? fails Ref
     invariant replay.replayed(value, made) is some(:record(now))
       and identical(now.entry_list(), results.entry_list() + fields.entry_list()[results.size..])
 
+    invariant every done, converted in results {
+      fields.get(done) is some(part) and keeps_digits(part, converted)
+    }
+
+    invariant if converts_a_float(made) { holds_float(value) }
     invariant every done, _ in fields { results.has(done) == not _rest.has(done) }
     invariant every done, converted in results {
       fields.has(done) and if field_types.get(done) is some(wanted) { has_type(converted, wanted) }
@@ -292,6 +318,7 @@ fn to_record(value: Value, field_types: Map<Text, Type>) -> Converted? fails Ref
     }
 
     field_type = field_types.get(name) else {
+      proof digits.unchanged_keeps_digits(field)
       results[name] = field
       continue
     }
@@ -314,6 +341,8 @@ fn to_record(value: Value, field_types: Map<Text, Type>) -> Converted? fails Ref
 fn best_at(segment: Segment, part: Value, target: Type) -> Converted fails Refusal {
   claim if succeeds { has_type(result.value, target) }
   claim if has_type(part, target) { succeeds and result.steps.is_empty() }
+  claim if succeeds { keeps_digits(part, result.value) }
+  claim if succeeds and converts_a_float(result.steps) { holds_float(part) }
   claim every whole: Value {
     if succeeds and identical(part_of(whole, segment), some(part)) {
       leads(whole, result.steps, with_part(whole, segment, result.value))

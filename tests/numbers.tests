@@ -121,3 +121,26 @@ test "a lossy single value gives these answers" {
   expect lossily(exactly("1e400"), each(Type.float, Type.int)) is none
   expect lossily(:float(each(F64.nan(), F64.infinity())), each(Type.int, Type.decimal)) is none
 }
+
+test "long digits are that very integer wherever they are, or are refused" (high: u16, low: u64) {
+  digits = "{Int(high) % 9 + 1}{low / u64(Int(high) % 1000 + 1)}"
+  exact = big.Integer.parse_decimal(digits) else panic("these are digits")
+  for spelled in [digits, "{digits}.0", "{digits}.9", "{digits}0e-1"] {
+    for written in [spelled, "\"{spelled}\""] {
+      // The float beside them is converted too, but has no part in their route.
+      number = coerce.from_json(written)
+      value = Value.with_fields([("id", number), ("ids", :list([:float(2.0), :list([number])]))])
+      target = Type.with_fields([("id", Type.int.or_null()), ("ids", :list(:int))])
+      if exact.to_int() is not none {
+        outcome = coerce.convert(value, target, :lossy)
+        expect coerce.to_json(outcome.value) == "\{\"id\":{digits},\"ids\":[2,{digits}]}"
+        expect outcome.steps.count(step => step.conversion.source == :float) == 1
+      } else {
+        expect coerce.convert(value, target, :lossy) fails coerce.Refusal {
+          place: [:field("id")],
+          ..,
+        }
+      }
+    }
+  }
+}
