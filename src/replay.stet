@@ -58,8 +58,6 @@ pub proof fn part_is_replaced(whole: Value, segment: Segment, part: Value) {
 pub proof fn same_part_changes_nothing(whole: Value, segment: Segment, part: Value) {
   require identical(part_of(whole, segment), some(part))
   claim identical(with_part(whole, segment, part), whole)
-
-  maps_go_by_entries()
 }
 
 pub proof fn last_part_stays(whole: Value, segment: Segment, first: Value, last: Value) {
@@ -67,8 +65,6 @@ pub proof fn last_part_stays(whole: Value, segment: Segment, first: Value, last:
     with_part(with_part(whole, segment, first), segment, last),
     with_part(whole, segment, last),
   )
-
-  maps_go_by_entries()
 }
 
 pub proof fn one_after_another(value: Value, first: [Step], between: Value, second: [Step]) {
