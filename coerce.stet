@@ -83,6 +83,10 @@ pub fn convert(value: Value, target: Type, tolerance: Grade) -> Outcome fails Re
     fail Refusal { place: step.place, reason: :over_tolerance(step.conversion, step.grade) }
   }
 
+  proof if replay.replayed(value, found.steps) is some(made) {
+    replay.rebuilt_is_identical(made, found.value)
+  }
+
   proof if every step in found.steps { step.grade is :exact } {
     undoing.exact_steps_are_undone(value, found.steps, found.value)
   }

@@ -46,33 +46,12 @@ pub fn favors_unnesting(list: Value, item_type: Type) -> Bool {
       reach.wider_limit_reaches(list, :list(item_type), :everything, :items)
     }
 
-    prove if nested is not :everything { all_reach(items, item_type, :everything) } by {
-      prove every item in items { reaches(item, item_type, :everything) } by {
-        reach.wider_limit_reaches(item, item_type, nested, :everything)
-      }
-    }
-
-    prove every limit: Loss {
-      limit is :everything or nested.is_within(limit) == all_reach(items, item_type, limit)
-    }
-
     prove every limit: Loss {
       if least.is_within(limit) and least.is_less_than(nested) {
         all_reach(innermost(items), item_type, limit)
       }
     } by {
       reach.none_or_all(items, item_type, least)
-      prove every item in innermost(items) { reaches(item, item_type, limit) } by {
-        reach.wider_limit_reaches(item, item_type, least, limit)
-      }
-    }
-
-    prove every limit: Loss {
-      if reaches(list, :list(item_type), limit) {
-        all_reach(items, item_type, limit) or all_reach(innermost(items), item_type, limit)
-      }
-    } by {
-      reach.none_or_all(items, item_type, limit)
     }
   }
 
@@ -89,8 +68,6 @@ fn forecast(value: Value, target: Type) -> Forecast {
     :one_of(choices) => {
       var least = uniform(value, :everything)
       for at, choice in choices {
-        invariant least.is_right(value, :one_of(choices[..at]))
-
         next = forecast(value, choice)
         both = better_of(least, next)
         proof one_more_choice(both, least, next, value, choices, at)

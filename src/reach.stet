@@ -118,8 +118,6 @@ pub proof fn own_type_is_reached(value: Value, target: Type) {
     } by {
       own_type_is_reached(value, choice)
     }
-  } else if target.single_kind() is some(kind) {
-    prove has_route(value, kind, :nothing) by { unfold has_route(value, kind, :nothing) }
   }
 }
 

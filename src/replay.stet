@@ -11,6 +11,41 @@ pub spec fn leads(original: Value, steps: [Step], converted: Value) -> Bool {
   identical(replayed(original, steps), some(converted))
 }
 
+// The same as `leads`, but it doesn't need a record to have the same hash table. The search claims
+// this, since its claim that it ends may not rest on Stet's model of Maps.
+pub spec fn rebuilds(original: Value, steps: [Step], converted: Value) -> Bool {
+  replayed(original, steps) is some(value) and is_rebuilt(value, converted)
+}
+
+pub spec fn is_rebuilt(a: Value, b: Value) -> Bool {
+  identical(a, b) or match (a, b) {
+    (:list(xs), :list(ys)) => xs.size == ys.size
+      and every at in 0..xs.size { is_rebuilt(xs[at], ys[at]) }
+    (:record(xs), :record(ys)) => xs.size == ys.size and every at in 0..xs.size {
+      xs.key_at(at) == ys.key_at(at) and is_rebuilt(xs.value_at(at), ys.value_at(at))
+    }
+    else => false
+  }
+}
+
+pub proof fn rebuilt_is_identical(a: Value, b: Value) {
+  require is_rebuilt(a, b)
+  claim identical(a, b)
+
+  maps_go_by_entries()
+  if a is :list(xs) and b is :list(ys) and not identical(a, b) {
+    prove every at in 0..xs.size { identical(xs[at], ys[at]) } by {
+      rebuilt_is_identical(xs[at], ys[at])
+    }
+  } else if a is :record(xs) and b is :record(ys) and not identical(a, b) {
+    prove every at in 0..xs.size { identical(xs.value_at(at), ys.value_at(at)) } by {
+      rebuilt_is_identical(xs.value_at(at), ys.value_at(at))
+    }
+
+    prove identical(xs.entry_list(), ys.entry_list())
+  }
+}
+
 // Returns none if a step can't be made at its place, or doesn't have the grade that it deserves.
 pub spec fn replayed(value: Value, steps: [Step]) -> Value? {
   last = steps.last() else return value
@@ -67,13 +102,14 @@ pub proof fn last_part_stays(whole: Value, segment: Segment, first: Value, last:
   )
 }
 
-pub proof fn one_after_another(value: Value, first: [Step], between: Value, second: [Step]) {
-  require leads(value, first, between)
-  claim identical(replayed(value, first + second), replayed(between, second))
-
-  if second.size > 0 {
-    one_after_another(value, first, between, second[..second.size - 1])
+pub proof fn one_after_another(first: [Step], second: [Step]) {
+  claim every value: Value {
+    if replayed(value, first) is some(between) {
+      identical(replayed(value, first + second), replayed(between, second))
+    }
   }
+
+  if second.size > 0 { one_after_another(first, second[..second.size - 1]) }
 }
 
 // Whether these are the steps that were made on a part, with their places as the whole sees them.
@@ -85,31 +121,31 @@ pub spec fn are_moved(moved: [Step], steps: [Step], segment: Segment) -> Bool {
   }
 }
 
-proof fn only_place_is_moved(a: Step, b: Step, place: [Segment], value: Value) {
-  require a.conversion == b.conversion, a.grade == b.grade
-  claim identical(made_at(a, place, value), made_at(b, place, value))
-}
-
 pub proof fn moved_steps_change_the_part(
-  whole: Value,
   segment: Segment,
   part: Value,
   steps: [Step],
   moved: [Step],
   converted: Value,
 ) {
-  require identical(part_of(whole, segment), some(part)), are_moved(moved, steps, segment)
-  require leads(part, steps, converted)
-  claim leads(whole, moved, with_part(whole, segment, converted))
+  claim every whole: Value {
+    if are_moved(moved, steps, segment)
+        and leads(part, steps, converted)
+        and identical(part_of(whole, segment), some(part)) {
+      leads(whole, moved, with_part(whole, segment, converted))
+    }
+  }
 
   last = steps.size - 1
-  if last < 0 {
-    same_part_changes_nothing(whole, segment, part)
-  } else if replayed(part, steps[..last]) is some(before) {
-    moved_steps_change_the_part(whole, segment, part, steps[..last], moved[..last], before)
-    part_is_replaced(whole, segment, before)
-    last_part_stays(whole, segment, before, converted)
-    prove moved[last].place[1..] == steps[last].place
-    only_place_is_moved(moved[last], steps[last], steps[last].place, before)
+  if last >= 0 and moved.size == steps.size and replayed(part, steps[..last]) is some(before) {
+    moved_steps_change_the_part(segment, part, steps[..last], moved[..last], before)
+    prove every whole: Value {
+      identical(
+        with_part(with_part(whole, segment, before), segment, converted),
+        with_part(whole, segment, converted),
+      )
+    } by {
+      last_part_stays(whole, segment, before, converted)
+    }
   }
 }

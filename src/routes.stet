@@ -103,8 +103,6 @@ fn Route.follow(self, value: Value) -> Converted? {
         and identical(@conversions[1].apply(first), some(converted.value))
     }
 
-    invariant if @conversions.all(is_single) { leads(value, converted.steps, converted.value) }
-
     // Only the last step may lose something. Otherwise 0.5 would become 0, and from there false.
     if converted.grade() is :lossy { return none }
 
@@ -154,7 +152,6 @@ pub fn best_route(value: Value, target: Kind) -> Converted? {
   for route in all_routes {
     // These keep the proof quick.
     invariant if best?.value is some(:int(int)) { is_read_from(int, value) }
-    invariant if best is some(found) and converts_a_float(found.steps) { value is :float(_) }
 
     if route.source != source or route.target != target { continue }
     found = route.follow(value) else continue

@@ -9,7 +9,7 @@ import ./losses { Loss }
 import ./places { Segment }
 import ./reach { all_reach, innermost, reaches }
 import ./refusals { Refusal }
-import ./replay { leads, part_of, with_part }
+import ./replay { is_rebuilt, leads, part_of, rebuilds, replayed, with_part }
 import ./routes
 import ./steps { Converted, Step, loses_at_most }
 import ./types { Type, has_type }
@@ -20,7 +20,7 @@ pub fn best(value: Value, target: Type) -> Converted fails Refusal {
   claim terminates
   claim if succeeds { has_type(result.value, target) }
   claim if has_type(value, target) { succeeds and result.steps.is_empty() }
-  claim if succeeds { leads(value, result.steps, result.value) }
+  claim if succeeds { rebuilds(value, result.steps, result.value) }
   claim if succeeds { keeps_digits(value, result.value) }
   claim if succeeds and converts_a_float(result.steps) { holds_float(value) }
 
@@ -59,7 +59,7 @@ fn best_choice(value: Value, choices: [Type], target: Type) -> Converted fails R
     succeeds and result.steps.is_empty()
   }
 
-  claim if succeeds { leads(value, result.steps, result.value) }
+  claim if succeeds { rebuilds(value, result.steps, result.value) }
   claim if succeeds { keeps_digits(value, result.value) }
   claim if succeeds and converts_a_float(result.steps) { holds_float(value) }
 
@@ -69,12 +69,7 @@ fn best_choice(value: Value, choices: [Type], target: Type) -> Converted fails R
   }
 
   var chosen: Converted? = none, closest: Refusal? = none
-  for at, choice in choices {
-    invariant every limit: Loss {
-      (chosen is some(earlier) and loses_at_most(earlier.steps, limit))
-        == any tried in choices[..at] { reaches(value, tried, limit) }
-    }
-
+  for choice in choices {
     found = best(value, choice) catch refusal {
       // The choice that got furthest into the value says the most about what's wrong with it.
       if refusal.place.size > (closest?.place.size else 0) { closest = refusal }
@@ -100,7 +95,7 @@ fn from_first_item(items: [Value], target: Type, take made: List<Step>) -> Conve
 
   claim every original: Value {
     if succeeds and leads(original, old made, :list(items)) {
-      leads(original, result.steps, result.value)
+      rebuilds(original, result.steps, result.value)
     }
   }
 
@@ -127,29 +122,12 @@ fn preceded_by(take made: List<Step>, take converted: Converted) -> Converted {
   claim result.steps == old made + (old converted).steps,
     identical(result.value, (old converted).value)
   claim every original: Value {
-    every between: Value {
-      if leads(original, old made, between)
-          and leads(between, (old converted).steps, result.value) {
-        leads(original, result.steps, result.value)
-      }
+    if replayed(original, old made) is some(between) {
+      identical(replayed(original, result.steps), replayed(between, (old converted).steps))
     }
   }
 
-  prove every original: Value {
-    every between: Value {
-      if leads(original, made, between) {
-        identical(
-          replay.replayed(original, made + converted.steps),
-          replay.replayed(between, converted.steps),
-        )
-      }
-    }
-  } by {
-    if leads(original, made, between) {
-      replay.one_after_another(original, made, between, converted.steps)
-    }
-  }
-
+  proof replay.one_after_another(made, converted.steps)
   made.append(take converted.steps)
   Converted { value: take converted.value, steps: made }
 }
@@ -158,7 +136,7 @@ fn preceded_by(take made: List<Step>, take converted: Converted) -> Converted {
 fn to_list(value: Value, item_type: Type) -> Converted fails Refusal {
   claim if succeeds { has_type(result.value, :list(item_type)) }
   claim if has_type(value, :list(item_type)) { succeeds and result.steps.is_empty() }
-  claim if succeeds { leads(value, result.steps, result.value) }
+  claim if succeeds { rebuilds(value, result.steps, result.value) }
   claim if succeeds { keeps_digits(value, result.value) }
   claim if succeeds and converts_a_float(result.steps) { holds_float(value) }
 
@@ -220,7 +198,7 @@ fn unnested(items: [Value], item_type: Type, take made: List<Step>) -> Converted
 
   claim every original: Value {
     if succeeds and leads(original, old made, :list(items)) {
-      leads(original, result.steps, result.value)
+      rebuilds(original, result.steps, result.value)
     }
   }
 
@@ -240,7 +218,7 @@ fn each_item(items: [Value], item_type: Type) -> Converted fails Refusal {
     succeeds and result.steps.is_empty()
   }
 
-  claim if succeeds { leads(:list(items), result.steps, result.value) }
+  claim if succeeds { rebuilds(:list(items), result.steps, result.value) }
   claim if succeeds { keeps_digits(:list(items), result.value) }
   claim if succeeds and converts_a_float(result.steps) { holds_float(:list(items)) }
 
@@ -250,16 +228,15 @@ fn each_item(items: [Value], item_type: Type) -> Converted fails Refusal {
 
   var results = List<Value>(), made = List<Step>()
   for index, item in items {
-    invariant results.size == index and leads(:list(items), made, :list(results + items[index..]))
+    invariant results.size == index
+    invariant replayed(:list(items), made) is some(:list(now))
+      and now.size == items.size
+      and every at in 0..now.size {
+        if at < index { is_rebuilt(now[at], results[at]) } else { identical(now[at], items[at]) }
+      }
 
     converted = best_at(:item(index), item, item_type)
-    spec before = Value.list(results + items[index..])
-    proof replay.one_after_another(:list(items), made, before, converted.steps)
-    prove identical(part_of(before, :item(index)), some(item))
-    prove identical(
-      (results + items[index..]).with_item_at(index, converted.value),
-      results + [converted.value] + items[index + 1..],
-    )
+    proof replay.one_after_another(made, converted.steps)
     results.push(take converted.value)
     made.append(take converted.steps)
   }
@@ -274,7 +251,8 @@ fn to_record(value: Value, field_types: Map<Text, Type>) -> Converted? fails Ref
     succeeds and result is some(found) and found.steps.is_empty()
   }
 
-  claim if succeeds and result is some(found) { leads(value, found.steps, found.value) }
+  claim if succeeds and result is some(found) { rebuilds(value, found.steps, found.value) }
+
   claim if succeeds and result is some(found) { keeps_digits(value, found.value) }
   claim if succeeds and result is some(found) and converts_a_float(found.steps) {
     holds_float(value)
@@ -298,14 +276,22 @@ fn to_record(value: Value, field_types: Map<Text, Type>) -> Converted? fails Ref
   var results = Map<Text, Value>(), made = List<Step>()
   for name, field in fields {
     invariant results.size + _rest.size() == fields.size
-    invariant replay.replayed(value, made) is some(:record(now))
-      and identical(now.entry_list(), results.entry_list() + fields.entry_list()[results.size..])
+    invariant every at in 0..results.size { results.key_at(at) == fields.key_at(at) }
+    invariant replayed(value, made) is some(:record(now))
+      and now.size == fields.size
+      and every at in 0..now.size {
+        now.key_at(at) == fields.key_at(at)
+          and if at < results.size {
+            is_rebuilt(now.value_at(at), results.value_at(at))
+          } else {
+            identical(now.value_at(at), fields.value_at(at))
+          }
+      }
 
     invariant every done, converted in results {
       fields.get(done) is some(part) and keeps_digits(part, converted)
     }
 
-    invariant if converts_a_float(made) { holds_float(value) }
     invariant every done, _ in fields { results.has(done) == not _rest.has(done) }
     invariant every done, converted in results {
       fields.has(done) and if field_types.get(done) is some(wanted) { has_type(converted, wanted) }
@@ -324,16 +310,11 @@ fn to_record(value: Value, field_types: Map<Text, Type>) -> Converted? fails Ref
     }
 
     converted = best_at(:field(name), field, field_type)
-    proof if replay.replayed(value, made) is some(before) {
-      replay.one_after_another(value, made, before, converted.steps)
-      prove identical(part_of(before, :field(name)), some(field))
-    }
-
+    proof replay.one_after_another(made, converted.steps)
     results[name] = take converted.value
     made.append(take converted.steps)
   }
 
-  proof maps_go_by_entries()
   Converted { value: :record(results), steps: made }
 }
 
@@ -343,9 +324,14 @@ fn best_at(segment: Segment, part: Value, target: Type) -> Converted fails Refus
   claim if has_type(part, target) { succeeds and result.steps.is_empty() }
   claim if succeeds { keeps_digits(part, result.value) }
   claim if succeeds and converts_a_float(result.steps) { holds_float(part) }
-  claim every whole: Value {
-    if succeeds and identical(part_of(whole, segment), some(part)) {
-      leads(whole, result.steps, with_part(whole, segment, result.value))
+  claim if succeeds {
+    every whole: Value {
+      if identical(part_of(whole, segment), some(part)) {
+        replayed(whole, result.steps) is some(changed)
+          and part_of(changed, segment) is some(made)
+          and is_rebuilt(made, result.value)
+          and identical(changed, with_part(whole, segment, made))
+      }
     }
   }
 
@@ -359,15 +345,8 @@ fn best_at(segment: Segment, part: Value, target: Type) -> Converted fails Refus
 
   spec inner = converted.steps
   for edit step in converted.steps { step.place.insert(0, segment) }
-  prove replay.are_moved(converted.steps, inner, segment)
-  prove every whole: Value {
-    if identical(part_of(whole, segment), some(part)) {
-      leads(whole, converted.steps, with_part(whole, segment, converted.value))
-    }
-  } by {
-    replay.moved_steps_change_the_part(
-      whole, segment, part, inner, converted.steps, converted.value,
-    )
+  proof if replayed(part, inner) is some(made) {
+    replay.moved_steps_change_the_part(segment, part, inner, converted.steps, made)
   }
 
   converted

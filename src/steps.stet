@@ -19,9 +19,7 @@ pub Step is Shown {
 pub fn undo_all(steps: [Step], take value: Value) -> Value? {
   claim identical(result, undone(old value, steps))
 
-  for at, step in reverse steps {
-    invariant identical(undone(value, steps[..at]), undone(old value, steps))
-
+  for step in reverse steps {
     if not apply_at(try step.conversion.inverse, step.place, edit value) { return none }
   }
 

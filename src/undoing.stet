@@ -38,7 +38,5 @@ proof fn exact_step_is_undone(step: Step, place: [Segment], before: Value, after
       and made_at(step, place[1..], part) is some(changed) {
     exact_step_is_undone(step, place[1..], part, changed)
     replay.part_is_replaced(before, place[0], changed)
-    replay.last_part_stays(before, place[0], changed, part)
-    replay.same_part_changes_nothing(before, place[0], part)
   }
 }
