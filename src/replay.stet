@@ -41,8 +41,6 @@ pub proof fn rebuilt_is_identical(a: Value, b: Value) {
     prove every at in 0..xs.size { identical(xs.value_at(at), ys.value_at(at)) } by {
       rebuilt_is_identical(xs.value_at(at), ys.value_at(at))
     }
-
-    prove identical(xs.entry_list(), ys.entry_list())
   }
 }
 
