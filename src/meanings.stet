@@ -25,7 +25,7 @@ spec fn said_by(value: Value) -> Said {
     :record(_) => :record
     :bool(flag) => meant_by(:int(Int(flag)))
     :float(float) if numbers.equal_int(float) is some(int) => meant_by(:int(int))
-    :text(text) if text.trim().to_int() is some(int) => meant_by(:int(int))
+    :text(text) if numbers.short_int(text.trim()) is some(int) => meant_by(:int(int))
     else => meant_by(value)
   }
 }

@@ -5,14 +5,21 @@ import decimal { Unbounded }
 // `decimal.split` silently clamps an exponent to this.
 const clamped_exponent = 1 << 56
 
+const longest_int = "-9223372036854775808".size
+
 // Reads text such as "-12.50" or "1e400" without rounding it.
 pub fn read_decimal(text: Str) -> Unbounded? {
-  if text.to_int() is some(int) { return Unbounded.of_int(int) }
+  if short_int(text) is some(int) { return Unbounded.of_int(int) }
 
   written = try decimal.split(text)
   number = try Unbounded.read(text)
   if written.exponent.abs() == clamped_exponent and number != Unbounded.of_int(0) { return none }
   number
+}
+
+// Reads text that's no longer than an Int prints, so that long digits aren't scanned twice.
+pub fn short_int(text: Str) -> Int? {
+  if text.size <= longest_int { text.to_int() } else { none }
 }
 
 // Drops the fraction, by cutting the digits. Returns none if what's left doesn't fit in an Int.
