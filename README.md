@@ -69,22 +69,43 @@ a float. Digits that don't fit in an int are refused at any tolerance, so ask fo
 may be longer. NOTES.md has the finer rules.
 
 ## What's proved
-- No step of a result is graded worse than the tolerance.
-- A result has the type that was asked for. A value that already has it is accepted with no steps,
-  and a result with no steps is the very value that was given.
-- For a single value (not a list or a record), the route finder picks a route whose grade is as good
-  as that of any that it lists. That it lists them all, and that `convert` keeps its answer, is only
-  tested.
-- No step on the route from text to an int is to or from a float.
+These hold for every value and type, however they're nested. The claims are on `convert` in
+coerce.stet, and in proved.stet.
+
+- **Reversing.** If an outcome is exact, `reverse` gives back the very value that was given, and
+  otherwise it gives none. It never meets a step that it can't undo. The proof leaves out running out
+  of stack, and a panic while a decimal is printed or cut to its whole part.
+- **Meaning.** An exact or respelled result has the same items and fields, apart from lists of one
+  that were put on or taken off, and each single value means what it did. This leaves out a result
+  that has an exact step between text and a float, and it takes the package's word for what a single
+  value means. Both of those are only tested.
+- **Tolerance.** No step of a result is graded worse than the tolerance.
+- **The best route.** A value is accepted just when some way of converting it is within the
+  tolerance, and no way has a better grade than the one that's taken. The ways cover every choice of
+  type, and every way to wrap and unwrap lists without loss. For a single value they're the route
+  finder's list of routes, and that this list is complete is only tested.
+- **Digits.** An int that comes from text or a decimal is what std's integer parser reads there, or
+  else the whole part of the exact decimal. No step converts a float unless the value held one, and
+  `from_json` never makes one. That a decimal is read and cut with every digit is only tested.
+- **Type.** A result has the type that was asked for. A value that already has it is accepted with
+  no steps, and a result with no steps is the very value that was given.
+- **Steps.** Making the listed steps in order, each at its place, turns the value into the result.
+  A step is graded exact just when its inverse restores what was there, and otherwise respelled just
+  when the meaning is the same.
 - The search for a route always ends.
 
-**Checked on every call:** a conversion of a single value is only graded exact after its inverse has
-been run and has given back the original.
+The proofs go by Stet's model of Maps, in which records with the same fields in the same order are
+the same.
+
+**Checked on every call:** the grade of a step on a single value. The package runs the inverse, and
+if that doesn't give back the original, it compares the meanings. The proofs about reversing, and
+about the meaning of a respelled step, rest on that check.
 
 **Only tested:**
-- That `reverse` restores a whole value, that the steps are all that was done, and that no better
-  grade was missed among lists, records and choices of type. These are compared with a model that
-  tries every route.
 - That each conversion gives the right value, with every digit, and that the line between respelled
   and lossy is in the right place.
-- Reading and writing JSON.
+- Which value comes out when several ways have the same grade, and the order of the losses. These
+  are compared with a slow model.
+- What a refusal says.
+- That no work is exponential in depth. test/large.stet tries the shapes that would make it so.
+- The rest of reading and writing JSON.

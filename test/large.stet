@@ -1,5 +1,5 @@
-// Converts large, long and deep inputs, which would never finish if any work were quadratic in
-// their size or exponential in their depth.
+// Converts large, long and deep inputs, which would never finish if the work on them were
+// quadratic in their size or exponential in their depth.
 
 import coerce { Grade, Type, Value }
 import json
