@@ -167,6 +167,20 @@ test "a record in a list of one is unwrapped" {
     == "list_to_item (exact), quantity: int_to_float (exact)"
 }
 
+test "a refusal's place counts the lists that would have been taken off" {
+  grid = Type.list(:list(:int))
+  expect steps_of(from_json(`[[1,"x"]]`), grid)
+    == "refused: [0][1]: this text can't be converted to int"
+  expect steps_of(from_json(`[[[1,"x"],[2]]]`), :list(grid))
+    == "refused: [0][0][1]: this text can't be converted to int"
+  expect steps_of(from_json(`[{"paid":true}]`), order_type())
+    == "refused: [0].lines: this field is missing"
+  expect convert(from_json(`[[1,"02"]]`), :list(:int), :exact) fails Refusal {
+    place: [:item(0), :item(1)],
+    ..,
+  }
+}
+
 test "JSON is written back as it was read" {
   source = `{"a":[1,-2.5,true,null,"x\"\n"],"b\t":{},"c":[],"d":123456789012345678901234567891}`
   expect to_json(from_json(source)) == source
