@@ -2,7 +2,7 @@
 // says what the best grade is. The other follows NOTES.md, and says which value comes out, even if
 // something is lost. They only ask the package about single values, which numbers.tests covers.
 
-import coerce { Grade, Kind, Segment, Type, Value }
+import coerce { Grade, Kind, Refusal, Segment, Type, Value }
 
 // A Value can't be generated, so these stand in. There are few leaves, so that they often fit.
 type Sample =
@@ -179,6 +179,37 @@ fn replay(step: coerce.Step, place: [Segment], edit value: Value) {
   }
 }
 
+fn part_at(value: Value, place: [Segment]) -> Value? {
+  match (value, place.first()) {
+    (_, none) => value
+    (:list(items), some(:item(index))) => part_at(try items.get(index), place[1..])
+    (:record(fields), some(:field(name))) => part_at(try fields.get(name), place[1..])
+    else => none
+  }
+}
+
+// Whether the value, as it was given, has the fault that the refusal names at the place it names.
+fn is_at_fault(value: Value, refusal: Refusal, tolerance: Grade) -> Bool {
+  part = part_at(value, refusal.place)
+    else return refusal.reason is :missing_field
+      and refusal.place.last() is some(:field(_))
+      and part_at(value, refusal.place[..refusal.place.size - 1]) is some(:record(_))
+
+  match refusal.reason {
+    :missing_field => false
+    :no_route(kind, wanted) => part.kind() == kind and expected(part, wanted) is none
+    :over_tolerance(:list_to_item, _) => part is :list(items) and items.size > 1
+    :over_tolerance(_, _) => part is not :list(_)
+      and [Type.null, :bool, :int, :float, :decimal, :text].any(single => {
+        _ = coerce.convert(part, single, tolerance) catch alone {
+          return alone.reason == refusal.reason
+        }
+
+        false
+      })
+  }
+}
+
 fn check_rules(value: Value, target: Type) {
   wanted = expected(value, target)
   for tolerance in Grade.all {
@@ -188,6 +219,7 @@ fn check_rules(value: Value, target: Type) {
       expect not is_lossless
       expect (refusal.reason is :over_tolerance(_, _)) == (wanted is not none)
       expect tolerance is not :lossy or wanted is none
+      expect is_at_fault(value, refusal, tolerance)
       continue
     }
 
