@@ -50,8 +50,8 @@ demo/main.stet goes on to read the result into a record of its own.
   `:one_of([…])`, `some_type.or_null()` or `:anything`.
 - `convert` returns an `Outcome`, which has `value`, `steps`, `grade()` and `reverse()`. Each `Step`
   has a `place`, a `conversion` and a `grade`.
-- Or it fails with a `Refusal`, which has a `place` and a `reason`: `no_route`, `missing_field` or
-  `over_tolerance`. It never holds any of your data's values.
+- Or it fails with a `Refusal`, which has a `place` in the value as you gave it, and a `reason`:
+  `no_route`, `missing_field` or `over_tolerance`. It never holds any of your data's values.
 
 ## The table of conversions
 | From | To |

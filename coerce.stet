@@ -78,9 +78,13 @@ pub fn convert(value: Value, target: Type, tolerance: Grade) -> Outcome fails Re
     }
   }
 
-  found = search.best(value, target)
-  if found.steps.first_where(step => not step.grade.is_within(tolerance)) is some(step) {
-    fail Refusal { place: step.place, reason: :over_tolerance(step.conversion, step.grade) }
+  found = search.best(value, target) catch dead_end { fail dead_end.refusal() }
+  if found.steps.find_where(step => not step.grade.is_within(tolerance)) is some(at) {
+    step = found.steps[at]
+    fail Refusal {
+      place: step_list.place_before(found.steps[..at], step.place),
+      reason: :over_tolerance(step.conversion, step.grade),
+    }
   }
 
   proof if replay.replayed(value, found.steps) is some(made) {

@@ -11,7 +11,7 @@ pub type Reason =
   | missing_field  // The field isn't there, and its type doesn't allow null.
   | over_tolerance(Conversion, Grade)  // The best route has this step, which has this grade.
 
-// It never holds the value, so it's safe to log.
+// Its place is in the value as it was given. It never holds the value, so it's safe to log.
 pub data Refusal { place: List<Segment> = [], reason: Reason }
 
 pub Refusal is Shown {

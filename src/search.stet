@@ -3,12 +3,12 @@
 // A list is unwrapped before its item is converted, and an item is wrapped after. So a step's place
 // is never longer than the type is deep, however deeply the input is nested.
 
+import ./dead_ends { DeadEnd }
 import ./digits { converts_a_float, holds_float, keeps_digits }
 import ./forecasts
 import ./losses { Loss }
 import ./places { Segment }
 import ./reach { all_reach, innermost, reaches }
-import ./refusals { Refusal }
 import ./replay { is_rebuilt, leads, part_of, rebuilds, replayed, with_part }
 import ./routes
 import ./steps { Converted, Step, loses_at_most }
@@ -16,7 +16,7 @@ import ./types { Type, has_type }
 import ./values { Value }
 
 // allow(deep-input): it only goes as deep as the value and the type that the caller has built.
-pub fn best(value: Value, target: Type) -> Converted fails Refusal {
+pub fn best(value: Value, target: Type) -> Converted fails DeadEnd {
   claim terminates
   claim if succeeds { has_type(result.value, target) }
   claim if has_type(value, target) { succeeds and result.steps.is_empty() }
@@ -46,11 +46,11 @@ pub fn best(value: Value, target: Type) -> Converted fails Refusal {
   found else fail no_route(value, target)
 }
 
-fn no_route(value: Value, target: Type) -> Refusal {
-  Refusal { reason: :no_route(value.kind(), target) }
+fn no_route(value: Value, target: Type) -> DeadEnd {
+  DeadEnd { reason: :no_route(value.kind(), target) }
 }
 
-fn best_choice(value: Value, choices: [Type], target: Type) -> Converted fails Refusal {
+fn best_choice(value: Value, choices: [Type], target: Type) -> Converted fails DeadEnd {
   claim if succeeds {
     any choice in choices { has_type(result.value, choice) }
   }
@@ -68,11 +68,11 @@ fn best_choice(value: Value, choices: [Type], target: Type) -> Converted fails R
       == (any choice in choices { reaches(value, choice, limit) })
   }
 
-  var chosen: Converted? = none, closest: Refusal? = none
+  var chosen: Converted? = none, closest: DeadEnd? = none
   for choice in choices {
-    found = best(value, choice) catch refusal {
+    found = best(value, choice) catch dead_end {
       // The choice that got furthest into the value says the most about what's wrong with it.
-      if refusal.place.size > (closest?.place.size else 0) { closest = refusal }
+      if dead_end.depth() > (closest?.depth() else 0) { closest = dead_end }
       continue
     }
 
@@ -85,7 +85,7 @@ fn best_choice(value: Value, choices: [Type], target: Type) -> Converted fails R
 }
 
 // `made` has the steps that took off the lists around this one.
-fn from_first_item(items: [Value], target: Type, take made: List<Step>) -> Converted fails Refusal {
+fn from_first_item(items: [Value], target: Type, take made: List<Step>) -> Converted fails DeadEnd {
   proved require not items.is_empty(), target is not :anything | :list(_) | :one_of(_)
   claim if succeeds { has_type(result.value, target) }
   claim if succeeds { keeps_digits(:list(items), result.value) }
@@ -115,7 +115,8 @@ fn from_first_item(items: [Value], target: Type, take made: List<Step>) -> Conve
     return from_first_item(inner, target, made)
   }
 
-  preceded_by(made, best(items[0], target))
+  found = best(items[0], target) catch dead_end { fail dead_end.by_way_of(:unwrap(made.size)) }
+  preceded_by(made, found)
 }
 
 fn preceded_by(take made: List<Step>, take converted: Converted) -> Converted {
@@ -133,7 +134,7 @@ fn preceded_by(take made: List<Step>, take converted: Converted) -> Converted {
 }
 
 // A list is never wrapped whole, since wrapping each of its items has as good a grade.
-fn to_list(value: Value, item_type: Type) -> Converted fails Refusal {
+fn to_list(value: Value, item_type: Type) -> Converted fails DeadEnd {
   claim if succeeds { has_type(result.value, :list(item_type)) }
   claim if has_type(value, :list(item_type)) { succeeds and result.steps.is_empty() }
   claim if succeeds { rebuilds(value, result.steps, result.value) }
@@ -189,7 +190,7 @@ fn wrapped(take item: Converted) -> Converted {
 
 // Takes off every outer list that only holds another list. Taking off fewer never has a better
 // grade, since the items can be wrapped again.
-fn unnested(items: [Value], item_type: Type, take made: List<Step>) -> Converted fails Refusal {
+fn unnested(items: [Value], item_type: Type, take made: List<Step>) -> Converted fails DeadEnd {
   claim if succeeds { has_type(result.value, :list(item_type)) }
   claim if succeeds { keeps_digits(:list(items), result.value) }
   claim if succeeds and converts_a_float(result.steps) {
@@ -207,12 +208,16 @@ fn unnested(items: [Value], item_type: Type, take made: List<Step>) -> Converted
       == (loses_at_most(old made, limit) and all_reach(innermost(items), item_type, limit))
   }
 
-  [:list(inner)] = items else return preceded_by(made, each_item(items, item_type))
-  made.push(Step { conversion: :list_to_item, grade: :exact })
-  unnested(inner, item_type, made)
+  if items is [:list(inner)] {
+    made.push(Step { conversion: :list_to_item, grade: :exact })
+    return unnested(inner, item_type, made)
+  }
+
+  found = each_item(items, item_type) catch dead_end { fail dead_end.by_way_of(:unwrap(made.size)) }
+  preceded_by(made, found)
 }
 
-fn each_item(items: [Value], item_type: Type) -> Converted fails Refusal {
+fn each_item(items: [Value], item_type: Type) -> Converted fails DeadEnd {
   claim if succeeds { has_type(result.value, :list(item_type)) }
   claim if every item in items { has_type(item, item_type) } {
     succeeds and result.steps.is_empty()
@@ -245,7 +250,7 @@ fn each_item(items: [Value], item_type: Type) -> Converted fails Refusal {
 }
 
 // Returns none if the value isn't a record.
-fn to_record(value: Value, field_types: Map<Text, Type>) -> Converted? fails Refusal {
+fn to_record(value: Value, field_types: Map<Text, Type>) -> Converted? fails DeadEnd {
   claim if succeeds and result is some(found) { has_type(found.value, :record(field_types)) }
   claim if has_type(value, :record(field_types)) {
     succeeds and result is some(found) and found.steps.is_empty()
@@ -269,7 +274,7 @@ fn to_record(value: Value, field_types: Map<Text, Type>) -> Converted? fails Ref
   :record(fields) = value else return none
   for name, field_type in field_types {
     if not fields.has(name) and not field_type.allows_null() {
-      fail Refusal { place: [:field(name)], reason: :missing_field }
+      fail DeadEnd { moves: [:enter(:field(name))], reason: :missing_field }
     }
   }
 
@@ -319,7 +324,7 @@ fn to_record(value: Value, field_types: Map<Text, Type>) -> Converted? fails Ref
 }
 
 // Converts a part of a value, and gives places as they're seen from the whole.
-fn best_at(segment: Segment, part: Value, target: Type) -> Converted fails Refusal {
+fn best_at(segment: Segment, part: Value, target: Type) -> Converted fails DeadEnd {
   claim if succeeds { has_type(result.value, target) }
   claim if has_type(part, target) { succeeds and result.steps.is_empty() }
   claim if succeeds { keeps_digits(part, result.value) }
@@ -339,9 +344,7 @@ fn best_at(segment: Segment, part: Value, target: Type) -> Converted fails Refus
     (succeeds and loses_at_most(result.steps, limit)) == reaches(part, target, limit)
   }
 
-  var converted = best(part, target) catch refusal {
-    fail Refusal { place: [segment] + refusal.place, reason: refusal.reason }
-  }
+  var converted = best(part, target) catch dead_end { fail dead_end.by_way_of(:enter(segment)) }
 
   spec inner = converted.steps
   for edit step in converted.steps { step.place.insert(0, segment) }

@@ -54,6 +54,18 @@ fn apply_at(conversion: Conversion, place: [Segment], edit value: Value) -> Bool
   }
 }
 
+// Returns where a place was before these steps took off the lists around it. Lists that were put on
+// don't matter, since the search never goes on to convert what's inside one.
+pub fn place_before(steps: [Step], take place: List<Segment>) -> List<Segment> {
+  for step in reverse steps {
+    if step.conversion is :list_to_item and place.first_items(step.place.size) == step.place {
+      place.insert(step.place.size, :item(0))
+    }
+  }
+
+  place
+}
+
 pub fn worst_grade(steps: [Step]) -> Grade {
   claim every step in steps { step.grade.is_within(result) }
   claim result is :exact or any step in steps { step.grade == result }
