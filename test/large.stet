@@ -53,6 +53,31 @@ fn check_forks() {
   check("100 forks with no records", () => grade_of(lists) == :respelled)
 }
 
+// How long it takes to convert many copies of some JSON.
+fn time_rows(row: Str, target: Type) -> Duration {
+  rows = Value.list(List.filled(20_000, coerce.from_json(row)))
+  row_list = Type.list(target)
+  started = Clock.monotonic()
+  _ = coerce.convert(rows, row_list, :lossy)
+  Clock.monotonic() - started
+}
+
+fn record_type(field_count: Size) -> Type {
+  Type.with_fields(List.filled_by(field_count, at => ("field {at}", Type.text)))
+}
+
+// Whether rows take about as long however large a record's type is, when none of them is that
+// record. The margin is wide, for a busy machine.
+fn ignores_unused_type(row: Str, around: fn(Type) -> Type) -> Bool {
+  small = time_rows(row, around(record_type(1)))
+  large = time_rows(row, around(record_type(5_000)))
+  large < small * 10 + 1s
+}
+
+fn check_unused_types() {
+  check("null for a large record", () => ignores_unused_type("null", unused => unused.or_null()))
+}
+
 fn main() {
   rows = Value.list(List.filled_by(200_000, at => Value.with_fields([
     ("id", :text("{at}")),
@@ -72,4 +97,5 @@ fn main() {
 
   check("10,000 levels", () => reverses(deep, :list(:list(:list(:bool))), 109_997))
   check_forks()
+  check_unused_types()
 }
