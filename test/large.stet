@@ -55,7 +55,7 @@ fn check_forks() {
 
 // How long it takes to convert many copies of some JSON.
 fn time_rows(row: Str, target: Type) -> Duration {
-  rows = Value.list(List.filled(20_000, coerce.from_json(row)))
+  rows = Value.list(List.filled(10_000, coerce.from_json(row)))
   row_list = Type.list(target)
   started = Clock.monotonic()
   _ = coerce.convert(rows, row_list, :lossy)
@@ -70,12 +70,31 @@ fn record_type(field_count: Size) -> Type {
 // record. The margin is wide, for a busy machine.
 fn ignores_unused_type(row: Str, around: fn(Type) -> Type) -> Bool {
   small = time_rows(row, around(record_type(1)))
-  large = time_rows(row, around(record_type(5_000)))
+  large = time_rows(row, around(record_type(10_000)))
   large < small * 10 + 1s
+}
+
+type Holder = nothing | list | field | choice
+
+fn Holder.around(self, take held: Type) -> Type {
+  match self {
+    :nothing => held
+    :list => :list(held)
+    :field => Type.with_fields([("a", held)])
+    :choice => :one_of([:one_of([]), held])
+  }
 }
 
 fn check_unused_types() {
   check("null for a large record", () => ignores_unused_type("null", unused => unused.or_null()))
+
+  // Each row is tried against the record, wherever the type has it, before it's let through.
+  rows = [`1`, `"x"`, `[]`, `[[1,2]]`, `[[[[1]],2]]`, `{}`, `{"a":1}`, `{"a":[[null,[[1]]]]}`]
+  check("a large record that's tried and passed over", () => rows.all(row => {
+    Holder.all.all(outer => Holder.all.all(inner => ignores_unused_type(row, unused => {
+      Type.one_of([outer.around(inner.around(unused)), :anything])
+    })))
+  }))
 }
 
 fn main() {
