@@ -78,7 +78,7 @@ pub fn convert(value: Value, target: Type, tolerance: Grade) -> Outcome fails Re
     }
   }
 
-  found = search.best(value, target) catch dead_end { fail dead_end.refusal() }
+  found = search.best(value, target) catch dead_end { fail dead_end.refusal(target) }
   if found.steps.find_where(step => not step.grade.is_within(tolerance)) is some(at) {
     step = found.steps[at]
     fail Refusal {

@@ -1,15 +1,24 @@
 // Where the search found no way on. It may try another way, so this isn't yet a refusal.
+//
+// A dead end may be met for every item of a list, as when null is tried against an optional
+// record. So it holds no copy of a type, only the moves by which to find it.
 
 import ./places { Segment }
 import ./refusals { Reason, Refusal }
+import ./types { Type }
+import ./values { Kind }
 
-// One move of the search into a value.
+// One move of the search.
 pub type Move =
-  | enter(Segment)
-  | unwrap(Size)  // It took off this many lists, and went on with the first item.
+  | enter(Segment)  // Into a part of the value, and that part's type.
+  | unwrap(Size)    // Into the first item of this many lists, with the same type.
+  | wrap            // Into a list's item type, with the same value.
+  | choose(Size)    // Into the choice of type at this index, with the same value.
+
+pub type Cause = no_route(Kind) | missing_field
 
 // The moves that led here are listed from the last to the first.
-pub data DeadEnd { moves: List<Move> = [], reason: Reason }
+pub data DeadEnd { moves: List<Move> = [], cause: Cause }
 
 // The same dead end, as it's seen from before `move` was made.
 pub fn DeadEnd.by_way_of(take self, take move: Move) -> DeadEnd {
@@ -20,14 +29,37 @@ pub fn DeadEnd.by_way_of(take self, take move: Move) -> DeadEnd {
 // How far the search got. Taking lists off doesn't count, since that works for any type.
 pub fn DeadEnd.depth(self) -> Int { @moves.count(move => move is :enter(_)) }
 
-pub fn DeadEnd.refusal(self) -> Refusal {
+// `target` is the type that the search began with.
+pub fn DeadEnd.refusal(self, target: Type) -> Refusal {
   var place = List<Segment>()
   for move in reverse @moves {
     match move {
       :enter(segment) => place.push(segment)
       :unwrap(lists) => place.grow_by(lists, :item(0))
+      :wrap | :choose(_) => {}
     }
   }
 
-  Refusal { place, reason: @reason }
+  reason: Reason = match @cause {
+    :no_route(kind) => :no_route(kind, type_after(@moves, target))
+    :missing_field => :missing_field
+  }
+
+  Refusal { place, reason }
+}
+
+// allow(deep-input): it only goes as deep as the search did.
+fn type_after(moves: [Move], target: Type) -> Type {
+  claim terminates
+
+  move = moves.last() else return copy target
+  later = moves[..moves.size - 1]
+  match (move, target) {
+    (:unwrap(_), _) => type_after(later, target)
+    (:enter(:item(_)) | :wrap, :list(item_type)) => type_after(later, item_type)
+    (:enter(:field(name)), :record(field_types)) if field_types.get(name) is some(field_type) =>
+      type_after(later, field_type)
+    (:choose(index), :one_of(choices)) => type_after(later, choices[index])
+    else => panic("the search only moves into types that are there")
+  }
 }

@@ -32,7 +32,7 @@ pub fn best(value: Value, target: Type) -> Converted fails DeadEnd {
   found = match target {
     :anything => return Converted { value }
     :list(item_type) => return to_list(value, item_type)
-    :one_of(choices) => return best_choice(value, choices, target)
+    :one_of(choices) => return best_choice(value, choices)
     _ if value is :list(items) and not items.is_empty() => return from_first_item(items, target, [])
     :record(field_types) => to_record(value, field_types)
     :null => routes.best_route(value, :null)
@@ -43,14 +43,12 @@ pub fn best(value: Value, target: Type) -> Converted fails DeadEnd {
     :text => routes.best_route(value, :text)
   }
 
-  found else fail no_route(value, target)
+  found else fail no_route(value)
 }
 
-fn no_route(value: Value, target: Type) -> DeadEnd {
-  DeadEnd { reason: :no_route(value.kind(), target) }
-}
+fn no_route(value: Value) -> DeadEnd { DeadEnd { cause: :no_route(value.kind()) } }
 
-fn best_choice(value: Value, choices: [Type], target: Type) -> Converted fails DeadEnd {
+fn best_choice(value: Value, choices: [Type]) -> Converted fails DeadEnd {
   claim if succeeds {
     any choice in choices { has_type(result.value, choice) }
   }
@@ -69,10 +67,13 @@ fn best_choice(value: Value, choices: [Type], target: Type) -> Converted fails D
   }
 
   var chosen: Converted? = none, closest: DeadEnd? = none
-  for choice in choices {
+  for index, choice in choices {
     found = best(value, choice) catch dead_end {
       // The choice that got furthest into the value says the most about what's wrong with it.
-      if dead_end.depth() > (closest?.depth() else 0) { closest = dead_end }
+      if dead_end.depth() > (closest?.depth() else 0) {
+        closest = dead_end.by_way_of(:choose(index))
+      }
+
       continue
     }
 
@@ -81,7 +82,7 @@ fn best_choice(value: Value, choices: [Type], target: Type) -> Converted fails D
     chosen = found
   }
 
-  chosen else fail (closest else no_route(value, target))
+  chosen else fail (closest else no_route(value))
 }
 
 // `made` has the steps that took off the lists around this one.
@@ -145,7 +146,9 @@ fn to_list(value: Value, item_type: Type) -> Converted fails DeadEnd {
     (succeeds and loses_at_most(result.steps, limit)) == reaches(value, :list(item_type), limit)
   }
 
-  :list(items) = value else return wrapped(best(value, item_type))
+  :list(items) = value
+    else return wrapped(best(value, item_type) catch dead_end { fail dead_end.by_way_of(:wrap) })
+
   [:list(_)] = items else return each_item(items, item_type)
 
   prove every limit: Loss {
@@ -274,7 +277,7 @@ fn to_record(value: Value, field_types: Map<Text, Type>) -> Converted? fails Dea
   :record(fields) = value else return none
   for name, field_type in field_types {
     if not fields.has(name) and not field_type.allows_null() {
-      fail DeadEnd { moves: [:enter(:field(name))], reason: :missing_field }
+      fail DeadEnd { moves: [:enter(:field(name))], cause: :missing_field }
     }
   }
 
