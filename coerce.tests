@@ -198,6 +198,12 @@ test "JSON that can't be read faithfully is refused" {
   expect from_json(source) fails json.Error { .. }
 }
 
+test "a number that could be read but not written back is refused" {
+  source = each("10e72057594037927935", "1.5e-72057594037927935")
+  expect from_json(source) fails json.Error { .. }
+  expect steps_of(:text(source), :decimal) == "refused: this text can't be converted to decimal"
+}
+
 test "the caller sets how deep JSON may be" {
   deep = "[".repeat(150) + "7" + "]".repeat(150)
   expect from_json(deep) fails json.Error { .. }
