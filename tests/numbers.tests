@@ -98,6 +98,25 @@ test "any float that converts exactly comes back bit for bit" (bits: u64, plain:
   }
 }
 
+test "any decimal that's read is exact as text, and survives JSON" (whole: u16, fraction: u16) {
+  for base in [0, 308, 1 << 31, 1 << 56] {
+    for exponent in base - 9..=base + 9 {
+      for digits in ["{whole}", "-{whole}00", "{whole}.{fraction}", "0.00{fraction}"] {
+        for text in ["{digits}e{exponent}", "{digits}e{-exponent}"] {
+          read = coerce.convert(:text(text), :decimal, :respelled) catch _ {
+            expect base == 1 << 56 and exponent >= base - 7
+            continue
+          }
+
+          expect coerce.convert(read.value, :text, :lossy).grade() == :exact
+          back = coerce.from_json(coerce.to_json(read.value))
+          expect coerce.convert(back, :decimal, :exact).value == read.value
+        }
+      }
+    }
+  }
+}
+
 // What a value becomes, or none if it's refused. No tolerance but the widest may accept it.
 fn lossily(value: Value, target: Type) -> Value? {
   expect coerce.convert(value, target, :respelled) fails coerce.Refusal { .. }
