@@ -26,7 +26,8 @@
   too large for a float has no route to one, and one that's too small becomes 0, which is lossy.
 - -0.0 to an int or a decimal is respelled, since the sign doesn't come back.
 - A decimal has no spelling, so JSON's 1.10 is the decimal 1.1, and a long run of zeros is written
-  back with an exponent. Text whose exponent is 2^56 or more isn't read as a decimal.
+  back with an exponent. A number isn't read as a decimal if its exponent is 2^56 or more, or if it
+  would have that many digits on one side of its point.
 - Words for flags aren't numbers, so "no" has no route to 0. Null never becomes 0, false, text or an
   empty list.
 - On a single value's route, only the last step may lose something. So 0.5 has no route to a flag.

@@ -14,7 +14,10 @@ pub fn read_decimal(text: Str) -> Unbounded? {
   written = try decimal.split(text)
   number = try Unbounded.read(text)
   if written.exponent.abs() == clamped_exponent and number != Unbounded.of_int(0) { return none }
-  number
+
+  // It may be printed with a larger exponent than was written, and has to be read back from that.
+  (whole_digits, fraction_digits) = number.size()
+  if max(whole_digits, fraction_digits) < clamped_exponent { number } else { none }
 }
 
 // Reads text that's no longer than an Int prints, so that long digits aren't scanned twice.
