@@ -167,6 +167,14 @@ test "a record in a list of one is unwrapped" {
     == "list_to_item (exact), quantity: int_to_float (exact)"
 }
 
+test "a refusal names the type that belongs at its place" {
+  target = Type.one_of([:null, :list(Type.with_fields([("a", :list(Type.float.or_null()))]))])
+  expect steps_of(from_json(`{"a":"x"}`), target)
+    == "refused: a: this text can't be converted to one of (float, null)"
+  expect steps_of(from_json(`[[2,{"a":1}]]`), target)
+    == "refused: [0][0]: this int can't be converted to record"
+}
+
 test "a refusal's place counts the lists that would have been taken off" {
   grid = Type.list(:list(:int))
   expect steps_of(from_json(`[[1,"x"]]`), grid)
