@@ -8,6 +8,16 @@
   decimal that reads back as it, except that a whole float in Int's range stands for that very
   integer. Otherwise nearly every price would be lossy.
 - **Which way does a lossy 3.5 go?** Toward zero, to 3, as in most languages.
+- **When both ways drop items, should the one that drops fewer win?** Here it doesn't, and outer
+  lists stay on. So `[[1, 2, 3, [4, 5]]]` to a list of int is `[1]`, although taking the outer list
+  off would give `[1, 2, 3, 4]`. Both are graded lossy.
+- **May a list with a bad item become null?** Here it may, if loss is allowed. `[null, 1, 2]` to a
+  list of int or null is null, by way of its first item, while `[1, null, 2]` is refused.
+- **Is "the original" the JSON text, or the value that was read from it?** Here it's the value, and
+  reading isn't graded. So JSON's `1.10` to text is "1.1", `-0.0` to a float is 0, and half a
+  surrogate pair is U+FFFD, all graded exact. Otherwise a decimal would have to keep its spelling.
+- **Should `with_fields` refuse a repeated name, as `from_json` does?** Here the last one wins, as
+  in any Map, and no step says so.
 
 ## Rules that must always hold
 1. If my conversion is graded exact, reversing it gives back my original value.
@@ -40,8 +50,9 @@
   the smallest loss (precision, a fraction, a number made a flag, items), and then the first listed.
 - Where a list belongs and the value is a list that only holds another list, the outer lists are
   taken off if that loses less, or if there's no route with them on. So `[[1, 2]]` to a list of int
-  is `[1, 2]`. If both ways drop items, they stay on, so `[[[1, 2], [3, 4]]]` becomes `[1]`.
+  is `[1, 2]`. If both ways drop items, they stay on.
 - A step's place is in the value as the steps before it left it. Lists are unwrapped first and items
-  are wrapped last, so those levels don't show in places.
+  are wrapped last, so those levels don't show in a step's place. They do in a refusal's, if the
+  value had them.
 - `from_json` has the limits of std's parser, 100 levels unless the caller raises that. It refuses a
   repeated name, and reads half a surrogate pair as U+FFFD. `to_json` refuses NaN and the infinities.

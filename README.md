@@ -70,7 +70,8 @@ may be longer. NOTES.md has the finer rules.
 
 ## What's proved
 These hold for every value and type, however they're nested. The claims are on `convert` in
-coerce.stet, and in proved.stet.
+coerce.stet, and in proved.stet. They speak of calls that return: that `convert` doesn't panic is
+only tested.
 
 - **Reversing.** If an outcome is exact, `reverse` gives back the very value that was given, and
   otherwise it gives none. It never meets a step that it can't undo. The proof leaves out running out
@@ -82,8 +83,9 @@ coerce.stet, and in proved.stet.
 - **Tolerance.** No step of a result is graded worse than the tolerance.
 - **The best route.** A value is accepted just when some way of converting it is within the
   tolerance, and no way has a better grade than the one that's taken. The ways cover every choice of
-  type, and every way to wrap and unwrap lists without loss. For a single value they're the route
-  finder's list of routes, and that this list is complete is only tested.
+  type, and every way to wrap and unwrap lists without loss. For a single value they're the routes
+  that the package lists and manages to follow. That it misses none, so that `"42"` is accepted as
+  an int at all, is only tested.
 - **Digits.** An int that comes from text or a decimal is what std's integer parser reads there, or
   else the whole part of the exact decimal. No step converts a float unless the value held one, and
   `from_json` never makes one. That a decimal is read and cut with every digit is only tested.
@@ -106,6 +108,7 @@ about the meaning of a respelled step, rest on that check.
   and lossy is in the right place.
 - Which value comes out when several ways have the same grade, and the order of the losses. These
   are compared with a slow model.
-- What a refusal says.
-- That no work is exponential in depth. test/large.stet tries the shapes that would make it so.
+- What a refusal says, and that its place is where the fault is.
+- That no work is exponential in depth, and that a large type costs nothing extra for items that
+  aren't of its kind. test/large.stet tries both.
 - The rest of reading and writing JSON.
