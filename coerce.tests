@@ -189,6 +189,65 @@ test "a refusal's place counts the lists that would have been taken off" {
   }
 }
 
+// What some JSON is converted to when loss is allowed, as a line such as "[1,3] (lossy)".
+fn result_of(source: Str, target: Type) -> Text {
+  outcome = convert(from_json(source), target, :lossy) catch refusal { return "refused: {refusal}" }
+
+  "{to_json(outcome.value)} ({outcome.grade().name})"
+}
+
+// JSON for 1,000 rows, of which row 500 has this weight.
+fn rows_with(weight: Str) -> Text {
+  rows = List.filled_by(1_000, at => `{"kg":_}`.replace("_", if at == 500 { weight } else { "7" }))
+  "[{rows.join(",")}]"
+}
+
+test "an extra list around my rows doesn't cost me any of them" {
+  rows = Type.list(Type.with_fields([("kg", :int)]))
+  fault = "[500].kg: this text can't be converted to int"
+  expect result_of(rows_with(`"n/a"`), rows) == "refused: {fault}"
+  expect result_of("[{rows_with(`"n/a"`)}]", rows) == "refused: [0]{fault}"
+  expect result_of("[[{rows_with(`"n/a"`)}]]", rows) == "refused: [0][0]{fault}"
+
+  sent = rows_with("[2,3]")
+  expect result_of(each(sent, "[{sent}]", "[[{sent}]]"), rows) == "{rows_with("2")} (lossy)"
+}
+
+test "a list inside lists of one has each item converted, or is refused at its fault" {
+  expect result_of(`[[{"id":1},{"id":"x"},{"id":3}]]`, :list(Type.with_fields([("id", :int)])))
+    == "refused: [0][1].id: this text can't be converted to int"
+  expect result_of("[[1,2,3,[4,5]]]", :list(:int)) == "[1,2,3,4] (lossy)"
+  expect result_of("[[[1,2],[3,4]]]", :list(:int)) == "[1,3] (lossy)"
+  expect result_of(`{"tags":[[1,"x"]]}`, Type.with_fields([("tags", :list(:int))]))
+    == "refused: tags[0][1]: this text can't be converted to int"
+}
+
+test "a bad cell doesn't turn a list of rows into one row" {
+  row = Type.with_fields([("kg", :int)])
+  target = Type.one_of(each([row, :list(row)], [Type.list(row), row]))
+  expect result_of(rows_with(`"n/a"`), target)
+    == "refused: [500].kg: this text can't be converted to int"
+  expect result_of(rows_with("[2,3]"), target) == "{rows_with("2")} (lossy)"
+}
+
+test "no choice cuts a list, if any choice allows one" {
+  optional = Type.list(:int).or_null()
+  expect result_of("[null,1,2]", optional) == "refused: [0]: this null can't be converted to int"
+  expect result_of("[1,null,2]", optional) == "refused: [1]: this null can't be converted to int"
+  expect result_of("[null]", optional) == "null (exact)"
+
+  either = each(Type.one_of([:int, :list(:int)]), :one_of([Type.int.or_null(), optional]))
+  expect result_of(`[1,"x",2]`, either) == "refused: [1]: this text can't be converted to int"
+  expect result_of(`[1,"2",[3,4]]`, either) == "[1,2,3] (lossy)"
+}
+
+test "any other list is cut to its first item, where a single item belongs" {
+  expect result_of(`[[1,"x"],[2,"y"]]`, :list(:int)) == "[1,2] (lossy)"
+  expect result_of("[null,1,2]", Type.int.or_null()) == "null (lossy)"
+  expect result_of(`[[{"id":1},{"id":[2,3]}]]`, :list(:list(Type.with_fields([("id", :int)]))))
+    == `[[{"id":1},{"id":2}]] (lossy)`
+}
+
 test "JSON is written back as it was read" {
   source = `{"a":[1,-2.5,true,null,"x\"\n"],"b\t":{},"c":[],"d":123456789012345678901234567891}`
   expect to_json(from_json(source)) == source
