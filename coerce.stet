@@ -9,6 +9,7 @@ pub module
 
 import decimal
 import json
+import ./src/batches
 import ./src/conversions
 import ./src/digits
 import ./src/grades
@@ -52,6 +53,9 @@ pub fn convert(value: Value, target: Type, tolerance: Grade) -> Outcome fails Re
   claim if succeeds { types.has_type(result.value, target) }
   claim if types.has_type(value, target) { succeeds and result.steps.is_empty() }
   claim if succeeds and result.steps.is_empty() { identical(result.value, value) }
+
+  // Where the type allows a list, a list that was sent there loses none of its items.
+  claim if succeeds { batches.keeps_batches(value, target, result.value) }
 
   // An int is read straight from its digits, and a float is only converted if the caller sent one.
   claim if succeeds { digits.keeps_digits(value, result.value) }

@@ -103,11 +103,17 @@ fn least(options: [Expected?]) -> Expected? {
   options.filter_map(option => option).min_by(option => Int(option.lost))
 }
 
+fn allows_list(target: Type) -> Bool {
+  target is :list(_) or (target is :one_of(choices) and choices.any(allows_list))
+}
+
 // What a conversion should give when any loss is allowed, or none if it should be refused.
-fn expected(value: Value, target: Type) -> Expected? {
+// `is_list_wanted` says that a list was allowed here, or where the lists of one around this began.
+fn expected(value: Value, target: Type, is_list_wanted: Bool = false) -> Expected? {
   if has_type(value, target) { return Expected { value } }
   match (value, target) {
-    (_, :one_of(choices)) => least(choices.map(choice => expected(value, choice)))
+    (_, :one_of(choices)) =>
+      least(choices.map(choice => expected(value, choice, is_list_wanted or allows_list(target))))
     (:list(items), :list(item_type)) => {
       var core = copy items
       while core is [:list(inner)] { core = copy inner }
@@ -115,7 +121,8 @@ fn expected(value: Value, target: Type) -> Expected? {
     }
     (_, :list(item_type)) => expected_items([value], item_type)
     (:list(items), _) => {
-      first = try expected(try items.first(), target)
+      if is_list_wanted and items.size > 1 { return none }
+      first = try expected(try items.first(), target, is_list_wanted)
       first.losing(if items.size > 1 { :items } else { :nothing })
     }
     (:record(fields), :record(types)) => expected_fields(fields, types)
@@ -125,7 +132,7 @@ fn expected(value: Value, target: Type) -> Expected? {
 }
 
 fn expected_items(items: [Value], item_type: Type) -> Expected? {
-  parts = items.filter_map(item => expected(item, item_type))
+  parts = items.filter_map(item => expected(item, item_type, is_list_wanted: items.size == 1))
   if parts.size < items.size { return none }
   Expected {
     value: :list(parts.map(part => part.value)),
@@ -188,6 +195,11 @@ fn part_at(value: Value, place: [Segment]) -> Value? {
   }
 }
 
+// Whether this is a list of two or more items, inside any number of lists of one.
+fn has_many_items(value: Value) -> Bool {
+  value is :list(items) and (items.size > 1 or items.any(has_many_items))
+}
+
 // Whether the value, as it was given, has the fault that the refusal names at the place it names.
 fn is_at_fault(value: Value, refusal: Refusal, tolerance: Grade) -> Bool {
   part = part_at(value, refusal.place)
@@ -197,7 +209,9 @@ fn is_at_fault(value: Value, refusal: Refusal, tolerance: Grade) -> Bool {
 
   match refusal.reason {
     :missing_field => false
-    :no_route(kind, wanted) => part.kind() == kind and expected(part, wanted) is none
+    :no_route(kind, wanted) => part.kind() == kind
+      and expected(part, wanted) is none
+      and not (allows_list(wanted) and has_many_items(part))  // The fault is in one of those.
     :over_tolerance(:list_to_item, _) => part is :list(items) and items.size > 1
     :over_tolerance(_, _) => part is not :list(_)
       and [Type.null, :bool, :int, :float, :decimal, :text].any(single => {
@@ -307,6 +321,21 @@ test "a list in a list follows the rules, if it holds another" (
   for held in [inner, :record(Fields { a: [inner], b: rest })] {
     for items in [copy [held][..], [held] + rest, rest + [held]] {
       check_rules(Sample.boxed(:list(items)).value(), :list(shape.target()))
+    }
+  }
+}
+
+test "a list follows the rules at any depth, whichever choices and lists of one are around it" {
+  set_time_limit(120s)
+  sent = each(`[1,"x"]`, `[null,1]`, `[1,[2,3]]`, `[0.5,"01"]`, `[[1,"x"],[[2,3]]]`, `[[[1]],[]]`)
+  for around in ["_", "[_]", "[[_]]", "[_,1]", "[[[_],1]]", `[[{"a":_},{"a":[[1]]}]]`] {
+    value = coerce.from_json(around.replace("_", sent))
+    for inner in small_types() {
+      for target in [inner, Type.with_fields([("a", inner)])] {
+        check_rules(value, :one_of([:one_of([:int, :null]), target]))
+        check_rules(value, :list(target))
+        check_rules(value, :list(:one_of([:list(target), :int])))
+      }
     }
   }
 }

@@ -1,0 +1,39 @@
+// Rule 8 in a proof's terms. A batch is a list of two or more items, with any lists of one that are
+// around it. Where the type allows a list, a batch is never cut to its first item.
+
+import ./types { Type, has_type }
+import ./values { Value }
+
+// How many items a value has, once any lists of one are taken off.
+pub spec fn item_count(value: Value) -> Int {
+  match value {
+    :list([only]) => item_count(only)
+    :list(items) => items.size
+    else => 1
+  }
+}
+
+// Whether every batch still has as many items, wherever the type allows a list. It follows items
+// and fields, through a choice that the result has and any lists that were taken off or put on.
+pub spec fn keeps_batches(before: Value, target: Type, after: Value) -> Bool {
+  is_kept = item_count(after) == item_count(before)
+  if item_count(before) > 1 and has_type(:list([]), target) and not is_kept { return false }
+  match (before, target) {
+    (_, :one_of(choices)) => any choice in choices {
+      has_type(after, choice) and keeps_batches(before, choice, after)
+    }
+    (:list(items), :list(item_type)) => (items.size == 1 and keeps_batches(items[0], target, after))
+      or (after is :list(made)
+        and made.size == items.size
+        and every at in 0..items.size { keeps_batches(items[at], item_type, made[at]) })
+    (_, :list(item_type)) => after is :list([only]) and keeps_batches(before, item_type, only)
+    (:list(items), :record(_)) => items.size > 0 and keeps_batches(items[0], target, after)
+    (:record(fields), :record(field_types)) => after is :record(made)
+      and every name, field_type in field_types {
+        if fields.get(name) is some(field) {
+          made.get(name) is some(converted) and keeps_batches(field, field_type, converted)
+        }
+      }
+    else => true
+  }
+}
