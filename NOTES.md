@@ -9,10 +9,7 @@
   integer. Otherwise nearly every price would be lossy.
 - **Which way does a lossy 3.5 go?** Toward zero, to 3, as in most languages.
 - **When both ways drop items, should the one that drops fewer win?** Here it doesn't, and outer
-  lists stay on. So `[[1, 2, 3, [4, 5]]]` to a list of int is `[1]`, although taking the outer list
-  off would give `[1, 2, 3, 4]`. Both are graded lossy.
-- **May a list with a bad item become null?** Here it may, if loss is allowed. `[null, 1, 2]` to a
-  list of int or null is null, by way of its first item, while `[1, null, 2]` is refused.
+  lists stay on.
 - **Is "the original" the JSON text, or the value that was read from it?** Here it's the value, and
   reading isn't graded. So JSON's `1.10` to text is "1.1", `-0.0` to a float is 0, and half a
   surrogate pair is U+FFFD, all graded exact. Otherwise a decimal would have to keep its spelling.
@@ -27,6 +24,8 @@
 5. My digits never pass through a float on the way to an integer.
 6. What I get has the type that I asked for, and a value that already had it is left alone.
 7. Every conversion that was made is listed, with its place and its grade.
+8. Where I ask for a list and send one, however many lists of one are around it, none of its items
+   is dropped.
 
 ## Other rules that a user would notice
 - The policy is the tolerance alone. Callers can't add conversions or turn any off.
@@ -41,16 +40,21 @@
 - Words for flags aren't numbers, so "no" has no route to 0. Null never becomes 0, false, text or an
   empty list.
 - On a single value's route, only the last step may lose something. So 0.5 has no route to a flag.
-- An item or a field that has no route is never skipped: the whole value is refused. The exception
-  is a list where one item belongs, whose later items are dropped unread, which is lossy. An empty
-  list has no route to an item.
+- An item or a field that has no route is never skipped: the whole value is refused.
+- A type allows a list if it is one, or is a choice of which any allows one. There, a list of two or
+  more items is never cut to its first, under any of the choices, and nor is one inside lists of
+  one. Each item is converted, or the refusal points at the fault inside that list. This holds in
+  every field and item. So to an optional list of int, `[null, 1, 2]` is refused at `[0]`, while
+  `[null]` is null.
+- Any other list where one item belongs is cut to its first, and its later items are dropped unread,
+  which is lossy. An empty list has no route to an item.
 - Fields that the type doesn't name are kept as they are. A missing field stays missing if its type
   allows null, and is otherwise refused.
 - Among several types, a value that already has one is left alone. Then the best grade wins, then
   the smallest loss (precision, a fraction, a number made a flag, items), and then the first listed.
 - Where a list belongs and the value is a list that only holds another list, the outer lists are
   taken off if that loses less, or if there's no route with them on. So `[[1, 2]]` to a list of int
-  is `[1, 2]`. If both ways drop items, they stay on.
+  is `[1, 2]`. If both ways are allowed and lose as much, they stay on.
 - A step's place is in the value as the steps before it left it. Lists are unwrapped first and items
   are wrapped last, so those levels don't show in a step's place. They do in a refusal's, if the
   value had them.

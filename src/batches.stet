@@ -1,8 +1,15 @@
-// Rule 8 in a proof's terms. A batch is a list of two or more items, with any lists of one that are
-// around it. Where the type allows a list, a batch is never cut to its first item.
+// Rule 8. A batch is a list of two or more items, with any lists of one that are around it. Where
+// the type allows a list, a batch is never cut to its first item.
 
 import ./types { Type, has_type }
 import ./values { Value }
+
+// allow(deep-input): it only goes as deep as the value that the caller has built.
+pub fn is_batch(items: [Value]) -> Bool {
+  claim result == (item_count(:list(items)) > 1)
+
+  if items is [:list(inner)] { is_batch(inner) } else { items.size > 1 }
+}
 
 // How many items a value has, once any lists of one are taken off.
 pub spec fn item_count(value: Value) -> Int {

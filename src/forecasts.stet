@@ -11,8 +11,8 @@ import ./types { Type }
 import ./values { Value }
 
 // What a value would lose on its way to some type, and what each of its items would lose on its way
-// to that same type.
-type Forecast { loss: Loss, items: List<Forecast> = [] }
+// to that same type. `is_cut` says that the value is a batch, and that the type allows no list.
+type Forecast { loss: Loss, is_cut: Bool = false, items: List<Forecast> = [] }
 
 spec fn Forecast.is_right(self, value: Value, target: Type) -> Bool {
   is_least(@loss, value, target)
@@ -87,7 +87,12 @@ fn uniform(value: Value, loss: Loss) -> Forecast {
   :list(items) = value else return Forecast { loss }
   var parts = List<Forecast>()
   for item in items { parts.push(uniform(item, loss)) }
-  Forecast { loss, items: parts }
+  Forecast { loss, is_cut: loss is :everything and is_list_cut(parts), items: parts }
+}
+
+// Whether a list is a batch, given its items' forecasts for a type that allows no list.
+fn is_list_cut(parts: [Forecast]) -> Bool {
+  if parts is [only] { only.is_cut } else { parts.size > 1 }
 }
 
 fn better_of(a: Forecast, b: Forecast) -> Forecast {
@@ -95,7 +100,13 @@ fn better_of(a: Forecast, b: Forecast) -> Forecast {
 
   var items = List<Forecast>()
   for index, item in a.items { items.push(better_of(item, b.items[index])) }
-  Forecast { loss: losses.smaller(a.loss, b.loss), items }
+  Forecast { loss: chosen_loss(a, b), is_cut: a.is_cut and b.is_cut, items }
+}
+
+// A choice that cuts a batch doesn't count beside one that allows a list.
+fn chosen_loss(a: Forecast, b: Forecast) -> Loss {
+  if a.is_cut == b.is_cut { return losses.smaller(a.loss, b.loss) }
+  if a.is_cut { b.loss } else { a.loss }
 }
 
 spec fn Forecast.is_better_of(self, a: Forecast, b: Forecast) -> Bool {
@@ -135,7 +146,12 @@ fn as_lists(value: Value, item_type: Type, as_items: Forecast) -> Forecast {
   for index, item in items { parts.push(as_lists(item, item_type, as_items.items[index])) }
 
   nested = worst(as_items.items)
-  loss = if items is [:list(_)] { losses.smaller(nested, parts[0].loss) } else { nested }
+  loss = match items {
+    [:list(_)] if as_items.is_cut => parts[0].loss
+    [:list(_)] => losses.smaller(nested, parts[0].loss)
+    else => nested
+  }
+
   Forecast { loss, items: parts }
 }
 
@@ -158,7 +174,8 @@ fn by_first_items(value: Value, target: Type) -> Forecast {
   for item in items { parts.push(by_first_items(item, target)) }
 
   first = parts.first()?.loss else Loss.everything
-  Forecast { loss: if items.size > 1 { losses.larger(first, :items) } else { first }, items: parts }
+  loss = if items.size > 1 { losses.larger(first, :items) } else { first }
+  Forecast { loss, is_cut: is_list_cut(parts), items: parts }
 }
 
 fn direct_loss(value: Value, target: Type) -> Loss {

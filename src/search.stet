@@ -3,6 +3,7 @@
 // A list is unwrapped before its item is converted, and an item is wrapped after. So a step's place
 // is never longer than the type is deep, however deeply the input is nested.
 
+import ./batches { is_batch }
 import ./dead_ends { DeadEnd }
 import ./digits { converts_a_float, holds_float, keeps_digits }
 import ./forecasts
@@ -66,8 +67,13 @@ fn best_choice(value: Value, choices: [Type]) -> Converted fails DeadEnd {
       == (any choice in choices { reaches(value, choice, limit) })
   }
 
+  // A choice that allows no list would cut a batch, which is only done if every choice would.
+  needs_list =
+    value is :list(items) and is_batch(items) and choices.any(choice => choice.allows_list())
+
   var chosen: Converted? = none, closest: DeadEnd? = none
   for index, choice in choices {
+    if needs_list and not choice.allows_list() { continue }
     found = best(value, choice) catch dead_end {
       // The choice that got furthest into the value says the most about what's wrong with it.
       if dead_end.depth() > (closest?.depth() else 0) {
@@ -161,7 +167,10 @@ fn to_list(value: Value, item_type: Type) -> Converted fails DeadEnd {
   proof if has_type(items[0], item_type) { reach.own_type_is_reached(items[0], item_type) }
 
   // [[1, 2]] would lose its 2 on the way to a list of int, unless the outer list is taken off.
-  // Trying both ways is quickest, unless the same question would come up again inside each.
+  if is_batch(items) and not item_type.allows_list() { return unnested(items, item_type, []) }
+
+  // Otherwise the outer lists may stay on or come off. Trying both ways is quickest, unless the
+  // same question would come up again inside each.
   if forks_again(items) {
     if forecasts.favors_unnesting(value, item_type) { return unnested(items, item_type, []) }
     return each_item(items, item_type)

@@ -42,6 +42,16 @@ pub fn Type.allows_null(self) -> Bool {
   }
 }
 
+internal fn Type.allows_list(self) -> Bool {
+  claim result == has_type(:list([]), self)
+
+  match self {
+    :anything | :list(_) => true
+    :one_of(choices) => choices.any(choice => choice.allows_list())
+    :null | :bool | :int | :float | :decimal | :text | :record(_) => false
+  }
+}
+
 pub spec fn has_type(value: Value, target: Type) -> Bool {
   match target {
     :anything => true

@@ -43,8 +43,15 @@ fn check_forks() {
   unnested = forks(`{"a":[[_,null]]}`, "01", item => list_in_field(item).or_null())
   check("100 forks that are taken off", () => grade_of(unnested) == :respelled)
 
-  kept = forks(`{"a":[[_,"x"]]}`, "01", item => list_in_field(item).or_null())
+  kept = forks(`{"a":[[[_,"x"],null]]}`, "01", item => list_in_field(:list(item)).or_null())
   check("100 forks that are kept", () => grade_of(kept) == :lossy)
+
+  uncut = forks(`{"a":[[_,"x"]]}`, "01", item => list_in_field(item).or_null())
+  check("100 forks that may not be cut", () => grade_of(uncut) is none)
+
+  optional =
+    forks(`[[_,[null,0.5]]]`, "01", item => Type.list(:one_of([item, :list(:int)])).or_null())
+  check("100 forks under choices that may not cut them", () => grade_of(optional) is none)
 
   refused = forks(`{"a":[[_,null]]}`, "x", item => list_in_field(item).or_null())
   check("100 forks with no route", () => grade_of(refused) is none)
