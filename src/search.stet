@@ -33,7 +33,10 @@ pub fn best(value: Value, target: Type) -> Converted fails DeadEnd {
   found = match target {
     :anything => return Converted { value }
     :list(item_type) => return to_list(value, item_type)
-    :one_of(choices) => return best_choice(value, choices)
+    :one_of(choices) => {
+      needs_list = value is :list(items) and is_batch(items) and target.allows_list()
+      return best_choice(value, choices, needs_list)
+    }
     _ if value is :list(items) and not items.is_empty() => return from_first_item(items, target, [])
     :record(field_types) => to_record(value, field_types)
     :null => routes.best_route(value, :null)
@@ -49,7 +52,9 @@ pub fn best(value: Value, target: Type) -> Converted fails DeadEnd {
 
 fn no_route(value: Value) -> DeadEnd { DeadEnd { cause: :no_route(value.kind()) } }
 
-fn best_choice(value: Value, choices: [Type]) -> Converted fails DeadEnd {
+// `needs_list` says that the value is a batch, and that one of these choices, or of those that
+// they're nested in, allows a list. Any choice that allows none would cut it, and is passed over.
+fn best_choice(value: Value, choices: [Type], needs_list: Bool) -> Converted fails DeadEnd {
   claim if succeeds {
     any choice in choices { has_type(result.value, choice) }
   }
@@ -67,14 +72,13 @@ fn best_choice(value: Value, choices: [Type]) -> Converted fails DeadEnd {
       == (any choice in choices { reaches(value, choice, limit) })
   }
 
-  // A choice that allows no list would cut a batch, which is only done if every choice would.
-  needs_list =
-    value is :list(items) and is_batch(items) and choices.any(choice => choice.allows_list())
-
   var chosen: Converted? = none, closest: DeadEnd? = none
   for index, choice in choices {
-    if needs_list and not choice.allows_list() { continue }
-    found = best(value, choice) catch dead_end {
+    found = match choice {
+      :one_of(nested) => best_choice(value, nested, needs_list)
+      _ if needs_list and not choice.allows_list() => continue
+      else => best(value, choice)
+    } catch dead_end {
       // The choice that got furthest into the value says the most about what's wrong with it.
       if dead_end.depth() > (closest?.depth() else 0) {
         closest = dead_end.by_way_of(:choose(index))

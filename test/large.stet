@@ -104,6 +104,14 @@ fn check_unused_types() {
   }))
 }
 
+// Whether lists take about as long under choices that are nested as under the same ones in a row.
+fn ignores_nesting_of_choices() -> Bool {
+  var nested = Type.list(:int)
+  for _ in 0..400 { nested = nested.or_null() }
+  flat = Type.one_of([Type.list(:int)] + List.filled(400, Type.null))
+  time_rows(`["1",2]`, nested) < time_rows(`["1",2]`, flat) * 10 + 5s
+}
+
 fn main() {
   rows = Value.list(List.filled_by(200_000, at => Value.with_fields([
     ("id", :text("{at}")),
@@ -124,4 +132,5 @@ fn main() {
   check("10,000 levels", () => reverses(deep, :list(:list(:list(:bool))), 109_997))
   check_forks()
   check_unused_types()
+  check("400 nested choices", () => ignores_nesting_of_choices())
 }
