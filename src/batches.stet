@@ -20,6 +20,11 @@ pub spec fn item_count(value: Value) -> Int {
   }
 }
 
+// Whether the value is a batch that could only have this type by being cut.
+pub spec fn is_cut(value: Value, target: Type) -> Bool {
+  item_count(value) > 1 and not has_type(:list([]), target)
+}
+
 // Whether every batch still has as many items, wherever the type allows a list. It follows items
 // and fields, through a choice that the result has and any lists that were taken off or put on.
 pub spec fn keeps_batches(before: Value, target: Type, after: Value) -> Bool {

@@ -4,8 +4,9 @@
 // each level where that happens, since both visit the same items. A forecast covers a list and all
 // the lists inside it at once, so it visits each part of the value once for each part of the type.
 
+import ./batches { is_cut }
 import ./losses { Loss }
-import ./reach { all_reach, innermost, is_least, reaches }
+import ./reach { all_reach, cuts_only_item, innermost, is_least, reaches }
 import ./routes
 import ./types { Type }
 import ./values { Value }
@@ -16,6 +17,7 @@ type Forecast { loss: Loss, is_cut: Bool = false, items: List<Forecast> = [] }
 
 spec fn Forecast.is_right(self, value: Value, target: Type) -> Bool {
   is_least(@loss, value, target)
+    and @is_cut == is_cut(value, target)
     and if value is :list(items) {
       @items.size == items.size
         and every at in 0..items.size { @items[at].is_right(items[at], target) }
@@ -27,6 +29,8 @@ spec fn Forecast.is_right(self, value: Value, target: Type) -> Bool {
 // Whether a list that only holds a list should have its outer lists taken off, on its way to a list
 // of `item_type`. It should if that loses less, or if there's no route with them on.
 pub fn favors_unnesting(list: Value, item_type: Type) -> Bool {
+  proved require not is_cut(list, item_type)
+
   // The way that it favors is as good as any.
   claim if list is :list(items) {
     every limit: Loss {
@@ -110,7 +114,8 @@ fn chosen_loss(a: Forecast, b: Forecast) -> Loss {
 }
 
 spec fn Forecast.is_better_of(self, a: Forecast, b: Forecast) -> Bool {
-  @loss == losses.smaller(a.loss, b.loss)
+  @loss == chosen_loss(a, b)
+    and @is_cut == (a.is_cut and b.is_cut)
     and @items.size == a.items.size <= b.items.size
     and every at in 0..@items.size { @items[at].is_better_of(a.items[at], b.items[at]) }
 }

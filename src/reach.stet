@@ -1,5 +1,6 @@
 // Rule 4 in a proof's terms: which types a value can reach, and at what loss.
 
+import ./batches { is_cut, item_count }
 import ./grades { Grade }
 import ./losses { Loss }
 import ./routes
@@ -8,13 +9,17 @@ import ./types { Type, has_type }
 import ./values { Kind, Value }
 
 // Whether there's some way to convert the value that loses no more than `limit`. It tries every
-// choice of type, and takes off any number of outer lists.
+// choice of type, and takes off any number of outer lists, but cuts no batch where the type allows
+// a list.
 pub spec fn reaches(value: Value, target: Type, limit: Loss) -> Bool {
   match target {
     :anything => true
-    :one_of(choices) => any choice in choices { reaches(value, choice, limit) }
+    :one_of(choices) => any choice in choices {
+      reaches(value, choice, limit) and (is_cut(value, target) or not is_cut(value, choice))
+    }
     :list(item_type) => if value is :list(items) {
-      (every item in items { reaches(item, item_type, limit) })
+      (not cuts_only_item(items, item_type)
+          and every item in items { reaches(item, item_type, limit) })
         or (items is [:list(_)] and reaches(items[0], target, limit))
     } else {
       reaches(value, item_type, limit)
@@ -31,6 +36,11 @@ pub spec fn reaches(value: Value, target: Type, limit: Loss) -> Bool {
     }
     else => target.single_kind() is some(kind) and has_route(value, kind, limit)
   }
+}
+
+// Whether this is a list of one around a batch, which would be cut if it stood for an item.
+pub spec fn cuts_only_item(items: [Value], item_type: Type) -> Bool {
+  items.size == 1 and is_cut(items[0], item_type)
 }
 
 // For a single value, this goes by `best_route`, which claims to be as good as any in the table.
@@ -56,8 +66,9 @@ pub spec fn is_least(loss: Loss, value: Value, target: Type) -> Bool {
   }
 }
 
+// Whether a list can be converted item by item.
 pub spec fn all_reach(items: [Value], target: Type, limit: Loss) -> Bool {
-  every item in items { reaches(item, target, limit) }
+  not cuts_only_item(items, target) and every item in items { reaches(item, target, limit) }
 }
 
 // The items that are left once every outer list that only holds another list is taken off.
@@ -98,6 +109,21 @@ pub proof fn wider_limit_reaches(value: Value, target: Type, limit: Loss, wider:
   }
 }
 
+// So the ways that rule 8 leaves out are all lossy, and it never stands in the way of rule 4.
+pub proof fn a_cut_loses_items(value: Value, target: Type, limit: Loss) {
+  claim if is_cut(value, target) and reaches(value, target, limit) { Loss.items.is_within(limit) }
+
+  if target is :one_of(choices) {
+    prove every choice in choices {
+      if is_cut(value, choice) and reaches(value, choice, limit) { Loss.items.is_within(limit) }
+    } by {
+      a_cut_loses_items(value, choice, limit)
+    }
+  } else if value is :list([only]) {
+    a_cut_loses_items(only, target, limit)
+  }
+}
+
 pub proof fn own_type_is_reached(value: Value, target: Type) {
   require has_type(value, target)
   claim reaches(value, target, :nothing)
@@ -112,11 +138,16 @@ pub proof fn own_type_is_reached(value: Value, target: Type) {
     prove every item in items { reaches(item, item_type, :nothing) } by {
       own_type_is_reached(item, item_type)
     }
+
+    if items is [only] { a_cut_loses_items(only, item_type, :nothing) }
   } else if target is :one_of(choices) {
     prove every choice in choices {
-      if has_type(value, choice) { reaches(value, choice, :nothing) }
+      if has_type(value, choice) {
+        reaches(value, choice, :nothing) and not is_cut(value, choice)
+      }
     } by {
       own_type_is_reached(value, choice)
+      a_cut_loses_items(value, choice, :nothing)
     }
   }
 }
@@ -147,6 +178,7 @@ pub proof fn wrapping_whole_adds_nothing(value: Value, item_type: Type, limit: L
   claim reaches(value, :list(item_type), limit)
 
   if value is :list(items) {
+    if items is [only] { a_cut_loses_items(only, item_type, limit) }
     if item_type is :one_of(choices) {
       prove every choice in choices {
         if reaches(value, choice, limit) { reaches(value, :list(item_type), limit) }
@@ -166,8 +198,15 @@ pub proof fn wrapping_whole_adds_nothing(value: Value, item_type: Type, limit: L
 
 proof fn more_choices_reach(value: Value, choice: Type, choices: List<Type>, limit: Loss) {
   require any listed in choices { identical(listed, choice) }
-  require reaches(value, :list(choice), limit)
+  require limit.is_within(:spelling), reaches(value, :list(choice), limit)
   claim reaches(value, :list(:one_of(choices)), limit)
+
+  a_cut_loses_items(value, choice, limit)
+  if value is :list(items) {
+    prove every item in items { not (is_cut(item, choice) and reaches(item, choice, limit)) } by {
+      a_cut_loses_items(item, choice, limit)
+    }
+  }
 
   if value is :list([only]) and reaches(only, :list(choice), limit) {
     more_choices_reach(only, choice, choices, limit)

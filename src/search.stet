@@ -3,7 +3,7 @@
 // A list is unwrapped before its item is converted, and an item is wrapped after. So a step's place
 // is never longer than the type is deep, however deeply the input is nested.
 
-import ./batches { is_batch }
+import ./batches { is_batch, is_cut, item_count }
 import ./dead_ends { DeadEnd }
 import ./digits { converts_a_float, holds_float, keeps_digits }
 import ./forecasts
@@ -55,6 +55,11 @@ fn no_route(value: Value) -> DeadEnd { DeadEnd { cause: :no_route(value.kind()) 
 // `needs_list` says that the value is a batch, and that one of these choices, or of those that
 // they're nested in, allows a list. Any choice that allows none would cut it, and is passed over.
 fn best_choice(value: Value, choices: [Type], needs_list: Bool) -> Converted fails DeadEnd {
+  proved require if needs_list { item_count(value) > 1 }
+  proved require every choice in choices {
+    if item_count(value) > 1 and not is_cut(value, choice) { needs_list }
+  }
+
   claim if succeeds {
     any choice in choices { has_type(result.value, choice) }
   }
@@ -68,12 +73,20 @@ fn best_choice(value: Value, choices: [Type], needs_list: Bool) -> Converted fai
   claim if succeeds and converts_a_float(result.steps) { holds_float(value) }
 
   claim every limit: Loss {
-    (succeeds and loses_at_most(result.steps, limit))
-      == (any choice in choices { reaches(value, choice, limit) })
+    (succeeds and loses_at_most(result.steps, limit)) == (any choice in choices {
+      reaches(value, choice, limit) and not (needs_list and is_cut(value, choice))
+    })
   }
 
   var chosen: Converted? = none, closest: DeadEnd? = none
   for index, choice in choices {
+    invariant every limit: Loss {
+      (chosen is some(so_far) and loses_at_most(so_far.steps, limit))
+        == (any tried in choices[..index] {
+          reaches(value, tried, limit) and not (needs_list and is_cut(value, tried))
+        })
+    }
+
     found = match choice {
       :one_of(nested) => best_choice(value, nested, needs_list)
       _ if needs_list and not choice.allows_list() => continue
@@ -234,6 +247,7 @@ fn unnested(items: [Value], item_type: Type, take made: List<Step>) -> Converted
 }
 
 fn each_item(items: [Value], item_type: Type) -> Converted fails DeadEnd {
+  proved require not reach.cuts_only_item(items, item_type)
   claim if succeeds { has_type(result.value, :list(item_type)) }
   claim if every item in items { has_type(item, item_type) } {
     succeeds and result.steps.is_empty()
@@ -250,6 +264,10 @@ fn each_item(items: [Value], item_type: Type) -> Converted fails DeadEnd {
   var results = List<Value>(), made = List<Step>()
   for index, item in items {
     invariant results.size == index
+    invariant every limit: Loss {
+      loses_at_most(made, limit) == every at in 0..index { reaches(items[at], item_type, limit) }
+    }
+
     invariant replayed(:list(items), made) is some(:list(now))
       and now.size == items.size
       and every at in 0..now.size {
