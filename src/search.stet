@@ -3,7 +3,7 @@
 // A list is unwrapped before its item is converted, and an item is wrapped after. So a step's place
 // is never longer than the type is deep, however deeply the input is nested.
 
-import ./batches { is_batch, is_cut, item_count }
+import ./batches { is_batch, is_cut, item_count, keeps_batches }
 import ./dead_ends { DeadEnd }
 import ./digits { converts_a_float, holds_float, keeps_digits }
 import ./forecasts
@@ -21,6 +21,7 @@ pub fn best(value: Value, target: Type) -> Converted fails DeadEnd {
   claim terminates
   claim if succeeds { has_type(result.value, target) }
   claim if has_type(value, target) { succeeds and result.steps.is_empty() }
+  claim if succeeds { keeps_batches(value, target, result.value) }
   claim if succeeds { rebuilds(value, result.steps, result.value) }
   claim if succeeds { keeps_digits(value, result.value) }
   claim if succeeds and converts_a_float(result.steps) { holds_float(value) }
@@ -61,8 +62,12 @@ fn best_choice(value: Value, choices: [Type], needs_list: Bool) -> Converted fai
   }
 
   claim if succeeds {
-    any choice in choices { has_type(result.value, choice) }
+    any choice in choices {
+      has_type(result.value, choice) and keeps_batches(value, choice, result.value)
+    }
   }
+
+  claim if succeeds and needs_list { item_count(result.value) == item_count(value) }
 
   claim if any choice in choices { has_type(value, choice) } {
     succeeds and result.steps.is_empty()
@@ -112,6 +117,7 @@ fn best_choice(value: Value, choices: [Type], needs_list: Bool) -> Converted fai
 fn from_first_item(items: [Value], target: Type, take made: List<Step>) -> Converted fails DeadEnd {
   proved require not items.is_empty(), target is not :anything | :list(_) | :one_of(_)
   claim if succeeds { has_type(result.value, target) }
+  claim if succeeds { keeps_batches(:list(items), target, result.value) }
   claim if succeeds { keeps_digits(:list(items), result.value) }
   claim if succeeds and converts_a_float(result.steps) {
     converts_a_float(old made) or holds_float(:list(items))
@@ -161,6 +167,7 @@ fn preceded_by(take made: List<Step>, take converted: Converted) -> Converted {
 fn to_list(value: Value, item_type: Type) -> Converted fails DeadEnd {
   claim if succeeds { has_type(result.value, :list(item_type)) }
   claim if has_type(value, :list(item_type)) { succeeds and result.steps.is_empty() }
+  claim if succeeds { keeps_batches(value, :list(item_type), result.value) }
   claim if succeeds { rebuilds(value, result.steps, result.value) }
   claim if succeeds { keeps_digits(value, result.value) }
   claim if succeeds and converts_a_float(result.steps) { holds_float(value) }
@@ -221,6 +228,7 @@ fn wrapped(take item: Converted) -> Converted {
 // grade, since the items can be wrapped again.
 fn unnested(items: [Value], item_type: Type, take made: List<Step>) -> Converted fails DeadEnd {
   claim if succeeds { has_type(result.value, :list(item_type)) }
+  claim if succeeds { keeps_batches(:list(items), :list(item_type), result.value) }
   claim if succeeds { keeps_digits(:list(items), result.value) }
   claim if succeeds and converts_a_float(result.steps) {
     converts_a_float(old made) or holds_float(:list(items))
@@ -253,6 +261,7 @@ fn each_item(items: [Value], item_type: Type) -> Converted fails DeadEnd {
     succeeds and result.steps.is_empty()
   }
 
+  claim if succeeds { keeps_batches(:list(items), :list(item_type), result.value) }
   claim if succeeds { rebuilds(:list(items), result.steps, result.value) }
   claim if succeeds { keeps_digits(:list(items), result.value) }
   claim if succeeds and converts_a_float(result.steps) { holds_float(:list(items)) }
@@ -288,6 +297,10 @@ fn to_record(value: Value, field_types: Map<Text, Type>) -> Converted? fails Dea
   claim if succeeds and result is some(found) { has_type(found.value, :record(field_types)) }
   claim if has_type(value, :record(field_types)) {
     succeeds and result is some(found) and found.steps.is_empty()
+  }
+
+  claim if succeeds and result is some(found) {
+    keeps_batches(value, :record(field_types), found.value)
   }
 
   claim if succeeds and result is some(found) { rebuilds(value, found.steps, found.value) }
@@ -331,6 +344,11 @@ fn to_record(value: Value, field_types: Map<Text, Type>) -> Converted? fails Dea
       fields.get(done) is some(part) and keeps_digits(part, converted)
     }
 
+    invariant every done, converted in results {
+      fields.get(done) is some(part)
+        and if field_types.get(done) is some(wanted) { keeps_batches(part, wanted, converted) }
+    }
+
     invariant every done, _ in fields { results.has(done) == not _rest.has(done) }
     invariant every done, converted in results {
       fields.has(done) and if field_types.get(done) is some(wanted) { has_type(converted, wanted) }
@@ -361,6 +379,7 @@ fn to_record(value: Value, field_types: Map<Text, Type>) -> Converted? fails Dea
 fn best_at(segment: Segment, part: Value, target: Type) -> Converted fails DeadEnd {
   claim if succeeds { has_type(result.value, target) }
   claim if has_type(part, target) { succeeds and result.steps.is_empty() }
+  claim if succeeds { keeps_batches(part, target, result.value) }
   claim if succeeds { keeps_digits(part, result.value) }
   claim if succeeds and converts_a_float(result.steps) { holds_float(part) }
   claim if succeeds {
