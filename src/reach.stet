@@ -178,7 +178,6 @@ pub proof fn wrapping_whole_adds_nothing(value: Value, item_type: Type, limit: L
   claim reaches(value, :list(item_type), limit)
 
   if value is :list(items) {
-    if items is [only] { a_cut_loses_items(only, item_type, limit) }
     if item_type is :one_of(choices) {
       prove every choice in choices {
         if reaches(value, choice, limit) { reaches(value, :list(item_type), limit) }
@@ -202,11 +201,6 @@ proof fn more_choices_reach(value: Value, choice: Type, choices: List<Type>, lim
   claim reaches(value, :list(:one_of(choices)), limit)
 
   a_cut_loses_items(value, choice, limit)
-  if value is :list(items) {
-    prove every item in items { not (is_cut(item, choice) and reaches(item, choice, limit)) } by {
-      a_cut_loses_items(item, choice, limit)
-    }
-  }
 
   if value is :list([only]) and reaches(only, :list(choice), limit) {
     more_choices_reach(only, choice, choices, limit)
