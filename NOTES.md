@@ -1,20 +1,9 @@
 # Notes
 
 ## Open questions about the spec
-- **What does "reversed" mean for a route of several conversions?** Here it means walking the listed
-  conversions backward. So "1" to a flag is exact (text to int to bool), although converting `true`
-  to text afresh gives "true".
-- **Is 0.1 the same number as a float and as text?** Here it is. A float stands for the shortest
-  decimal that reads back as it, except that a whole float in Int's range stands for that very
-  integer. Otherwise nearly every price would be lossy.
-- **Which way does a lossy 3.5 go?** Toward zero, to 3, as in most languages.
-- **When both ways drop items, should the one that drops fewer win?** Here it doesn't, and outer
-  lists stay on.
-- **Is "the original" the JSON text, or the value that was read from it?** Here it's the value, and
-  reading isn't graded. So JSON's `1.10` to text is "1.1", `-0.0` to a float is 0, and half a
-  surrogate pair is U+FFFD, all graded exact. Otherwise a decimal would have to keep its spelling.
-- **Should `with_fields` refuse a repeated name, as `from_json` does?** Here the last one wins, as
-  in any Map, and no step says so.
+- **Should a choice between two lists, or two records, protect the lists inside them?** Here it
+  doesn't, since each choice has its own type for an item or a field. So `{"a": [1, "x"]}` is
+  `{"a": 1}` (lossy) if `a` is an int in one record and a list of int in the other.
 
 ## Rules that must always hold
 1. If my conversion is graded exact, reversing it gives back my original value.
@@ -29,6 +18,14 @@
 
 ## Other rules that a user would notice
 - The policy is the tolerance alone. Callers can't add conversions or turn any off.
+- Reversing means undoing the listed steps, last first. So "1" to a flag is exact (text to int to
+  bool), although converting `true` to text afresh gives "true".
+- The original is the value, and not the JSON text that it was read from. So JSON's `-0.0` to a
+  float is an exact 0.
+- A float stands for the shortest decimal that reads back as it, except that a whole float in Int's
+  range stands for that very integer.
+- A lossy 3.5 goes toward zero, to 3.
+- In `with_fields`, the last of a repeated name wins.
 - Words and numbers in text may have ASCII space around them and be in any case. Numbers are plain
   decimals with an optional exponent, so "1,000" and "0x10" have no route.
 - "NaN", "inf" and "Infinity" convert to floats. All NaNs count as one value. A finite number that's
@@ -50,6 +47,8 @@
   which is lossy. An empty list has no route to an item.
 - Fields that the type doesn't name are kept as they are. A missing field stays missing if its type
   allows null, and is otherwise refused.
+- Between lossy ways that are allowed, only the worst kind of loss counts, and not how often it
+  occurs.
 - Among several types, a value that already has one is left alone. Then the best grade wins, then
   the smallest loss (precision, a fraction, a number made a flag, items), and then the first listed.
 - Where a list belongs and the value is a list that only holds another list, the outer lists are

@@ -13,6 +13,18 @@ that it made, and grades each one by what happened to the actual value.
 Your tolerance is the worst grade that you'll accept. The route with the best grade is always the
 one taken, so a wider tolerance never makes a result worse.
 
+Where your type allows a list, even as one of several choices, a list that you send there keeps all
+of its items, however many lists of one are around it. Each is converted, or the value is refused at
+the fault. Any other list is cut to its first item where a single one belongs, so
+`[[1, 2], [3, 4]]` to a list of int is a lossy `[1, 3]`.
+
+There are two limits to know of:
+- **Reading JSON isn't graded.** Grades begin at the value that `from_json` gives. So `1.10` to text
+  is an exact "1.1", and half a surrogate pair becomes U+FFFD.
+- **The lossy way that's taken need not be the one that keeps the most items.** Only the worst kind
+  of loss counts, and not how often it occurs. To a list of lists of int, `[[[1, 2], [3, [4, 5]]]]`
+  gives `[[1, 3]]`, although taking off its outer list would give `[[1, 2], [3, 4]]`.
+
 ## Using it
 Add this folder to your project with `stet add DIR local/coerce`.
 
@@ -62,7 +74,7 @@ demo/main.stet goes on to read the result into a record of its own.
 | float | text, int, decimal |
 | decimal | text, int, float |
 | an item | a list of it |
-| a list | its first item |
+| a list | its first item, unless it has more and the type allows a list |
 
 A route may pass through an int or a decimal, as `"1"` does on its way to `true`, but never through
 a float. Digits that don't fit in an int are refused at any tolerance, so ask for a decimal if they
@@ -83,9 +95,13 @@ only tested.
 - **Tolerance.** No step of a result is graded worse than the tolerance.
 - **The best route.** A value is accepted just when some way of converting it is within the
   tolerance, and no way has a better grade than the one that's taken. The ways cover every choice of
-  type, and every way to wrap and unwrap lists without loss. For a single value they're the routes
-  that the package lists and manages to follow. That it misses none, so that `"42"` is accepted as
-  an int at all, is only tested.
+  type, and every way to wrap and unwrap lists without loss. Those that cut a list where the type
+  allows one are left out, and are all lossy. For a single value they're the routes that the package
+  lists and manages to follow. That it misses none, so that `"42"` is accepted as an int at all, is
+  only tested.
+- **Lists.** Where the type allows a list, a list of two or more items comes back with as many, not
+  counting lists of one around either. That holds in every field and item. Inside a choice, it goes
+  by the item and field types of a choice that the result has.
 - **Digits.** An int that comes from text or a decimal is what std's integer parser reads there, or
   else the whole part of the exact decimal. No step converts a float unless the value held one, and
   `from_json` never makes one. That a decimal is read and cut with every digit is only tested.
@@ -109,6 +125,6 @@ about the meaning of a respelled step, rest on that check.
 - Which value comes out when several ways have the same grade, and the order of the losses. These
   are compared with a slow model.
 - What a refusal says, and that its place is where the fault is.
-- That no work is exponential in depth, and that a large type costs nothing extra for items that
-  aren't of its kind. test/large.stet tries both.
+- That no work is exponential in depth, that a large type costs nothing extra for items that aren't
+  of its kind, and that nesting choices costs little. test/large.stet tries each.
 - The rest of reading and writing JSON.

@@ -248,6 +248,26 @@ test "any other list is cut to its first item, where a single item belongs" {
     == `[[{"id":1},{"id":2}]] (lossy)`
 }
 
+test "an item or a field goes by its type in each choice" {
+  target = Type.one_of([Type.with_fields([("a", :list(:int))]), Type.with_fields([("a", :int)])])
+  expect result_of(`{"a":[1,"x"]}`, target) == `{"a":1} (lossy)`
+}
+
+test "only the worst kind of loss counts, and not how often it occurs" {
+  expect result_of("[[[1,2],[3,[4,5]]]]", :list(:list(:int))) == "[[1,3]] (lossy)"
+}
+
+test "reading JSON isn't graded" {
+  expect result_of("1.10", :text) == `"1.1" (exact)`
+  expect result_of(`"\ud800"`, :text) == `"�" (exact)`
+  expect result_of("-0.0", :float) == "0 (exact)"
+}
+
+test "the last of a repeated name wins" {
+  expect to_json(Value.with_fields([("a", :int(1)), ("a", :int(2))])) == `{"a":2}`
+  expect result_of(`{"a":1}`, Type.with_fields([("a", :bool), ("a", :text)])) == `{"a":"1"} (exact)`
+}
+
 test "JSON is written back as it was read" {
   source = `{"a":[1,-2.5,true,null,"x\"\n"],"b\t":{},"c":[],"d":123456789012345678901234567891}`
   expect to_json(from_json(source)) == source
