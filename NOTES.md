@@ -1,23 +1,36 @@
 # Notes
 
 ## Open questions about the spec
-- **Should a choice between two lists, or two records, protect the lists inside them?** Here it
-  doesn't, since each choice has its own type for an item or a field. So `{"a": [1, "x"]}` is
-  `{"a": 1}` (lossy) if `a` is an int in one record and a list of int in the other.
+- **Should `anything` be allowed as the type of a row?** Here it fails the import, alone or as a
+  choice, since a list has that type too: `[[1, 2]]` could be one row or two. A field of a row may
+  be `anything`.
 
 ## Rules that must always hold
 1. If my conversion is graded exact, reversing it gives back my original value.
 2. If my conversion is graded exact or respelled, it still means what I sent.
-3. I never get a result that's graded worse than the tolerance that I named.
+3. No step of my result is graded worse than the tolerance that applies to it. That's the innermost
+   one around the part of the type that the step serves, or the call's if there is none.
 4. If some route loses nothing, I never get one that does.
 5. My digits never pass through a float on the way to an integer.
 6. What I get has the type that I asked for, and a value that already had it is left alone.
 7. Every conversion that was made is listed, with its place and its grade.
 8. Where I ask for a list and send one, however many lists of one are around it, none of its items
    is dropped.
+9. Tolerances never change which route is taken, or which values have a type.
+10. Every row that I import is reported once: accepted with the very outcome that it has alone, if
+    it would convert alone, and otherwise rejected with at least one problem.
+11. A rejected row holds none of my data's values.
+12. An import's time grows in proportion to its rows and problems, and no work is exponential in
+    depth.
 
 ## Other rules that a user would notice
-- The policy is the tolerance alone. Callers can't add conversions or turn any off.
+- The policy is the tolerances alone. Callers can't add conversions or turn any off.
+- Cutting a list to its first item serves the type that needs the single item, inside whichever
+  choice was taken.
+- A second tolerance on a type goes around the first, so the first still applies.
+- `convert` names the first step that's over its tolerance, even if a later one there is worse.
+- A refusal for no route names the type without the tolerances around it, and a type's text shows no
+  tolerance.
 - Reversing means undoing the listed steps, last first. So "1" to a flag is exact (text to int to
   bool), although converting `true` to text afresh gives "true".
 - The original is the value, and not the JSON text that it was read from. So JSON's `-0.0` to a
@@ -38,11 +51,12 @@
   empty list.
 - On a single value's route, only the last step may lose something. So 0.5 has no route to a flag.
 - An item or a field that has no route is never skipped: the whole value is refused.
-- A type allows a list if it is one, or is a choice of which any allows one. There, a list of two or
-  more items is never cut to its first, under any of the choices, and nor is one inside lists of
-  one. Each item is converted, or the refusal points at the fault inside that list. This holds in
-  every field and item. So to an optional list of int, `[null, 1, 2]` is refused at `[0]`, while
-  `[null]` is null.
+- A type allows a list if it is one, is `anything`, or is a choice of which any allows one. There, a
+  list of two or more items is never cut to its first, under any of the choices, and nor is one
+  inside lists of one. Each item is converted, or the refusal points at the fault inside that list.
+  This holds in every field and item. So to an optional list of int, `[null, 1, 2]` is refused at
+  `[0]`, while `[null]` is null.
+- Each choice has its own field and item types, and doesn't protect the lists inside another.
 - Any other list where one item belongs is cut to its first, and its later items are dropped unread,
   which is lossy. An empty list has no route to an item.
 - Fields that the type doesn't name are kept as they are. A missing field stays missing if its type
@@ -57,5 +71,17 @@
 - A step's place is in the value as the steps before it left it. Lists are unwrapped first and items
   are wrapped last, so those levels don't show in a step's place. They do in a refusal's, if the
   value had them.
+- An import's rows are the list's items, once every outer list that only holds a list is taken off.
+  A value that isn't a list is one row. Only a row type that allows a list fails the call, and it
+  does so even if there are no rows.
+- A rejected row's problems are each missing field, each value with no route, and each place with a
+  step over its tolerance, in every field and item.
+  - A place has one problem at most: the worst step there that's over, and of those the first.
+  - They come in the order sent, and a place comes before those inside it. A record's missing fields
+    come before its other fields, in the type's order.
+  - Where a choice or nested lists offer several ways, they're the problems of the best route or, if
+    there is none, of the way that `convert`'s refusal of that part points into. If it points into
+    none, that refusal is the one problem. So `["x", 2]` for an optional int has one, at the list.
+  - A list that would be cut, but whose first item has no route, gives only that item's problems.
 - `from_json` has the limits of std's parser, 100 levels unless the caller raises that. It refuses a
   repeated name, and reads half a surrogate pair as U+FFFD. `to_json` refuses NaN and the infinities.
