@@ -23,6 +23,7 @@ import ./src/replay
 import ./src/routes
 import ./src/search
 import ./src/steps as step_list
+import ./src/tolerances { has_tolerance }
 import ./src/types
 import ./src/undoing { undone }
 import ./src/values
@@ -42,13 +43,14 @@ pub type NotFinite = json_text.NotFinite
 pub type Outcome { pub readonly value: Value, pub readonly steps: List<Step> }
 
 // Converts a value by the route that has the best grade for it, and fails if there's no route, or
-// if that grade is worse than `tolerance`. The tolerance never changes which route is taken.
+// if a step is graded worse than its tolerance. That's the innermost one around the part of the
+// type that the step serves, or else `tolerance`. No tolerance changes which route is taken.
 pub fn convert(value: Value, target: Type, tolerance: Grade) -> Outcome fails Refusal {
   claim if succeeds {
-    every step in result.steps { Int(step.grade) <= Int(tolerance) }
+    every step in result.steps { Int(step.grade) <= Int(step.tolerance else tolerance) }
   }
 
-  claim if succeeds { Int(result.grade()) <= Int(tolerance) }
+  claim if succeeds and not has_tolerance(target) { Int(result.grade()) <= Int(tolerance) }
 
   claim if succeeds { types.has_type(result.value, target) }
   claim if types.has_type(value, target) { succeeds and result.steps.is_empty() }
@@ -73,9 +75,11 @@ pub fn convert(value: Value, target: Type, tolerance: Grade) -> Outcome fails Re
   // the grade that it deserves there.
   claim if succeeds { replay.leads(value, result.steps, result.value) }
 
-  // It's accepted just when some way of converting it is within the tolerance, and then no way has
-  // a better grade than the one that's taken.
-  claim succeeds == reaches(value, target, most_lost(tolerance))
+  // With only the call's tolerance, it's accepted just when some way of converting it is within
+  // that.
+  claim if not has_tolerance(target) { succeeds == reaches(value, target, most_lost(tolerance)) }
+
+  // Whatever the tolerances, no way has a better grade than the one that's taken.
   claim if succeeds {
     every grade: Grade {
       if reaches(value, target, most_lost(grade)) { result.grade().is_within(grade) }
@@ -83,7 +87,7 @@ pub fn convert(value: Value, target: Type, tolerance: Grade) -> Outcome fails Re
   }
 
   found = search.best(value, target) catch dead_end { fail dead_end.refusal(target) }
-  if found.steps.find_where(step => not step.grade.is_within(tolerance)) is some(at) {
+  if found.steps.find_where(step => not step.is_tolerated(tolerance)) is some(at) {
     step = found.steps[at]
     fail Refusal {
       place: step_list.place_before(found.steps[..at], step.place),

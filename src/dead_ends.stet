@@ -8,7 +8,7 @@ import ./refusals { Reason, Refusal }
 import ./types { Type }
 import ./values { Kind }
 
-// One move of the search.
+// One move of the search. Passing a tolerance isn't one.
 pub type Move =
   | enter(Segment)  // Into a part of the value, and that part's type.
   | unwrap(Size)    // Into the first item of this many lists, with the same type.
@@ -52,6 +52,7 @@ pub fn DeadEnd.refusal(self, target: Type) -> Refusal {
 fn type_after(moves: [Move], target: Type) -> Type {
   claim terminates
 
+  if target is :tolerating(_, inner) { return type_after(moves, inner) }
   move = moves.last() else return copy target
   later = moves[..moves.size - 1]
   match (move, target) {

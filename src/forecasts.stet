@@ -68,6 +68,7 @@ fn forecast(value: Value, target: Type) -> Forecast {
 
   match target {
     :anything => uniform(value, :nothing)
+    :tolerating(_, inner) => forecast(value, inner)
     :list(item_type) => as_lists(value, item_type, forecast(value, item_type))
     :one_of(choices) => {
       var least = uniform(value, :everything)
@@ -171,7 +172,7 @@ fn worst(forecasts: [Forecast]) -> Loss {
 
 // The forecast for a record's type or a single value's, which a list reaches by its first item.
 fn by_first_items(value: Value, target: Type) -> Forecast {
-  proved require target is not :anything | :list(_) | :one_of(_)
+  proved require target is not :anything | :list(_) | :one_of(_) | :tolerating(_, _)
   claim result.is_right(value, target)
 
   :list(items) = value else return Forecast { loss: direct_loss(value, target) }
@@ -184,7 +185,8 @@ fn by_first_items(value: Value, target: Type) -> Forecast {
 }
 
 fn direct_loss(value: Value, target: Type) -> Loss {
-  proved require value is not :list(_), target is not :anything | :list(_) | :one_of(_)
+  proved require value is not :list(_)
+  proved require target is not :anything | :list(_) | :one_of(_) | :tolerating(_, _)
   claim is_least(result, value, target)
 
   if target.single_kind() is some(kind) {

@@ -10,10 +10,11 @@ import ./values { Kind, Value }
 
 // Whether there's some way to convert the value that loses no more than `limit`. It tries every
 // choice of type, and takes off any number of outer lists, but cuts no batch where the type allows
-// a list.
+// a list. It pays no heed to the type's tolerances.
 pub spec fn reaches(value: Value, target: Type, limit: Loss) -> Bool {
   match target {
     :anything => true
+    :tolerating(_, inner) => reaches(value, inner, limit)
     :one_of(choices) => any choice in choices {
       reaches(value, choice, limit) and (is_cut(value, target) or not is_cut(value, choice))
     }

@@ -1,4 +1,5 @@
-// Finds the best conversion of a whole value to a type, whatever its grade.
+// Finds the best conversion of a whole value to a type, whatever its grade. A tolerance in the type
+// is only noted on the steps, for the caller to judge.
 //
 // A list is unwrapped before its item is converted, and an item is wrapped after. So a step's place
 // is never longer than the type is deep, however deeply the input is nested.
@@ -33,6 +34,7 @@ pub fn best(value: Value, target: Type) -> Converted fails DeadEnd {
   proof digits.unchanged_keeps_digits(value)
   found = match target {
     :anything => return Converted { value }
+    :tolerating(tolerance, inner) => return best(value, inner).tolerating(tolerance)
     :list(item_type) => return to_list(value, item_type)
     :one_of(choices) => {
       needs_list = value is :list(items) and is_batch(items) and target.allows_list()
@@ -92,11 +94,7 @@ fn best_choice(value: Value, choices: [Type], needs_list: Bool) -> Converted fai
         })
     }
 
-    found = match choice {
-      :one_of(nested) => best_choice(value, nested, needs_list)
-      _ if needs_list and not choice.allows_list() => continue
-      else => best(value, choice)
-    } catch dead_end {
+    found = as_choice(value, choice, needs_list) catch dead_end {
       // The choice that got furthest into the value says the most about what's wrong with it.
       if dead_end.depth() > (closest?.depth() else 0) {
         closest = dead_end.by_way_of(:choose(index))
@@ -113,9 +111,20 @@ fn best_choice(value: Value, choices: [Type], needs_list: Bool) -> Converted fai
   chosen else fail (closest else no_route(value))
 }
 
+// Hands `needs_list` down to nested choices, since asking again at each level would be quadratic.
+fn as_choice(value: Value, choice: Type, needs_list: Bool) -> Converted fails DeadEnd {
+  match choice {
+    :one_of(nested) => best_choice(value, nested, needs_list)
+    :tolerating(tolerance, inner) => as_choice(value, inner, needs_list).tolerating(tolerance)
+    _ if needs_list and not choice.allows_list() => fail no_route(value)
+    else => best(value, choice)
+  }
+}
+
 // `made` has the steps that took off the lists around this one.
 fn from_first_item(items: [Value], target: Type, take made: List<Step>) -> Converted fails DeadEnd {
-  proved require not items.is_empty(), target is not :anything | :list(_) | :one_of(_)
+  proved require not items.is_empty()
+  proved require target is not :anything | :list(_) | :one_of(_) | :tolerating(_, _)
   claim if succeeds { has_type(result.value, target) }
   claim if succeeds { keeps_batches(:list(items), target, result.value) }
   claim if succeeds { keeps_digits(:list(items), result.value) }

@@ -8,7 +8,15 @@ import ./undoing { applied_at, undone }
 import ./values { Value }
 
 // One conversion that was made. Its place is in the value as the steps before it left it.
-pub data Step { place: List<Segment> = [], conversion: Conversion, grade: Grade }
+pub data Step {
+  place: List<Segment> = [],
+  conversion: Conversion,
+  grade: Grade,
+  tolerance: Grade? = none,  // The innermost one around the part of the type that it serves.
+}
+
+// Whether it's within its type's tolerance or, if there is none, the one that applies outside.
+pub fn Step.is_tolerated(self, outside: Grade) -> Bool { @grade.is_within(@tolerance else outside) }
 
 pub Step is Shown {
   fn text(self) -> Text { places.locate(@place, "{@conversion.name} ({@grade.name})") }
@@ -80,6 +88,12 @@ pub data Converted { value: Value, steps: List<Step> = [] }
 pub fn Converted.grade(self) -> Grade { worst_grade(@steps) }
 
 pub fn Converted.loss(self) -> Loss { worst_loss(@steps) }
+
+// Gives a tolerance to each step that doesn't have one from further in.
+pub fn Converted.tolerating(take self, tolerance: Grade) -> Converted {
+  for edit step in @steps { step.tolerance = step.tolerance else tolerance }
+  self
+}
 
 // The grade decides, and between two that are lossy, the smaller loss.
 pub fn Converted.is_better_than(self, other: Converted) -> Bool {

@@ -1,5 +1,6 @@
 // The types that a caller can ask for.
 
+import ./grades { Grade }
 import ./values { Kind, Value }
 
 pub type Type =
@@ -13,13 +14,18 @@ pub type Type =
   | list(Type)
   | record(Map<Text, Type>)  // Fields that aren't named here are kept as they are.
   | one_of(List<Type>)       // The one that loses least is chosen, and of those the first.
+  | tolerating(Grade, Type)  // The same type, with a tolerance of its own.
 
 pub fn Type.with_fields(take fields: List<(Text, Type)>) -> Type { :record(Map.of_pairs(fields)) }
 
 // As a field's type, this also lets the field be missing.
 pub fn Type.or_null(take self) -> Type { :one_of([self, :null]) }
 
-// The kind of value that this asks for, if that's a single value.
+// The steps that serve this type are judged by this tolerance, and not by the call's or by one
+// further out. It changes neither the route that's taken, nor which values have the type.
+pub fn Type.with_tolerance(take self, tolerance: Grade) -> Type { :tolerating(tolerance, self) }
+
+// The kind of value that this asks for, if it's a single value's type with nothing around it.
 internal fn Type.single_kind(self) -> Kind? {
   match self {
     :null => :null
@@ -28,7 +34,7 @@ internal fn Type.single_kind(self) -> Kind? {
     :float => :float
     :decimal => :decimal
     :text => :text
-    :anything | :list(_) | :record(_) | :one_of(_) => none
+    :anything | :list(_) | :record(_) | :one_of(_) | :tolerating(_, _) => none
   }
 }
 
@@ -38,6 +44,7 @@ pub fn Type.allows_null(self) -> Bool {
   match self {
     :anything | :null => true
     :one_of(choices) => choices.any(choice => choice.allows_null())
+    :tolerating(_, inner) => inner.allows_null()
     :bool | :int | :float | :decimal | :text | :list(_) | :record(_) => false
   }
 }
@@ -48,6 +55,7 @@ internal fn Type.allows_list(self) -> Bool {
   match self {
     :anything | :list(_) => true
     :one_of(choices) => choices.any(choice => choice.allows_list())
+    :tolerating(_, inner) => inner.allows_list()
     :null | :bool | :int | :float | :decimal | :text | :record(_) => false
   }
 }
@@ -66,6 +74,7 @@ pub spec fn has_type(value: Value, target: Type) -> Bool {
       has_type(fields.get(name) else Value.null, field_type)
     }
     :one_of(choices) => any choice in choices { has_type(value, choice) }
+    :tolerating(_, inner) => has_type(value, inner)
   }
 }
 
@@ -85,5 +94,6 @@ fn Type.describe(self) -> Text {
     :list(item) => "list of {item.describe()}"
     :record(_) => "record"
     :one_of(choices) => "one of ({choices.map(choice => choice.describe()).join(", ")})"
+    :tolerating(_, inner) => inner.describe()
   }
 }

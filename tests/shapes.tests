@@ -2,7 +2,7 @@
 // says what the best grade is. The other follows NOTES.md, and says which value comes out, even if
 // something is lost. They only ask the package about single values, which numbers.tests covers.
 
-import coerce { Grade, Kind, Refusal, Segment, Type, Value }
+import coerce { Grade, Kind, Refusal, Segment, Step, Type, Value }
 
 // A Value can't be generated, so these stand in. There are few leaves, so that they often fit.
 type Sample =
@@ -42,7 +42,14 @@ fn Sample.value(self) -> Value {
 }
 
 // A generated Type seldom names a Sample's fields, so this stands in for one that does.
-type Shape = bool | int | float | list(Shape) | either(Shape, Shape) | record(Shape, Shape)
+type Shape =
+  | bool
+  | int
+  | float
+  | list(Shape)
+  | either(Shape, Shape)
+  | record(Shape, Shape)
+  | tolerating(Grade, Shape)
 
 fn Shape.target(self) -> Type {
   match self {
@@ -52,12 +59,14 @@ fn Shape.target(self) -> Type {
     :list(item) => :list(item.target())
     :either(first, second) => :one_of([first.target(), second.target()])
     :record(a, b) => Type.with_fields([("a", a.target()), ("b", b.target().or_null())])
+    :tolerating(tolerance, inner) => inner.target().with_tolerance(tolerance)
   }
 }
 
 fn has_type(value: Value, target: Type) -> Bool {
   match target {
     :anything => true
+    :tolerating(_, inner) => has_type(value, inner)
     :one_of(choices) => choices.any(choice => has_type(value, choice))
     :list(item_type) => value is :list(items) and items.all(item => has_type(item, item_type))
     :record(types) => value is :record(fields) and types.all((name, wanted) => {
@@ -76,6 +85,7 @@ fn can_convert(value: Value, target: Type, tolerance: Grade) -> Bool {
   if value is :list([only]) and can_convert(only, target, tolerance) { return true }
   match target {
     :anything => true
+    :tolerating(_, inner) => can_convert(value, inner, tolerance)
     :one_of(choices) => choices.any(choice => can_convert(value, choice, tolerance))
     :list(item_type) => can_convert(value, item_type, tolerance)
       or (value is :list(items) and items.all(item => can_convert(item, item_type, tolerance)))
@@ -92,10 +102,28 @@ fn can_convert(value: Value, target: Type, tolerance: Grade) -> Bool {
 }
 
 type Lost = nothing | spelling | precision | fraction | quantity | items
-data Expected { value: Value, lost: Lost = :nothing }
+
+// Its steps are those that aren't exact, and their places are in the value as it was given.
+data Expected { value: Value, lost: Lost = :nothing, steps: List<Step> = [] }
 
 fn Expected.losing(take self, lost: Lost) -> Expected {
-  Expected { value: @value, lost: if Int(lost) > Int(@lost) { lost } else { @lost } }
+  if Int(lost) > Int(@lost) { @lost = lost }
+  self
+}
+
+// The same, for a part that's at this place in a larger value.
+fn Expected.at(take self, place: [Segment]) -> Expected {
+  for edit step in @steps { step.place = place + step.place }
+  self
+}
+
+// A refusal for each step that's over its tolerance.
+fn Expected.refusals(self, tolerance: Grade) -> List<Refusal> {
+  over = @steps.filter(step => Int(step.grade) > Int(step.tolerance else tolerance))
+  over.map(step => Refusal {
+    place: step.place,
+    reason: :over_tolerance(step.conversion, step.grade),
+  })
 }
 
 // The first of those that lose least.
@@ -104,55 +132,90 @@ fn least(options: [Expected?]) -> Expected? {
 }
 
 fn allows_list(target: Type) -> Bool {
-  target is :list(_) or (target is :one_of(choices) and choices.any(allows_list))
+  if target is :tolerating(_, inner) { return allows_list(inner) }
+  target is :list(_) | :anything or (target is :one_of(choices) and choices.any(allows_list))
 }
 
 // What a conversion should give when any loss is allowed, or none if it should be refused.
 // `is_list_wanted` says that a list was allowed here, or where the lists of one around this began.
-fn expected(value: Value, target: Type, is_list_wanted: Bool = false) -> Expected? {
+// `own` is the last tolerance that was passed on the way into the type.
+fn expected(
+  value: Value,
+  target: Type,
+  own: Grade? = none,
+  is_list_wanted: Bool = false,
+) -> Expected? {
   if has_type(value, target) { return Expected { value } }
   match (value, target) {
-    (_, :one_of(choices)) =>
-      least(choices.map(choice => expected(value, choice, is_list_wanted or allows_list(target))))
+    (_, :tolerating(tolerance, inner)) => expected(value, inner, tolerance, is_list_wanted)
+    (_, :one_of(choices)) => least(
+      choices.map(choice => expected(value, choice, own, is_list_wanted or allows_list(target)))
+    )
     (:list(items), :list(item_type)) => {
-      var core = copy items
-      while core is [:list(inner)] { core = copy inner }
-      least([expected_items(items, item_type), expected_items(core, item_type)])
+      (place, core) = core_of(items)
+      flat = expected_items(core, item_type, own).map(found => found.at(place))
+      least([expected_items(items, item_type, own), flat])
     }
-    (_, :list(item_type)) => expected_items([value], item_type)
+    (_, :list(item_type)) => {
+      item = try expected(value, item_type, own)
+      Expected { ..item, value: :list([item.value]) }
+    }
     (:list(items), _) => {
       if is_list_wanted and items.size > 1 { return none }
-      first = try expected(try items.first(), target, is_list_wanted)
-      first.losing(if items.size > 1 { :items } else { :nothing })
+      first = (try expected(try items.first(), target, own, is_list_wanted)).at([:item(0)])
+      if items.size == 1 { return first }
+      cut = Step { conversion: :list_to_item, grade: :lossy, tolerance: own }
+      Expected { value: first.value, lost: :items, steps: [cut] + first.steps }
     }
-    (:record(fields), :record(types)) => expected_fields(fields, types)
+    (:record(fields), :record(types)) => expected_fields(fields, types, own)
     (:record(_), _) | (_, :record(_)) => none
-    else => expected_single(value, target)
+    else => expected_single(value, target, own)
   }
 }
 
-fn expected_items(items: [Value], item_type: Type) -> Expected? {
-  parts = items.filter_map(item => expected(item, item_type, is_list_wanted: items.size == 1))
-  if parts.size < items.size { return none }
+// The list that's left once every outer list that only holds a list is taken off, and its place.
+fn core_of(items: [Value]) -> (List<Segment>, List<Value>) {
+  var place = List<Segment>(), core = copy items
+  while core is [:list(inner)] {
+    place.push(:item(0))
+    core = copy inner
+  }
+
+  (place, core)
+}
+
+fn expected_items(items: [Value], item_type: Type, own: Grade?) -> Expected? {
+  var parts = List<Expected>()
+  for index, item in items {
+    part = try expected(item, item_type, own, is_list_wanted: items.size == 1)
+    parts.push(part.at([:item(index)]))
+  }
+
   Expected {
     value: :list(parts.map(part => part.value)),
     lost: parts.max_by(part => Int(part.lost))?.lost else :nothing,
+    steps: parts.flat_map(part => part.steps),
   }
 }
 
-fn expected_fields(fields: Map<Text, Value>, types: Map<Text, Type>) -> Expected? {
-  var results = copy fields, lost = Lost.nothing
-  for name, wanted in types {
-    if not fields.has(name) and has_type(:null, wanted) { continue }
-    part = (try expected(try fields.get(name), wanted)).losing(lost)
+fn expected_fields(fields: Map<Text, Value>, types: Map<Text, Type>, own: Grade?) -> Expected? {
+  if types.any((name, wanted) => not fields.has(name) and not has_type(:null, wanted)) {
+    return none
+  }
+
+  var results = copy fields, lost = Lost.nothing, steps = List<Step>()
+  for name, field in fields {
+    wanted = types.get(name) else continue
+    part = (try expected(field, wanted, own)).losing(lost).at([:field(name)])
+    steps.extend(part.steps)
     results[name] = part.value
     lost = part.lost
   }
 
-  Expected { value: :record(results), lost }
+  Expected { value: :record(results), lost, steps }
 }
 
-fn expected_single(value: Value, target: Type) -> Expected? {
+fn expected_single(value: Value, target: Type, own: Grade?) -> Expected? {
   outcome = coerce.convert(value, target, :lossy) catch _ { return none }
   lost: Lost = match (outcome.grade(), target) {
     (:exact, _) => :nothing
@@ -162,11 +225,16 @@ fn expected_single(value: Value, target: Type) -> Expected? {
     (:lossy, _) => :precision
   }
 
-  Expected { value: outcome.value, lost }
+  inexact = outcome.steps.filter(step => step.grade is not :exact)
+  Expected {
+    value: outcome.value,
+    lost,
+    steps: inexact.map(step => Step { ..step, tolerance: own }),
+  }
 }
 
 // Makes one listed step again, and checks that it has the grade that it has when it's made alone.
-fn replay(step: coerce.Step, place: [Segment], edit value: Value) {
+fn replay(step: Step, place: [Segment], edit value: Value) {
   match place.first() {
     some(:item(index)) => {
       :list(items) = edit value else panic("no list here")
@@ -224,7 +292,50 @@ fn is_at_fault(value: Value, refusal: Refusal, tolerance: Grade) -> Bool {
   }
 }
 
+fn without_tolerances(target: Type) -> Type {
+  match target {
+    :tolerating(_, inner) => without_tolerances(inner)
+    :list(item_type) => :list(without_tolerances(item_type))
+    :one_of(choices) => :one_of(choices.map(without_tolerances))
+    :record(types) =>
+      Type.with_fields(types.map((name, wanted) => (name, without_tolerances(wanted))))
+    else => target
+  }
+}
+
 fn check_rules(value: Value, target: Type) {
+  plain = without_tolerances(target)
+  check_route(value, plain)
+  if plain != target { check_tolerances(value, target, plain) }
+}
+
+// The route is the one that's taken to the plain type, and the model says how each step is judged.
+fn check_tolerances(value: Value, target: Type, plain: Type) {
+  route = coerce.convert(value, plain, :lossy) catch as_plain {
+    _ = coerce.convert(value, target, :lossy) catch refusal {
+      expect "{refusal}" == "{as_plain}"
+      return
+    }
+
+    panic("a tolerance made a route")
+  }
+
+  wanted = expected(value, target) else panic("the model has no route")
+  for tolerance in Grade.all {
+    over = wanted.refusals(tolerance)
+    outcome = coerce.convert(value, target, tolerance) catch refusal {
+      expect over.first() == refusal
+      continue
+    }
+
+    expect over.is_empty()
+    expect outcome.value == route.value and outcome.reverse() == route.reverse()
+    expect outcome.steps.map(step => Step { ..step, tolerance: none }) == route.steps
+  }
+}
+
+// This is for a type that has no tolerance in it.
+fn check_route(value: Value, target: Type) {
   wanted = expected(value, target)
   for tolerance in Grade.all {
     is_lossless =
@@ -234,6 +345,7 @@ fn check_rules(value: Value, target: Type) {
       expect (refusal.reason is :over_tolerance(_, _)) == (wanted is not none)
       expect tolerance is not :lossy or wanted is none
       expect is_at_fault(value, refusal, tolerance)
+      if wanted is some(route) { expect route.refusals(tolerance).first() == refusal }
       continue
     }
 
@@ -348,5 +460,42 @@ test "a record in a list in a list follows the rules" {
     for second in fields {
       check_rules(coerce.from_json("[[{first},{second}]]"), :list(target.target()))
     }
+  }
+}
+
+// Each way to hold a type, with and without a tolerance around the whole.
+fn holders_of(inner: Type, tolerance: Grade) -> List<Type> {
+  holders: List<Type> = [
+    inner,
+    :list(inner),
+    inner.or_null(),
+    :one_of([:bool, :list(inner)]),
+    Type.with_fields([("a", inner), ("b", :int)]),
+  ]
+  holders + holders.map(holder => holder.with_tolerance(tolerance))
+}
+
+// Types of up to three levels, with or without a tolerance at each.
+fn tolerant_types(inner: Grade, outer: Grade) -> List<Type> {
+  held = [Type.int, Type.int.with_tolerance(outer)].flat_map(leaf => holders_of(leaf, inner))
+  held.flat_map(middle => holders_of(middle, outer))
+}
+
+// Values that need steps of each grade, or have no route, at several places.
+fn mixed_values() -> List<Value> {
+  around = ["_", "[_]", `[_,"02"]`, `[["2.50",_]]`, `{"b":"02","a":_}`, `{"a":_}`]
+  var sources: List<Text> = [`"1"`, `"01"`, `"2.50"`, `"x"`, `""`]
+  for _ in 0..2 {
+    sources = sources.flat_map(source => around.map(level => level.replace("_", source)))
+  }
+
+  sources.map(source => coerce.from_json(source))
+}
+
+test "a tolerance at any level judges its own steps, and doesn't change the route" {
+  set_time_limit(120s)
+  types = each(tolerant_types(:exact, :lossy), tolerant_types(:lossy, :respelled))
+  for value in mixed_values() {
+    for target in types { check_tolerances(value, target, without_tolerances(target)) }
   }
 }
