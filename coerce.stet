@@ -130,6 +130,63 @@ pub fn Outcome.reverse(self) -> Value? {
   step_list.undo_all(@steps, @value) else step_list.cannot_undo()
 }
 
+// A row's place is in the value as it was given. Its outcome is the one that it has alone, so its
+// steps' places are in the row.
+pub data AcceptedRow { place: List<Segment>, outcome: Outcome }
+
+// Its problems' places are in the whole value. It holds none of the data, so it's safe to log.
+pub data RejectedRow { place: List<Segment>, problems: List<Refusal> }
+
+// Both lists are in the order that the rows were sent.
+pub data Imported { accepted: List<AcceptedRow> = [], rejected: List<RejectedRow> = [] }
+
+pub data RowTypeAllowsList {}
+
+pub RowTypeAllowsList is Shown {
+  fn text(self) -> Text {
+    "the row type allows a list, so the rows couldn't be told apart"
+  }
+}
+
+// Converts each row by itself, so that a bad one doesn't hold up the others. The rows are the
+// list's items, once every outer list that only holds a list is taken off. Any other value is one
+// row.
+pub fn import_rows(value: Value, row_type: Type, tolerance: Grade) -> Imported
+    fails RowTypeAllowsList {
+  claim fails == types.has_type(:list([]), row_type)
+
+  if row_type.allows_list() { fail RowTypeAllowsList {} }
+
+  var imported = Imported {}
+  if value is :list(items) {
+    (outer_count, rows) = batches.without_outer_lists(items)
+    outer = List.filled(outer_count, Segment.item(0))
+    for index, row in rows {
+      imported.add(outer + [:item(index)], row, row_type, tolerance)
+    }
+  } else {
+    imported.add([], value, row_type, tolerance)
+  }
+
+  imported
+}
+
+fn Imported.add(
+  edit self,
+  take place: List<Segment>,
+  row: Value,
+  row_type: Type,
+  tolerance: Grade,
+) {
+  outcome = convert(row, row_type, tolerance) catch refusal {
+    found: List<Refusal> = [Refusal { ..refusal, place: place + refusal.place }]
+    @rejected.push(RejectedRow { place, problems: found })
+    return
+  }
+
+  @accepted.push(AcceptedRow { place, outcome })
+}
+
 // Reads JSON. A number becomes an int if it's written as one and fits, and otherwise a decimal, so
 // none is rounded. `options` has the limits on size and depth.
 pub fn from_json(source: [u8], options: json.Options = json.Options {}) -> Value fails json.Error {

@@ -317,6 +317,50 @@ test "a refusal for no route names the type without its tolerance" {
     == "refused: this text can't be converted to one of (int, null)"
 }
 
+// Each accepted row, as a line such as "[0]: 7 (exact)".
+fn Imported.accepted_lines(self) -> List<Text> {
+  @accepted.map(row => {
+    places.locate(row.place, "{to_json(row.outcome.value)} ({row.outcome.grade().name})")
+  })
+}
+
+// Each rejected row's problems, as lines.
+fn Imported.problem_lines(self) -> List<List<Text>> {
+  @rejected.map(row => row.problems.map(problem => "{problem}"))
+}
+
+test "a bad row doesn't hold up the others, and each has its place in the value as given" {
+  good = `{"zip":1,"qty":1,"kg":1}`
+  bad = `{"zip":2,"qty":"x","kg":2}`
+  imported = import_rows(from_json("[[{good},{bad}]]"), parcel_type(), :respelled)
+  expect imported.accepted_lines() == ["[0][0]: {good} (exact)"]
+  expect imported.accepted[0].outcome.steps.is_empty()
+  expect imported.rejected is [RejectedRow { place: [:item(0), :item(1)], .. }]
+  expect imported.problem_lines() == [["[0][1].qty: this text can't be converted to int"]]
+}
+
+test "a value that isn't a list is one row, whose place is empty" {
+  good = `{"zip":1,"qty":1,"kg":1}`
+  imported = import_rows(from_json(good), parcel_type(), :respelled)
+  expect imported.accepted_lines() == ["{good} (exact)"] and imported.rejected.is_empty()
+  expect import_rows(:null, :int, :lossy)
+    is Imported { accepted: [], rejected: [RejectedRow { place: [], problems: [_] }] }
+}
+
+test "an empty list has no rows" {
+  expect import_rows(from_json(each("[]", "[[]]")), parcel_type(), :respelled) == Imported {}
+}
+
+test "a row type that allows a list fails the import" {
+  ints_or_null = Type.list(:int).or_null()
+  row_type = each(Type.list(:int), ints_or_null, ints_or_null.with_tolerance(:exact), Type.anything)
+  expect import_rows(
+    from_json(each("[]", "[[1,2]]", "1")),
+    row_type,
+    :respelled,
+  ) fails RowTypeAllowsList {}
+}
+
 test "reading JSON isn't graded" {
   expect result_of("1.10", :text) == `"1.1" (exact)`
   expect result_of(`"\ud800"`, :text) == `"�" (exact)`

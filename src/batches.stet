@@ -11,6 +11,15 @@ pub fn is_batch(items: [Value]) -> Bool {
   if items is [:list(inner)] { is_batch(inner) } else { items.size > 1 }
 }
 
+// Takes off every outer list that only holds a list. Returns how many there were, and the items
+// that are left.
+// allow(deep-input): it only goes as deep as the value that the caller has built.
+pub fn without_outer_lists(items: [Value]) -> (Size, [Value]) {
+  [:list(inner)] = items else return (0, items)
+  (outer_count, rows) = without_outer_lists(inner)
+  (outer_count + 1, rows)
+}
+
 // How many items a value has, once any lists of one are taken off.
 pub spec fn item_count(value: Value) -> Int {
   match value {

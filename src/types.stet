@@ -49,7 +49,7 @@ pub fn Type.allows_null(self) -> Bool {
   }
 }
 
-internal fn Type.allows_list(self) -> Bool {
+pub fn Type.allows_list(self) -> Bool {
   claim result == has_type(:list([]), self)
 
   match self {
