@@ -17,6 +17,7 @@ import ./src/json_text
 import ./src/meanings { is_proved_harmless, means_the_same }
 import ./src/numbers
 import ./src/places
+import ./src/problems
 import ./src/reach { most_lost, reaches }
 import ./src/refusals
 import ./src/replay
@@ -134,7 +135,8 @@ pub fn Outcome.reverse(self) -> Value? {
 // steps' places are in the row.
 pub data AcceptedRow { place: List<Segment>, outcome: Outcome }
 
-// Its problems' places are in the whole value. It holds none of the data, so it's safe to log.
+// It has all of the row's problems, in the order sent, and their places are in the whole value. It
+// holds none of the row's values, so it's safe to log.
 pub data RejectedRow { place: List<Segment>, problems: List<Refusal> }
 
 // Both lists are in the order that the rows were sent.
@@ -178,8 +180,8 @@ fn Imported.add(
   row_type: Type,
   tolerance: Grade,
 ) {
-  outcome = convert(row, row_type, tolerance) catch refusal {
-    found: List<Refusal> = [Refusal { ..refusal, place: place + refusal.place }]
+  outcome = convert(row, row_type, tolerance) catch _ {
+    found = problems.find_all(row, row_type, tolerance, place)
     @rejected.push(RejectedRow { place, problems: found })
     return
   }

@@ -361,6 +361,82 @@ test "a row type that allows a list fails the import" {
   ) fails RowTypeAllowsList {}
 }
 
+test "an import gives each accepted row's outcome, and all of each rejected row's problems" {
+  first = `{"zip":"10001","qty":"1","kg":2}`
+  rest = `{"kg":"n/a","zip":"02134"},null,{"zip":10002,"qty":"02","kg":2.5}`
+  imported = import_rows(from_json("[{first},{rest}]"), parcel_type(), :respelled)
+  expect imported.accepted_lines()
+    == [`[0]: {"zip":10001,"qty":1,"kg":2} (exact)`, `[3]: {"zip":10002,"qty":2,"kg":2} (lossy)`]
+
+  outcome = imported.accepted[0].outcome
+  expect outcome.steps.map(step => "{step}")
+    == ["zip: text_to_int (exact)", "qty: text_to_int (exact)"]
+  expect outcome.reverse() == from_json(first)
+
+  expect imported.rejected
+    is [RejectedRow { place: [:item(1)], .. }, RejectedRow { place: [:item(2)], .. }]
+  expect imported.problem_lines() == [
+    [
+      "[1].qty: this field is missing",
+      "[1].kg: this text can't be converted to int",
+      "[1].zip: text_to_int would be respelled",
+    ],
+    ["[2]: this null can't be converted to record"],
+  ]
+}
+
+fn problems_of(source: Str, row_type: Type, tolerance: Grade) -> List<List<Text>> {
+  import_rows(from_json(source), row_type, tolerance).problem_lines()
+}
+
+test "a place has its worst step as its one problem, and a cut is only named if its item has a route" {
+  expect problems_of(`["2.50",["02","2"],["x","2"]]`, :int, :exact) == [
+    ["[0]: decimal_to_int would be lossy"],
+    ["[1]: list_to_item would be lossy", "[1][0]: text_to_int would be respelled"],
+    ["[2][0]: this text can't be converted to int"],
+  ]
+  expect result_of(`"2.50"`, :int, :exact) == "refused: text_to_decimal would be respelled"
+}
+
+test "every item's problems are given, in the choice that the refusal points into" {
+  row_type = Type.with_fields([("tags", Type.list(:int).or_null())])
+  sent = from_json(`[{"tags":["x",1,"2.5","y"]},{"tags":"z"},{}]`)
+  imported = import_rows(sent, row_type, :respelled)
+  expect imported.accepted_lines() == [`[2]: {} (exact)`]
+  expect imported.problem_lines() == [
+    [
+      "[0].tags[0]: this text can't be converted to int",
+      "[0].tags[2]: decimal_to_int would be lossy",
+      "[0].tags[3]: this text can't be converted to int",
+    ],
+    ["[1].tags: this text can't be converted to one of (list of int, null)"],
+  ]
+}
+
+test "a refusal that points into no choice is the one problem" {
+  expect problems_of(`[["x",2],1]`, Type.int.or_null(), :exact)
+    == [["[0]: this list can't be converted to one of (int, null)"]]
+}
+
+test "a problem's place counts the lists that were taken off around it, and no others" {
+  row_type = Type.with_fields([("a", :list(:int)), ("b", :int)])
+  expect problems_of(`{"a":[[[["01"]],"02",[[3,4]]]],"b":"05"}`, row_type, :exact) == [
+    [
+      "a[0][0][0][0]: text_to_int would be respelled",
+      "a[0][1]: text_to_int would be respelled",
+      "a[0][2][0]: list_to_item would be lossy",
+      "b: text_to_int would be respelled",
+    ],
+  ]
+}
+
+test "a rejected row holds no value of mine, and no name that the type doesn't have" {
+  sent = from_json(`[{"zip":"04242","qty":"secret","kg":{"secret":4242},"secret":4242}]`)
+  logged = "{import_rows(sent, parcel_type(), :respelled).rejected}"
+  expect logged.contains("zip") and logged.contains("qty") and logged.contains("kg")
+  expect not logged.contains("secret") and not logged.contains("4242")
+}
+
 test "reading JSON isn't graded" {
   expect result_of("1.10", :text) == `"1.1" (exact)`
   expect result_of(`"\ud800"`, :text) == `"�" (exact)`

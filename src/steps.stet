@@ -64,14 +64,24 @@ fn apply_at(conversion: Conversion, place: [Segment], edit value: Value) -> Bool
 
 // Returns where a place was before these steps took off the lists around it. Lists that were put on
 // don't matter, since the search never goes on to convert what's inside one.
-pub fn place_before(steps: [Step], take place: List<Segment>) -> List<Segment> {
-  for step in reverse steps {
-    if step.conversion is :list_to_item and place.first_items(step.place.size) == step.place {
-      place.insert(step.place.size, :item(0))
+pub fn place_before(steps: [Step], place: [Segment]) -> List<Segment> {
+  var before = List<Segment>(), copied = 0
+  for step in steps {
+    if step.conversion is :list_to_item and step.encloses(place) {
+      // An outer list is taken off before an inner one, so these places never get shorter.
+      before.extend(place[copied..step.place.size])
+      before.push(:item(0))
+      copied = step.place.size
     }
   }
 
-  place
+  before.extend(place[copied..])
+  before
+}
+
+// Whether a place is this step's, or is inside it.
+internal fn Step.encloses(self, place: [Segment]) -> Bool {
+  place.first_items(@place.size) == @place
 }
 
 pub fn worst_grade(steps: [Step]) -> Grade {

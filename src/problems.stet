@@ -1,0 +1,125 @@
+// Finds all of the problems in a value that was refused.
+//
+// The search stops at its first dead end. This retraces the moves that led there, which settle the
+// way through each choice and each nest of lists, and searches the other items and fields that it
+// passes. So the part that holds the dead end isn't searched again at each level.
+
+import ./dead_ends { Move }
+import ./grades { Grade }
+import ./places { Segment }
+import ./refusals { Reason, Refusal }
+import ./search
+import ./steps { Step, place_before }
+import ./types { Type }
+import ./values { Value }
+
+// `place` is where the value is in a larger one, and every problem's place begins with it.
+pub fn find_all(
+  value: Value,
+  target: Type,
+  tolerance: Grade,
+  take place: List<Segment>,
+) -> List<Refusal> {
+  var survey = Survey { place }
+  survey.check(value, target, tolerance)
+  survey.problems
+}
+
+// The place that's being looked at, and the problems so far.
+type Survey { place: List<Segment>, problems: List<Refusal> = [] }
+
+fn Survey.report(edit self, inside: [Segment], take reason: Reason) {
+  @problems.push(Refusal { place: @place + inside, reason })
+}
+
+// allow(deep-input): it only goes as deep as the search does.
+fn Survey.check(edit self, value: Value, target: Type, tolerance: Grade) {
+  found = search.best(value, target) catch dead_end {
+    @retrace(dead_end.moves, value, target, tolerance)
+    return
+  }
+
+  for step in worst_over(take found.steps, tolerance) {
+    @report(step.place, :over_tolerance(step.conversion, step.grade))
+  }
+}
+
+// For a value that has no route. `moves` lead from it to the dead end, and the first is listed
+// last.
+fn Survey.retrace(edit self, moves: [Move], value: Value, target: Type, tolerance: Grade) {
+  if target is :tolerating(own, inner) { return @retrace(moves, value, inner, own) }
+
+  move = moves.last() else return @report([], :no_route(value.kind(), target))
+  later = moves[..moves.size - 1]
+  match (move, value, target) {
+    (:choose(index), _, :one_of(choices)) => @retrace(later, value, choices[index], tolerance)
+    (:wrap, _, :list(item_type)) => @retrace(later, value, item_type, tolerance)
+    (:unwrap(lists), _, _) => {
+      // A cut isn't judged here, since the item that it leaves has no route.
+      @place.grow_by(lists, :item(0))
+      @retrace(later, first_item(value, lists), target, tolerance)
+      @place.truncate(@place.size - lists)
+    }
+    (:enter(:item(stuck)), :list(items), :list(item_type)) => for index, item in items {
+      @place.push(:item(index))
+      if index == stuck {
+        @retrace(later, item, item_type, tolerance)
+      } else {
+        @check(item, item_type, tolerance)
+      }
+
+      _ = @place.pop()
+    }
+    (:enter(:field(stuck)), :record(fields), :record(field_types)) => {
+      for name, field_type in field_types {
+        if not fields.has(name) and not field_type.allows_null() {
+          @report([:field(name)], :missing_field)
+        }
+      }
+
+      for name, field in fields {
+        field_type = field_types.get(name) else continue
+        @place.push(:field(name))
+        if name == stuck {
+          @retrace(later, field, field_type, tolerance)
+        } else {
+          @check(field, field_type, tolerance)
+        }
+
+        _ = @place.pop()
+      }
+    }
+    else => panic("the search only moves into parts that are there")
+  }
+}
+
+// What's left once this many lists are each cut to their first item.
+fn first_item(value: Value, lists: Size) -> read Value {
+  if lists == 0 { return value }
+  :list(items) = value else panic("the search only takes off lists that are there")
+  first_item(items[0], lists - 1)
+}
+
+// For each place, the first of its worst steps that are over their tolerance. Their places are in
+// the value as it was given. The search lists a place's steps together, and before those inside it.
+fn worst_over(take steps: List<Step>, tolerance: Grade) -> List<Step> {
+  // `around` has the steps that took off the lists around the current place. Looking through all
+  // of the earlier steps for them would be quadratic.
+  var worst = List<Step>(), around = List<Step>()
+  for step in take steps {
+    while around.last() is some(outer) and not outer.encloses(step.place) { _ = around.pop() }
+
+    if not step.is_tolerated(tolerance) {
+      over = Step { ..step, place: place_before(around, step.place) }
+      if edit worst.last() is some(earlier) and earlier.place == over.place {
+        if not over.grade.is_within(earlier.grade) { earlier = over }
+      } else {
+        worst.push(over)
+      }
+    }
+
+    if step.conversion is :list_to_item { around.push(step) }
+  }
+
+  worst
+}
