@@ -5,7 +5,7 @@
 import coerce { Grade, Kind, Refusal, Segment, Step, Type, Value }
 
 // A Value can't be generated, so these stand in. There are few leaves, so that they often fit.
-type Sample =
+pub type Sample =
   | null
   | yes
   | one
@@ -18,9 +18,9 @@ type Sample =
   | boxed(Sample)  // A list of one item.
   | record(Fields)
 
-type Fields { a: List<Sample>, b: List<Sample> }
+pub type Fields { a: List<Sample>, b: List<Sample> }
 
-fn Sample.value(self) -> Value {
+pub fn Sample.value(self) -> Value {
   match self {
     :null => :null
     :yes => :bool(true)
@@ -42,7 +42,7 @@ fn Sample.value(self) -> Value {
 }
 
 // A generated Type seldom names a Sample's fields, so this stands in for one that does.
-type Shape =
+pub type Shape =
   | bool
   | int
   | float
@@ -51,7 +51,7 @@ type Shape =
   | record(Shape, Shape)
   | tolerating(Grade, Shape)
 
-fn Shape.target(self) -> Type {
+pub fn Shape.target(self) -> Type {
   match self {
     :bool => :bool
     :int => :int
@@ -63,7 +63,7 @@ fn Shape.target(self) -> Type {
   }
 }
 
-fn has_type(value: Value, target: Type) -> Bool {
+pub fn has_type(value: Value, target: Type) -> Bool {
   match target {
     :anything => true
     :tolerating(_, inner) => has_type(value, inner)
@@ -101,10 +101,10 @@ fn can_convert(value: Value, target: Type, tolerance: Grade) -> Bool {
   }
 }
 
-type Lost = nothing | spelling | precision | fraction | quantity | items
+pub type Lost = nothing | spelling | precision | fraction | quantity | items
 
 // Its steps are those that aren't exact, and their places are in the value as it was given.
-data Expected { value: Value, lost: Lost = :nothing, steps: List<Step> = [] }
+pub data Expected { value: Value, lost: Lost = :nothing, steps: List<Step> = [] }
 
 fn Expected.losing(take self, lost: Lost) -> Expected {
   if Int(lost) > Int(@lost) { @lost = lost }
@@ -118,7 +118,7 @@ fn Expected.at(take self, place: [Segment]) -> Expected {
 }
 
 // A refusal for each step that's over its tolerance.
-fn Expected.refusals(self, tolerance: Grade) -> List<Refusal> {
+pub fn Expected.refusals(self, tolerance: Grade) -> List<Refusal> {
   over = @steps.filter(step => Int(step.grade) > Int(step.tolerance else tolerance))
   over.map(step => Refusal {
     place: step.place,
@@ -131,7 +131,7 @@ fn least(options: [Expected?]) -> Expected? {
   options.filter_map(option => option).min_by(option => Int(option.lost))
 }
 
-fn allows_list(target: Type) -> Bool {
+pub fn allows_list(target: Type) -> Bool {
   if target is :tolerating(_, inner) { return allows_list(inner) }
   target is :list(_) | :anything or (target is :one_of(choices) and choices.any(allows_list))
 }
@@ -139,7 +139,7 @@ fn allows_list(target: Type) -> Bool {
 // What a conversion should give when any loss is allowed, or none if it should be refused.
 // `is_list_wanted` says that a list was allowed here, or where the lists of one around this began.
 // `own` is the last tolerance that was passed on the way into the type.
-fn expected(
+pub fn expected(
   value: Value,
   target: Type,
   own: Grade? = none,
@@ -174,7 +174,7 @@ fn expected(
 }
 
 // The list that's left once every outer list that only holds a list is taken off, and its place.
-fn core_of(items: [Value]) -> (List<Segment>, List<Value>) {
+pub fn core_of(items: [Value]) -> (List<Segment>, List<Value>) {
   var place = List<Segment>(), core = copy items
   while core is [:list(inner)] {
     place.push(:item(0))
@@ -264,7 +264,7 @@ fn part_at(value: Value, place: [Segment]) -> Value? {
 }
 
 // Whether this is a list of two or more items, inside any number of lists of one.
-fn has_many_items(value: Value) -> Bool {
+pub fn has_many_items(value: Value) -> Bool {
   value is :list(items) and (items.size > 1 or items.any(has_many_items))
 }
 
@@ -375,7 +375,7 @@ test "any value and any type with its fields follow the rules" (sample: Sample, 
 fn record_of(take field: Value) -> Value { Value.with_fields([("a", field)]) }
 
 // Values up to four lists deep, with one or two items at each level.
-fn small_values() -> List<Value> {
+pub fn small_values() -> List<Value> {
   leaves = [Sample.null, :one, :half, :huge, :digit, :padded, :word].map(leaf => leaf.value())
   var level = leaves + [Value.list([]), record_of(:text("1")), record_of(:list([:int(1), :int(0)]))]
   var values = copy level
@@ -387,7 +387,7 @@ fn small_values() -> List<Value> {
   values
 }
 
-fn small_types() -> List<Type> {
+pub fn small_types() -> List<Type> {
   var level: List<Type> = [:anything, :bool, :int, :text, Type.with_fields([("a", :int)])]
   var types = copy level
   for _ in 0..2 {
@@ -476,13 +476,13 @@ fn holders_of(inner: Type, tolerance: Grade) -> List<Type> {
 }
 
 // Types of up to three levels, with or without a tolerance at each.
-fn tolerant_types(inner: Grade, outer: Grade) -> List<Type> {
+pub fn tolerant_types(inner: Grade, outer: Grade) -> List<Type> {
   held = [Type.int, Type.int.with_tolerance(outer)].flat_map(leaf => holders_of(leaf, inner))
   held.flat_map(middle => holders_of(middle, outer))
 }
 
 // Values that need steps of each grade, or have no route, at several places.
-fn mixed_values() -> List<Value> {
+pub fn mixed_values() -> List<Value> {
   around = ["_", "[_]", `[_,"02"]`, `[["2.50",_]]`, `{"b":"02","a":_}`, `{"a":_}`]
   var sources: List<Text> = [`"1"`, `"01"`, `"2.50"`, `"x"`, `""`]
   for _ in 0..2 {

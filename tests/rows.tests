@@ -1,0 +1,154 @@
+// Tries imports against a slow model of a row's problems, which follows NOTES.md. It asks the model
+// in shapes.tests for the best route of each part, and knows nothing of the search's dead ends.
+
+import coerce { AcceptedRow, Grade, Imported, Reason, Refusal, RejectedRow, Segment, Type, Value }
+import ./shapes { Sample, Shape, allows_list, core_of, expected }
+
+// `depth` counts the items and fields that lead to it, but not the lists that were taken off.
+type Problem { place: List<Segment> = [], reason: Reason, depth: Int = 0 }
+
+fn inside(place: [Segment], depth: Int, problems: [Problem]) -> List<Problem> {
+  problems.map(found => Problem { ..found, place: place + found.place, depth: depth + found.depth })
+}
+
+// The problem that a value is refused for, if it has no route.
+fn first_fault(problems: [Problem]) -> Problem? {
+  problems.first_where(problem => problem.reason is not :over_tolerance(_, _))
+}
+
+fn problems_of(value: Value, target: Type, tolerance: Grade) -> List<Problem> {
+  if expected(value, target) is some(route) {
+    over = route.refusals(tolerance)
+    return over.group_by(refusal => refusal.place).map((place, there) => {
+      worst =
+        there.first_where(refusal => refusal.reason is :over_tolerance(_, :lossy)) else there[0]
+      Problem { place, reason: worst.reason }
+    })
+  }
+
+  match (value, target) {
+    (_, :tolerating(own, inner)) => problems_of(value, inner, own)
+    (_, :one_of(choices)) => {
+      may_cut = not (allows_list(target) and shapes.has_many_items(value))
+      allowed = choices.filter(choice => may_cut or allows_list(choice))
+      no_way: List<Problem> = [Problem { reason: :no_route(value.kind(), target) }]
+      ways = [no_way] + allowed.map(choice => problems_of(value, choice, tolerance))
+      ways.sorted_by(way => -(first_fault(way) else panic("this choice has a route")).depth)[0]
+    }
+    (:list(items), :list(item_type)) => {
+      (place, core) = core_of(items)
+      var found = List<Problem>()
+      for index, item in core {
+        found += inside(place + [:item(index)], 1, problems_of(item, item_type, tolerance))
+      }
+
+      found
+    }
+    (_, :list(item_type)) => problems_of(value, item_type, tolerance)
+    (:list([first, ..]), _) => inside([:item(0)], 0, problems_of(first, target, tolerance))
+    (:record(fields), :record(types)) => {
+      var found = List<Problem>()
+      for name, wanted in types {
+        if fields.has(name) or shapes.has_type(:null, wanted) { continue }
+        found.push(Problem { place: [:field(name)], reason: :missing_field, depth: 1 })
+      }
+
+      for name, field in fields {
+        wanted = types.get(name) else continue
+        found += inside([:field(name)], 1, problems_of(field, wanted, tolerance))
+      }
+
+      found
+    }
+    else => [Problem { reason: :no_route(value.kind(), target) }]
+  }
+}
+
+fn rows_of(value: Value) -> List<(List<Segment>, Value)> {
+  :list(items) = value else return [([], value)]
+  (place, core) = core_of(items)
+  List.filled_by(core.size, index => (place + [Segment.item(index)], core[index]))
+}
+
+fn check_import(value: Value, row_type: Type, tolerance: Grade) {
+  if allows_list(row_type) {
+    expect coerce.import_rows(value, row_type, tolerance) fails coerce.RowTypeAllowsList {}
+    return
+  }
+
+  var wanted = Imported {}
+  for (place, row) in rows_of(value) {
+    problems = inside(place, 0, problems_of(row, row_type, tolerance))
+    outcome = coerce.convert(row, row_type, tolerance) catch alone {
+      // The model's way is the one that the row's own refusal points into.
+      named = first_fault(problems) else problems[0]
+      expect named.place == place + alone.place
+      expect named.reason == alone.reason or first_fault(problems) is none
+
+      refusals = problems.map(problem => Refusal { place: problem.place, reason: problem.reason })
+      wanted.rejected.push(RejectedRow { place, problems: refusals })
+      continue
+    }
+
+    expect problems.is_empty()
+    wanted.accepted.push(AcceptedRow { place, outcome })
+  }
+
+  expect coerce.import_rows(value, row_type, tolerance) == wanted
+}
+
+// A field may have any type, even one that allows a list.
+fn check_as_fields(values: [Value], target: Type, tolerance: Grade) {
+  rows = values.map(value => Value.with_fields([("a", value)]))
+  check_import(:list(rows), Type.with_fields([("a", target)]), tolerance)
+}
+
+test "any value is imported as any type by the rules" (
+  sample: Sample,
+  target: Type,
+  tolerance: Grade,
+) {
+  check_import(sample.value(), target, tolerance)
+  check_as_fields([sample.value()], target, tolerance)
+}
+
+test "any rows are imported as any type with their fields by the rules" (
+  rows: List<Sample>,
+  shape: Shape,
+  tolerance: Grade,
+) {
+  check_import(Sample.list(rows).value(), shape.target(), tolerance)
+  check_import(Sample.boxed(:list(rows)).value(), shape.target(), tolerance)
+  check_as_fields(rows.map(row => row.value()), shape.target(), tolerance)
+}
+
+test "every small value has the model's problems, for every small type" {
+  set_time_limit(120s)
+  values = shapes.small_values()
+  for target in shapes.small_types() {
+    for tolerance in Grade.all { check_as_fields(values, target, tolerance) }
+  }
+}
+
+test "a row with several problems has the model's, with a tolerance at any level" {
+  set_time_limit(120s)
+  values = shapes.mixed_values()
+  (inner, outer, call) =
+    each((Grade.exact, Grade.lossy, Grade.respelled), (Grade.lossy, Grade.respelled, Grade.exact))
+  for target in shapes.tolerant_types(inner, outer) { check_as_fields(values, target, call) }
+}
+
+test "of two choices that both have problems, only one's are given" {
+  set_time_limit(120s)
+  values = shapes.mixed_values()
+  leaves: List<Type> = [:int, Type.bool.with_tolerance(:lossy), :list(:int)]
+  choices = leaves.flat_map(leaf => [
+    Type.list(leaf),
+    Type.with_fields([("a", leaf)]),
+    Type.with_fields([("c", :int), ("b", leaf), ("a", leaf)]),
+    Type.list(Type.with_fields([("a", leaf), ("b", :int)])).or_null().with_tolerance(:respelled),
+  ])
+  for first in choices {
+    for second in choices { check_as_fields(values, :one_of([first, second]), :exact) }
+  }
+}
