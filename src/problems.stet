@@ -32,7 +32,7 @@ fn Survey.report(edit self, inside: [Segment], take reason: Reason) {
   @problems.push(Refusal { place: @place + inside, reason })
 }
 
-// allow(deep-input): it only goes as deep as the search does.
+// allow(may-not-terminate): each move goes into a part of the value or of the type.
 fn Survey.check(edit self, value: Value, target: Type, tolerance: Grade) {
   found = search.best(value, target) catch dead_end {
     @retrace(dead_end.moves, value, target, tolerance)
@@ -49,7 +49,7 @@ fn Survey.check(edit self, value: Value, target: Type, tolerance: Grade) {
 fn Survey.retrace(edit self, moves: [Move], value: Value, target: Type, tolerance: Grade) {
   if target is :tolerating(own, inner) { return @retrace(moves, value, inner, own) }
 
-  move = moves.last() else return @report([], :no_route(value.kind(), target))
+  move = moves.last() else return @report([], :no_route(value.kind(), copy target))
   later = moves[..moves.size - 1]
   match (move, value, target) {
     (:choose(index), _, :one_of(choices)) => @retrace(later, value, choices[index], tolerance)

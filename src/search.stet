@@ -33,7 +33,7 @@ pub fn best(value: Value, target: Type) -> Converted fails DeadEnd {
 
   proof digits.unchanged_keeps_digits(value)
   found = match target {
-    :anything => return Converted { value }
+    :anything => return Converted { value: copy value }
     :tolerating(tolerance, inner) => return best(value, inner).tolerating(tolerance)
     :list(item_type) => return to_list(value, item_type)
     :one_of(choices) => {

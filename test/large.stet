@@ -105,11 +105,67 @@ fn check_unused_types() {
 }
 
 // Whether lists take about as long under choices that are nested as under the same ones in a row.
-fn ignores_nesting_of_choices() -> Bool {
+fn ignores_nesting_of_choices(around: fn(Type) -> Type) -> Bool {
   var nested = Type.list(:int)
-  for _ in 0..400 { nested = nested.or_null() }
+  for _ in 0..400 { nested = around(nested) }
   flat = Type.one_of([Type.list(:int)] + List.filled(400, Type.null))
   time_rows(`["1",2]`, nested) < time_rows(`["1",2]`, flat) * 10 + 5s
+}
+
+fn imports_half_of_the_orders() -> Bool {
+  order = Type.with_fields([
+    ("zip", Type.int.with_tolerance(:exact)),
+    ("qty", :int),
+    ("kg", Type.int.with_tolerance(:lossy)),
+  ])
+  good = coerce.from_json(`{"zip":"10001","qty":"02","kg":"3.5"}`)
+  bad = coerce.from_json(`{"zip":"10001","qty":"n/a","kg":"n/a"}`)
+  rows = Value.list(List.filled_by(200_000, at => if at % 2 == 0 { good } else { bad }))
+  imported = coerce.import_rows(rows, order, :respelled)
+  imported.accepted.size == 100_000
+    and imported.rejected.size == 100_000
+    and imported.rejected.all(row => row.problems.size == 2)
+}
+
+// How many problems a row has, if its one field has this value and type and must be exact.
+fn problem_count(value: Value, target: Type) -> Int {
+  row = Value.with_fields([("a", value)])
+  imported = coerce.import_rows(row, Type.with_fields([("a", target)]), :exact)
+  imported.rejected.sum(rejected => rejected.problems.size)
+}
+
+fn check_imports() {
+  check("200,000 orders", imports_half_of_the_orders)
+
+  for item in [`"x"`, `"2.50"`, `[1,2]`, `[["01"]]`] {
+    items = Value.list(List.filled(200_000, coerce.from_json(item)))
+    check("a row with 200,000 of {item}", () => {
+      problem_count(items, Type.list(:int).or_null()) == 200_000
+    })
+  }
+
+  // Each level has a problem of its own, after the deeper ones or before them.
+  for level in [`{"a":[[_,"x"]]}`, `{"a":[["x",_]]}`] {
+    (value, target) = forks(level, "01", item => list_in_field(item).or_null())
+    check("100 forks of {level}", () => problem_count(value, target) == 101)
+  }
+
+  // Each level's null and 0.5 fit the next level's type, with a loss. The innermost pair is tried
+  // as a list of int, and has two problems beside the "01".
+  (value, target) =
+    forks(`[[_,[null,0.5]]]`, "01", item => Type.list(:one_of([item, :list(:int)])).or_null())
+  check(
+    "100 forks under choices, with all their problems",
+    () => problem_count(value, target) == 102,
+  )
+
+  core = List.filled(200, `"01"`).join(",")
+  deep = coerce.from_json("[".repeat(10_000) + core + "]".repeat(10_000), json.Options {
+    max_depth: 10_000,
+  })
+
+  check("problems 10,000 levels down", () => problem_count(deep, :list(:int)) == 200)
+  check("no route 10,000 levels down", () => problem_count(deep, :null) == 1)
 }
 
 fn main() {
@@ -132,5 +188,10 @@ fn main() {
   check("10,000 levels", () => reverses(deep, :list(:list(:list(:bool))), 109_997))
   check_forks()
   check_unused_types()
-  check("400 nested choices", () => ignores_nesting_of_choices())
+  check("400 nested choices", () => ignores_nesting_of_choices(inner => inner.or_null()))
+  check("400 nested choices with tolerances", () => {
+    ignores_nesting_of_choices(inner => inner.or_null().with_tolerance(:lossy))
+  })
+
+  check_imports()
 }
