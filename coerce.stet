@@ -24,7 +24,7 @@ import ./src/replay
 import ./src/routes
 import ./src/search
 import ./src/steps as step_list
-import ./src/tolerances { has_tolerance }
+import ./src/tolerances { has_tolerance, names_tolerance }
 import ./src/types
 import ./src/undoing { undone }
 import ./src/values
@@ -79,6 +79,13 @@ pub fn convert(value: Value, target: Type, tolerance: Grade) -> Outcome fails Re
   // With only the call's tolerance, it's accepted just when some way of converting it is within
   // that.
   claim if not has_tolerance(target) { succeeds == reaches(value, target, most_lost(tolerance)) }
+
+  // With others, it's accepted at least when some way is within them all.
+  claim every grade: Grade {
+    if reaches(value, target, most_lost(grade)) and grade.is_within(tolerance) {
+      succeeds or any own: Grade { names_tolerance(target, own) and not grade.is_within(own) }
+    }
+  }
 
   // Whatever the tolerances, no way has a better grade than the one that's taken.
   claim if succeeds {

@@ -68,7 +68,11 @@ fn forecast(value: Value, target: Type) -> Forecast {
 
   match target {
     :anything => uniform(value, :nothing)
-    :tolerating(_, inner) => forecast(value, inner)
+    :tolerating(_, inner) => {
+      found = forecast(value, inner)
+      proof ignores_tolerance(found, value, target)
+      found
+    }
     :list(item_type) => as_lists(value, item_type, forecast(value, item_type))
     :one_of(choices) => {
       var least = uniform(value, :everything)
@@ -82,6 +86,17 @@ fn forecast(value: Value, target: Type) -> Forecast {
       least
     }
     else => by_first_items(value, target)
+  }
+}
+
+proof fn ignores_tolerance(found: Forecast, value: Value, target: Type) {
+  require target is :tolerating(_, inner) and found.is_right(value, inner)
+  claim found.is_right(value, target)
+
+  if value is :list(items) {
+    prove every at in 0..items.size { found.items[at].is_right(items[at], target) } by {
+      ignores_tolerance(found.items[at], items[at], target)
+    }
   }
 }
 

@@ -81,6 +81,7 @@ pub proof fn wider_limit_reaches(value: Value, target: Type, limit: Loss, wider:
   require limit.is_within(wider) or wider is :items, reaches(value, target, limit)
   claim reaches(value, target, wider)
 
+  if target is :tolerating(_, inner) { wider_limit_reaches(value, inner, limit, wider) }
   if value is :record(fields) and target is :record(field_types) {
     prove every name, field_type in field_types {
       if fields.get(name) is some(field) { reaches(field, field_type, wider) }
@@ -120,6 +121,8 @@ pub proof fn a_cut_loses_items(value: Value, target: Type, limit: Loss) {
     } by {
       a_cut_loses_items(value, choice, limit)
     }
+  } else if target is :tolerating(_, inner) {
+    a_cut_loses_items(value, inner, limit)
   } else if value is :list([only]) {
     a_cut_loses_items(only, target, limit)
   }
@@ -141,6 +144,8 @@ pub proof fn own_type_is_reached(value: Value, target: Type) {
     }
 
     if items is [only] { a_cut_loses_items(only, item_type, :nothing) }
+  } else if target is :tolerating(_, inner) {
+    own_type_is_reached(value, inner)
   } else if target is :one_of(choices) {
     prove every choice in choices {
       if has_type(value, choice) {
@@ -186,6 +191,9 @@ pub proof fn wrapping_whole_adds_nothing(value: Value, item_type: Type, limit: L
         wrapping_whole_adds_nothing(value, choice, limit)
         more_choices_reach(value, choice, choices, limit)
       }
+    } else if item_type is :tolerating(tolerance, inner_type) {
+      wrapping_whole_adds_nothing(value, inner_type, limit)
+      tolerant_items_reach(value, tolerance, inner_type, limit)
     } else if item_type is :list(inner_type) {
       if all_reach(items, inner_type, limit) {
         prove every item in items { reaches(item, item_type, limit) } by {
@@ -205,5 +213,14 @@ proof fn more_choices_reach(value: Value, choice: Type, choices: List<Type>, lim
 
   if value is :list([only]) and reaches(only, :list(choice), limit) {
     more_choices_reach(only, choice, choices, limit)
+  }
+}
+
+proof fn tolerant_items_reach(value: Value, tolerance: Grade, item_type: Type, limit: Loss) {
+  require reaches(value, :list(item_type), limit)
+  claim reaches(value, :list(:tolerating(tolerance, item_type)), limit)
+
+  if value is :list([only]) and reaches(only, :list(item_type), limit) {
+    tolerant_items_reach(only, tolerance, item_type, limit)
   }
 }

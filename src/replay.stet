@@ -110,6 +110,23 @@ pub proof fn one_after_another(first: [Step], second: [Step]) {
   if second.size > 0 { one_after_another(first, second[..second.size - 1]) }
 }
 
+// Whether these are the same steps, apart from their tolerances.
+pub spec fn are_alike(steps: [Step], others: [Step]) -> Bool {
+  steps.size == others.size and every at in 0..steps.size {
+    steps[at].conversion == others[at].conversion
+      and steps[at].grade == others[at].grade
+      and steps[at].place == others[at].place
+  }
+}
+
+pub proof fn tolerances_change_nothing(steps: [Step], others: [Step]) {
+  require are_alike(steps, others)
+  claim every value: Value { identical(replayed(value, steps), replayed(value, others)) }
+
+  last = steps.size - 1
+  if last >= 0 { tolerances_change_nothing(steps[..last], others[..last]) }
+}
+
 // Whether these are the steps that were made on a part, with their places as the whole sees them.
 pub spec fn are_moved(moved: [Step], steps: [Step], segment: Segment) -> Bool {
   moved.size == steps.size and every at in 0..steps.size {

@@ -79,6 +79,10 @@ fn Route.follow(self, value: Value) -> Converted? {
       and every at, step in found.steps { step.conversion == @conversions[at] }
   }
 
+  claim if result is some(found) {
+    every step in found.steps { step.tolerance is none }
+  }
+
   claim if result is some(found) and @conversions.last()?.target is some(kind) {
     found.value.kind() == kind
   }
@@ -122,6 +126,10 @@ fn Route.follow(self, value: Value) -> Converted? {
 pub fn best_route(value: Value, target: Kind) -> Converted? {
   claim if result is some(found) { found.value.kind() == target }
   claim if result is some(found) { leads(value, found.steps, found.value) }
+  claim if result is some(found) {
+    every step in found.steps { step.tolerance is none }
+  }
+
   claim if value.kind() == target { identical(result, some(Converted { value })) }
 
   claim if value is :list(_) | :record(_) and value.kind() != target { result is none }

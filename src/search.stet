@@ -8,12 +8,14 @@ import ./batches { is_batch, is_cut, item_count, keeps_batches }
 import ./dead_ends { DeadEnd }
 import ./digits { converts_a_float, holds_float, keeps_digits }
 import ./forecasts
+import ./grades { Grade }
 import ./losses { Loss }
 import ./places { Segment }
 import ./reach { all_reach, innermost, reaches }
 import ./replay { is_rebuilt, leads, part_of, rebuilds, replayed, with_part }
 import ./routes
 import ./steps { Converted, Step, loses_at_most }
+import ./tolerances { carries, names_tolerance }
 import ./types { Type, has_type }
 import ./values { Value }
 
@@ -26,6 +28,10 @@ pub fn best(value: Value, target: Type) -> Converted fails DeadEnd {
   claim if succeeds { rebuilds(value, result.steps, result.value) }
   claim if succeeds { keeps_digits(value, result.value) }
   claim if succeeds and converts_a_float(result.steps) { holds_float(value) }
+
+  claim every own: Grade {
+    if succeeds and carries(result.steps, own) { names_tolerance(target, own) }
+  }
 
   claim every limit: Loss {
     (succeeds and loses_at_most(result.steps, limit)) == reaches(value, target, limit)
@@ -79,6 +85,12 @@ fn best_choice(value: Value, choices: [Type], needs_list: Bool) -> Converted fai
   claim if succeeds { keeps_digits(value, result.value) }
   claim if succeeds and converts_a_float(result.steps) { holds_float(value) }
 
+  claim every own: Grade {
+    if succeeds and carries(result.steps, own) {
+      any choice in choices { names_tolerance(choice, own) }
+    }
+  }
+
   claim every limit: Loss {
     (succeeds and loses_at_most(result.steps, limit)) == (any choice in choices {
       reaches(value, choice, limit) and not (needs_list and is_cut(value, choice))
@@ -113,6 +125,25 @@ fn best_choice(value: Value, choices: [Type], needs_list: Bool) -> Converted fai
 
 // Hands `needs_list` down to nested choices, since asking again at each level would be quadratic.
 fn as_choice(value: Value, choice: Type, needs_list: Bool) -> Converted fails DeadEnd {
+  proved require if needs_list { item_count(value) > 1 }
+  proved require if item_count(value) > 1 and not is_cut(value, choice) { needs_list }
+  claim if succeeds { has_type(result.value, choice) }
+  claim if has_type(value, choice) { succeeds and result.steps.is_empty() }
+  claim if succeeds { keeps_batches(value, choice, result.value) }
+  claim if succeeds and needs_list { item_count(result.value) == item_count(value) }
+  claim if succeeds { rebuilds(value, result.steps, result.value) }
+  claim if succeeds { keeps_digits(value, result.value) }
+  claim if succeeds and converts_a_float(result.steps) { holds_float(value) }
+
+  claim every own: Grade {
+    if succeeds and carries(result.steps, own) { names_tolerance(choice, own) }
+  }
+
+  claim every limit: Loss {
+    (succeeds and loses_at_most(result.steps, limit))
+      == (reaches(value, choice, limit) and not (needs_list and is_cut(value, choice)))
+  }
+
   match choice {
     :one_of(nested) => best_choice(value, nested, needs_list)
     :tolerating(tolerance, inner) => as_choice(value, inner, needs_list).tolerating(tolerance)
@@ -135,6 +166,12 @@ fn from_first_item(items: [Value], target: Type, take made: List<Step>) -> Conve
   claim every original: Value {
     if succeeds and leads(original, old made, :list(items)) {
       rebuilds(original, result.steps, result.value)
+    }
+  }
+
+  claim every own: Grade {
+    if succeeds and carries(result.steps, own) {
+      carries(old made, own) or names_tolerance(target, own)
     }
   }
 
@@ -180,6 +217,10 @@ fn to_list(value: Value, item_type: Type) -> Converted fails DeadEnd {
   claim if succeeds { rebuilds(value, result.steps, result.value) }
   claim if succeeds { keeps_digits(value, result.value) }
   claim if succeeds and converts_a_float(result.steps) { holds_float(value) }
+
+  claim every own: Grade {
+    if succeeds and carries(result.steps, own) { names_tolerance(item_type, own) }
+  }
 
   claim every limit: Loss {
     (succeeds and loses_at_most(result.steps, limit)) == reaches(value, :list(item_type), limit)
@@ -249,6 +290,12 @@ fn unnested(items: [Value], item_type: Type, take made: List<Step>) -> Converted
     }
   }
 
+  claim every own: Grade {
+    if succeeds and carries(result.steps, own) {
+      carries(old made, own) or names_tolerance(item_type, own)
+    }
+  }
+
   claim every limit: Loss {
     (succeeds and loses_at_most(result.steps, limit))
       == (loses_at_most(old made, limit) and all_reach(innermost(items), item_type, limit))
@@ -274,6 +321,10 @@ fn each_item(items: [Value], item_type: Type) -> Converted fails DeadEnd {
   claim if succeeds { rebuilds(:list(items), result.steps, result.value) }
   claim if succeeds { keeps_digits(:list(items), result.value) }
   claim if succeeds and converts_a_float(result.steps) { holds_float(:list(items)) }
+
+  claim every own: Grade {
+    if succeeds and carries(result.steps, own) { names_tolerance(item_type, own) }
+  }
 
   claim every limit: Loss {
     (succeeds and loses_at_most(result.steps, limit)) == all_reach(items, item_type, limit)
@@ -317,6 +368,12 @@ fn to_record(value: Value, field_types: Map<Text, Type>) -> Converted? fails Dea
   claim if succeeds and result is some(found) { keeps_digits(value, found.value) }
   claim if succeeds and result is some(found) and converts_a_float(found.steps) {
     holds_float(value)
+  }
+
+  claim every own: Grade {
+    if succeeds and result is some(found) and carries(found.steps, own) {
+      names_tolerance(:record(field_types), own)
+    }
   }
 
   claim every limit: Loss {
@@ -400,6 +457,10 @@ fn best_at(segment: Segment, part: Value, target: Type) -> Converted fails DeadE
           and identical(changed, with_part(whole, segment, made))
       }
     }
+  }
+
+  claim every own: Grade {
+    if succeeds and carries(result.steps, own) { names_tolerance(target, own) }
   }
 
   claim every limit: Loss {

@@ -1,9 +1,11 @@
 // The record of what was done to a value.
 
 import ./conversions { Conversion }
+import ./digits { converts_a_float }
 import ./grades { Grade }
 import ./losses { Loss }
 import ./places { Segment }
+import ./replay { are_alike, replayed }
 import ./undoing { applied_at, undone }
 import ./values { Value }
 
@@ -101,7 +103,23 @@ pub fn Converted.loss(self) -> Loss { worst_loss(@steps) }
 
 // Gives a tolerance to each step that doesn't have one from further in.
 pub fn Converted.tolerating(take self, tolerance: Grade) -> Converted {
+  claim identical(result.value, old @value)
+  claim are_alike(result.steps, old @steps)
+  claim every at, step in old @steps {
+    result.steps[at].tolerance == (step.tolerance else tolerance)
+  }
+
+  claim every limit: Loss {
+    loses_at_most(result.steps, limit) == loses_at_most(old @steps, limit)
+  }
+
+  claim converts_a_float(result.steps) == converts_a_float(old @steps)
+  claim every value: Value {
+    identical(replayed(value, result.steps), replayed(value, old @steps))
+  }
+
   for edit step in @steps { step.tolerance = step.tolerance else tolerance }
+  proof replay.tolerances_change_nothing(@steps, old @steps)
   self
 }
 
