@@ -51,6 +51,10 @@ pub fn convert(value: Value, target: Type, tolerance: Grade) -> Outcome fails Re
     every step in result.steps { Int(step.grade) <= Int(step.tolerance else tolerance) }
   }
 
+  claim if succeeds {
+    tolerances.keeps_tolerances(value, target, tolerance, result.value)
+  }
+
   claim if succeeds and not has_tolerance(target) { Int(result.grade()) <= Int(tolerance) }
 
   claim if succeeds { types.has_type(result.value, target) }

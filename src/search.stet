@@ -15,7 +15,7 @@ import ./reach { all_reach, innermost, reaches }
 import ./replay { is_rebuilt, leads, part_of, rebuilds, replayed, with_part }
 import ./routes
 import ./steps { Converted, Step, loses_at_most }
-import ./tolerances { carries, names_tolerance }
+import ./tolerances { all_tolerated, carries, keeps_tolerances, names_tolerance }
 import ./types { Type, has_type }
 import ./values { Value }
 
@@ -31,6 +31,12 @@ pub fn best(value: Value, target: Type) -> Converted fails DeadEnd {
 
   claim every own: Grade {
     if succeeds and carries(result.steps, own) { names_tolerance(target, own) }
+  }
+
+  claim every outside: Grade {
+    if succeeds and all_tolerated(result.steps, outside) {
+      keeps_tolerances(value, target, outside, result.value)
+    }
   }
 
   claim every limit: Loss {
@@ -91,6 +97,14 @@ fn best_choice(value: Value, choices: [Type], needs_list: Bool) -> Converted fai
     }
   }
 
+  claim every outside: Grade {
+    if succeeds and all_tolerated(result.steps, outside) {
+      any choice in choices {
+        has_type(result.value, choice) and keeps_tolerances(value, choice, outside, result.value)
+      }
+    }
+  }
+
   claim every limit: Loss {
     (succeeds and loses_at_most(result.steps, limit)) == (any choice in choices {
       reaches(value, choice, limit) and not (needs_list and is_cut(value, choice))
@@ -139,6 +153,12 @@ fn as_choice(value: Value, choice: Type, needs_list: Bool) -> Converted fails De
     if succeeds and carries(result.steps, own) { names_tolerance(choice, own) }
   }
 
+  claim every outside: Grade {
+    if succeeds and all_tolerated(result.steps, outside) {
+      keeps_tolerances(value, choice, outside, result.value)
+    }
+  }
+
   claim every limit: Loss {
     (succeeds and loses_at_most(result.steps, limit))
       == (reaches(value, choice, limit) and not (needs_list and is_cut(value, choice)))
@@ -172,6 +192,13 @@ fn from_first_item(items: [Value], target: Type, take made: List<Step>) -> Conve
   claim every own: Grade {
     if succeeds and carries(result.steps, own) {
       carries(old made, own) or names_tolerance(target, own)
+    }
+  }
+
+  claim every outside: Grade {
+    if succeeds and all_tolerated(result.steps, outside) {
+      all_tolerated(old made, outside)
+        and keeps_tolerances(:list(items), target, outside, result.value)
     }
   }
 
@@ -220,6 +247,12 @@ fn to_list(value: Value, item_type: Type) -> Converted fails DeadEnd {
 
   claim every own: Grade {
     if succeeds and carries(result.steps, own) { names_tolerance(item_type, own) }
+  }
+
+  claim every outside: Grade {
+    if succeeds and all_tolerated(result.steps, outside) {
+      keeps_tolerances(value, :list(item_type), outside, result.value)
+    }
   }
 
   claim every limit: Loss {
@@ -296,6 +329,12 @@ fn unnested(items: [Value], item_type: Type, take made: List<Step>) -> Converted
     }
   }
 
+  claim every outside: Grade {
+    if succeeds and all_tolerated(result.steps, outside) {
+      keeps_tolerances(:list(items), :list(item_type), outside, result.value)
+    }
+  }
+
   claim every limit: Loss {
     (succeeds and loses_at_most(result.steps, limit))
       == (loses_at_most(old made, limit) and all_reach(innermost(items), item_type, limit))
@@ -326,6 +365,12 @@ fn each_item(items: [Value], item_type: Type) -> Converted fails DeadEnd {
     if succeeds and carries(result.steps, own) { names_tolerance(item_type, own) }
   }
 
+  claim every outside: Grade {
+    if succeeds and all_tolerated(result.steps, outside) {
+      keeps_tolerances(:list(items), :list(item_type), outside, result.value)
+    }
+  }
+
   claim every limit: Loss {
     (succeeds and loses_at_most(result.steps, limit)) == all_reach(items, item_type, limit)
   }
@@ -335,6 +380,12 @@ fn each_item(items: [Value], item_type: Type) -> Converted fails DeadEnd {
     invariant results.size == index
     invariant every limit: Loss {
       loses_at_most(made, limit) == every at in 0..index { reaches(items[at], item_type, limit) }
+    }
+
+    invariant every outside: Grade {
+      if all_tolerated(made, outside) {
+        every at in 0..index { keeps_tolerances(items[at], item_type, outside, results[at]) }
+      }
     }
 
     invariant replayed(:list(items), made) is some(:list(now))
@@ -376,6 +427,12 @@ fn to_record(value: Value, field_types: Map<Text, Type>) -> Converted? fails Dea
     }
   }
 
+  claim every outside: Grade {
+    if succeeds and result is some(found) and all_tolerated(found.steps, outside) {
+      keeps_tolerances(value, :record(field_types), outside, found.value)
+    }
+  }
+
   claim every limit: Loss {
     value is :list(_)
       or (succeeds and result is some(found) and loses_at_most(found.steps, limit))
@@ -413,6 +470,17 @@ fn to_record(value: Value, field_types: Map<Text, Type>) -> Converted? fails Dea
     invariant every done, converted in results {
       fields.get(done) is some(part)
         and if field_types.get(done) is some(wanted) { keeps_batches(part, wanted, converted) }
+    }
+
+    invariant every outside: Grade {
+      if all_tolerated(made, outside) {
+        every done, converted in results {
+          fields.get(done) is some(part)
+            and if field_types.get(done) is some(wanted) {
+              keeps_tolerances(part, wanted, outside, converted)
+            }
+        }
+      }
     }
 
     invariant every done, _ in fields { results.has(done) == not _rest.has(done) }
@@ -461,6 +529,12 @@ fn best_at(segment: Segment, part: Value, target: Type) -> Converted fails DeadE
 
   claim every own: Grade {
     if succeeds and carries(result.steps, own) { names_tolerance(target, own) }
+  }
+
+  claim every outside: Grade {
+    if succeeds and all_tolerated(result.steps, outside) {
+      keeps_tolerances(part, target, outside, result.value)
+    }
   }
 
   claim every limit: Loss {

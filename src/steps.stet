@@ -6,6 +6,7 @@ import ./grades { Grade }
 import ./losses { Loss }
 import ./places { Segment }
 import ./replay { are_alike, replayed }
+import ./tolerances { all_tolerated }
 import ./undoing { applied_at, undone }
 import ./values { Value }
 
@@ -111,6 +112,10 @@ pub fn Converted.tolerating(take self, tolerance: Grade) -> Converted {
 
   claim every limit: Loss {
     loses_at_most(result.steps, limit) == loses_at_most(old @steps, limit)
+  }
+
+  claim every outside: Grade {
+    all_tolerated(result.steps, outside) == all_tolerated(old @steps, tolerance)
   }
 
   claim converts_a_float(result.steps) == converts_a_float(old @steps)

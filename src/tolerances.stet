@@ -1,8 +1,54 @@
 // Rule 3 in a proof's terms: which tolerance applies to each part of a value.
 
 import ./grades { Grade }
+import ./routes
 import ./steps { Step }
-import ./types { Type }
+import ./types { Type, has_type }
+import ./values { Kind, Value }
+
+// Whether each single value was converted, and each list was cut, within the innermost tolerance
+// around its type. It goes by the two values and the type, so it doesn't trust what the steps say.
+// It follows items and fields, through a choice that the result has and any lists that were taken
+// off or put on.
+pub spec fn keeps_tolerances(before: Value, target: Type, tolerance: Grade, after: Value) -> Bool {
+  match (before, target) {
+    (_, :anything) => identical(before, after)
+    (_, :tolerating(own, inner)) => keeps_tolerances(before, inner, own, after)
+    (_, :one_of(choices)) => any choice in choices {
+      has_type(after, choice) and keeps_tolerances(before, choice, tolerance, after)
+    }
+    (:list(items), :list(item_type)) => (items.size == 1
+        and keeps_tolerances(items[0], target, tolerance, after))
+      or (after is :list(made) and made.size == items.size and every at in 0..items.size {
+        keeps_tolerances(items[at], item_type, tolerance, made[at])
+      })
+    (_, :list(item_type)) =>
+      after is :list([only]) and keeps_tolerances(before, item_type, tolerance, only)
+    (:list(items), _) => items.size > 0
+      and (items.size == 1 or tolerance is :lossy)
+      and keeps_tolerances(items[0], target, tolerance, after)
+    (:record(fields), :record(field_types)) => after is :record(made)
+      and every name, field_type in field_types {
+        if fields.get(name) is some(field) {
+          made.get(name) is some(converted)
+            and keeps_tolerances(field, field_type, tolerance, converted)
+        }
+      }
+    else => target.single_kind() is some(kind) and is_routed_within(before, kind, tolerance, after)
+  }
+}
+
+// `best_route` claims that each of its steps has the grade that it deserves.
+spec fn is_routed_within(before: Value, kind: Kind, tolerance: Grade, after: Value) -> Bool {
+  opaque
+  routes.best_route(before, kind) is some(found)
+    and identical(found.value, after)
+    and every step in found.steps { Int(step.grade) <= Int(tolerance) }
+}
+
+pub spec fn all_tolerated(steps: [Step], outside: Grade) -> Bool {
+  every step in steps { Int(step.grade) <= Int(step.tolerance else outside) }
+}
 
 // Whether the type has this tolerance anywhere in it.
 pub spec fn names_tolerance(target: Type, own: Grade) -> Bool {
