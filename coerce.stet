@@ -22,6 +22,7 @@ import ./src/reach { most_lost, reaches }
 import ./src/refusals
 import ./src/replay
 import ./src/routes
+import ./src/rows { row_at, row_count, row_index }
 import ./src/search
 import ./src/steps as step_list
 import ./src/tolerances { has_tolerance, names_tolerance }
@@ -168,13 +169,49 @@ pub fn import_rows(value: Value, row_type: Type, tolerance: Grade) -> Imported
     fails RowTypeAllowsList {
   claim fails == types.has_type(:list([]), row_type)
 
+  // Every row is reported once: there are as many reports as rows, and neither list repeats one.
+  claim if succeeds {
+    result.accepted.size + result.rejected.size == row_count(value)
+  }
+
+  claim if succeeds {
+    every at in 1..result.accepted.size {
+      row_index(result.accepted[at - 1].place) < row_index(result.accepted[at].place)
+    }
+  }
+
+  claim if succeeds {
+    every at in 1..result.rejected.size {
+      row_index(result.rejected[at - 1].place) < row_index(result.rejected[at].place)
+    }
+  }
+
+  // Nor is a row in both, since it goes by what converting it alone would do.
+  claim if succeeds {
+    every row in result.accepted {
+      row_at(value, row.place) is some(sent)
+        and convert(sent, row_type, tolerance) returns alone
+        and identical(row.outcome, alone)
+    }
+  }
+
+  claim if succeeds {
+    every row in result.rejected {
+      row_at(value, row.place) is some(sent) and convert(sent, row_type, tolerance) fails _
+    }
+  }
+
   if row_type.allows_list() { fail RowTypeAllowsList {} }
 
   var imported = Imported {}
   if value is :list(items) {
-    (outer_count, rows) = batches.without_outer_lists(items)
+    (outer_count, core) = batches.without_outer_lists(items)
     outer = List.filled(outer_count, Segment.item(0))
-    for index, row in rows {
+    for index, row in core {
+      invariant imported.accepted.size + imported.rejected.size == index
+      invariant every done in imported.accepted { row_index(done.place) < index }
+      invariant every done in imported.rejected { row_index(done.place) < index }
+
       imported.add(outer + [:item(index)], row, row_type, tolerance)
     }
   } else {

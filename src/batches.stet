@@ -1,6 +1,8 @@
 // Rule 8. A batch is a list of two or more items, with any lists of one that are around it. Where
 // the type allows a list, a batch is never cut to its first item.
 
+import ./reach { innermost }
+import ./rows { outer_lists }
 import ./types { Type, has_type }
 import ./values { Value }
 
@@ -15,9 +17,11 @@ pub fn is_batch(items: [Value]) -> Bool {
 // that are left.
 // allow(deep-input): it only goes as deep as the value that the caller has built.
 pub fn without_outer_lists(items: [Value]) -> (Size, [Value]) {
+  claim result.0 == outer_lists(items), identical(result.1, innermost(items))
+
   [:list(inner)] = items else return (0, items)
-  (outer_count, rows) = without_outer_lists(inner)
-  (outer_count + 1, rows)
+  (outer_count, core) = without_outer_lists(inner)
+  (outer_count + 1, core)
 }
 
 // How many items a value has, once any lists of one are taken off.
