@@ -11,14 +11,20 @@ that it made, and grades each one by what happened to the actual value.
 | `lossy` | It no longer means the same. | `3.5` to `3`, `7` to `true`, `[1, 2]` to `1` |
 
 Your tolerance is the worst grade that you'll accept. The route with the best grade is always the
-one taken, so a wider tolerance never makes a result worse.
+one taken, so a wider tolerance never makes a result worse. Any part of your type may have a
+tolerance of its own, and a batch of rows can be imported with all of its problems listed at once.
 
 Where your type allows a list, even as one of several choices, a list that you send there keeps all
 of its items, however many lists of one are around it. Each is converted, or the value is refused at
 the fault. Any other list is cut to its first item where a single one belongs, so
 `[[1, 2], [3, 4]]` to a list of int is a lossy `[1, 3]`.
 
-There are two limits to know of:
+There are some limits to know of:
+- **Tolerances never change which route is taken.** The route is chosen and then judged, and if it's
+  over a tolerance, no other is tried. So `"07"` is refused as a choice of an exact int or a plain
+  decimal, although it's a respelled 7 if the decimal is listed first.
+- **A choice doesn't protect the lists inside another.** Each has its own field and item types. So
+  `{"a": [1, "x"]}` is a lossy `{"a": 1}` if `a` is an int in one choice and a list of int in another.
 - **Reading JSON isn't graded.** Grades begin at the value that `from_json` gives. So `1.10` to text
   is an exact "1.1", and half a surrogate pair becomes U+FFFD.
 - **The lossy way that's taken need not be the one that keeps the most items.** Only the worst kind
@@ -59,11 +65,49 @@ demo/main.stet goes on to read the result into a record of its own.
   `:text`, `:list` or `:record`. Build one yourself, or read it with `from_json`, which rounds no
   number.
 - A `Type` is one of the first six of those, `:list(item)`, `Type.with_fields(…)`,
-  `:one_of([…])`, `some_type.or_null()` or `:anything`.
+  `:one_of([…])`, `some_type.or_null()`, `some_type.with_tolerance(grade)` or `:anything`.
 - `convert` returns an `Outcome`, which has `value`, `steps`, `grade()` and `reverse()`. Each `Step`
-  has a `place`, a `conversion` and a `grade`.
+  has a `place`, a `conversion`, a `grade` and, if the type gave it one, a `tolerance`.
 - Or it fails with a `Refusal`, which has a `place` in the value as you gave it, and a `reason`:
   `no_route`, `missing_field` or `over_tolerance`. It never holds any of your data's values.
+
+## A tolerance for each field, and importing rows
+```stet
+import local/coerce { Type }
+
+fn main() {
+  order = Type.with_fields([
+    ("zip", Type.int.with_tolerance(:exact)),
+    ("qty", :int),
+    ("kg", Type.int.with_tolerance(:lossy)),
+  ])
+  rows = coerce.from_json(`[{"zip":"10001","qty":"02","kg":"3.5"}, {"kg":"n/a","zip":"02134"}]`)
+
+  imported = coerce.import_rows(rows, order, tolerance: :respelled)
+  for row in imported.accepted { Console.print(coerce.to_json(row.outcome.value)) }
+  for row in imported.rejected {
+    for problem in row.problems { Console.print("{problem}") }
+  }
+}
+```
+```text
+{"zip":10001,"qty":2,"kg":3}
+[1].qty: this field is missing
+[1].kg: this text can't be converted to int
+[1].zip: text_to_int would be respelled
+```
+- A field, an item, a choice or a whole record may have a tolerance, in `convert` too. Each step is
+  judged by the innermost one around the part of the type that it serves, or else by the call's. So
+  a result may be lossy although the call's tolerance is exact. Cutting a list serves the type that
+  needs the single item.
+- The rows are the list's items, once every outer list that only holds a list is taken off. Any
+  other value is one row. The call only fails, with `RowTypeAllowsList`, if the row type allows a
+  list, as `:anything` does too.
+- Each row has its `place` in the value as you gave it. An accepted row has the `outcome` that it
+  would have alone. A rejected row has its `problems`, which are refusals placed in the whole value:
+  each missing field, each value with no route, and each place with a step over its tolerance.
+- A problem holds its whole place and, if there's no route, a copy of the type that belongs there.
+  So each row that isn't a record at all takes about 25 KB if the record has 200 fields.
 
 ## The table of conversions
 | From | To |
@@ -81,9 +125,9 @@ a float. Digits that don't fit in an int are refused at any tolerance, so ask fo
 may be longer. NOTES.md has the finer rules.
 
 ## What's proved
-These hold for every value and type, however they're nested. The claims are on `convert` in
-coerce.stet, and in proved.stet. They speak of calls that return: that `convert` doesn't panic is
-only tested.
+These hold for every value and type, however they're nested. The claims are on `convert` and
+`import_rows` in coerce.stet, and in proved.stet. They speak of calls that return: that those two
+don't panic is only tested.
 
 - **Reversing.** If an outcome is exact, `reverse` gives back the very value that was given, and
   otherwise it gives none. It never meets a step that it can't undo. The proof leaves out running out
@@ -92,13 +136,19 @@ only tested.
   that were put on or taken off, and each single value means what it did. This leaves out a result
   that has an exact step between text and a float, and it takes the package's word for what a single
   value means. Both of those are only tested.
-- **Tolerance.** No step of a result is graded worse than the tolerance.
-- **The best route.** A value is accepted just when some way of converting it is within the
-  tolerance, and no way has a better grade than the one that's taken. The ways cover every choice of
-  type, and every way to wrap and unwrap lists without loss. Those that cut a list where the type
-  allows one are left out, and are all lossy. For a single value they're the routes that the package
-  lists and manages to follow. That it misses none, so that `"42"` is accepted as an int at all, is
-  only tested.
+- **Tolerance.** No step of a result is graded worse than its own `tolerance`, or the call's if it
+  has none. Each single value is converted, and each list is cut, within the innermost tolerance
+  around its type. Inside a choice, that goes by a choice that the result has: that it's the very one
+  that was taken is only tested.
+- **The best route.** No way of converting a value has a better grade than the one that's taken,
+  whatever the tolerances. A value is accepted if some way is within the call's tolerance and all of
+  the type's, and if the type has none, only then. The ways cover every choice of type, and every way
+  to wrap and unwrap lists without loss. Those that cut a list where the type allows one are left
+  out, and are all lossy. For a single value they're the routes that the package lists and manages
+  to follow. That it misses none, so that `"42"` is accepted as an int at all, is only tested.
+- **Rows.** An import fails just when the row type allows a list. Otherwise every row is reported
+  once, with its place, in the order sent. It's accepted, with the very outcome that `convert` gives,
+  if it would convert alone, and otherwise it's rejected.
 - **Lists.** Where the type allows a list, a list of two or more items comes back with as many, not
   counting lists of one around either. That holds in every field and item. Inside a choice, it goes
   by the item and field types of a choice that the result has.
@@ -124,7 +174,13 @@ about the meaning of a respelled step, rest on that check.
   and lossy is in the right place.
 - Which value comes out when several ways have the same grade, and the order of the losses. These
   are compared with a slow model.
+- That tolerances don't change the route, and that a type with several refuses no more than it
+  should. These are compared with the slow model too.
 - What a refusal says, and that its place is where the fault is.
+- Which problems a rejected row has, and their order, which are compared with a slow model, and that
+  they hold none of your values.
+- That an import's time grows in proportion to its rows and problems. test/large.stet has 200,000 of
+  each.
 - That no work is exponential in depth, that a large type costs nothing extra for items that aren't
   of its kind, and that nesting choices costs little. test/large.stet tries each.
 - The rest of reading and writing JSON.
