@@ -148,7 +148,7 @@ don't panic is only tested.
   to follow. That it misses none, so that `"42"` is accepted as an int at all, is only tested.
 - **Rows.** An import fails just when the row type allows a list. Otherwise every row is reported
   once, with its place, in the order sent. It's accepted, with the very outcome that `convert` gives,
-  if it would convert alone, and otherwise it's rejected.
+  if it would convert alone, and otherwise it's rejected with at least one problem.
 - **Lists.** Where the type allows a list, a list of two or more items comes back with as many, not
   counting lists of one around either. That holds in every field and item. Inside a choice, it goes
   by the item and field types of a choice that the result has.

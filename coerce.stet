@@ -201,6 +201,10 @@ pub fn import_rows(value: Value, row_type: Type, tolerance: Grade) -> Imported
     }
   }
 
+  claim if succeeds {
+    every row in result.rejected { row.problems.size > 0 }
+  }
+
   if row_type.allows_list() { fail RowTypeAllowsList {} }
 
   var imported = Imported {}

@@ -5,8 +5,8 @@
 
 import ./places { Segment }
 import ./refusals { Reason, Refusal }
-import ./types { Type }
-import ./values { Kind }
+import ./types { Type, has_type }
+import ./values { Kind, Value }
 
 // One move of the search. Passing a tolerance isn't one.
 pub type Move =
@@ -63,4 +63,43 @@ fn type_after(moves: [Move], target: Type) -> Type {
     (:choose(index), :one_of(choices)) => type_after(later, choices[index])
     else => panic("the search only moves into types that are there")
   }
+}
+
+// Whether these moves can be made on this value and type. They only enter a field that isn't there
+// if its type doesn't allow null.
+pub spec fn can_retrace(moves: [Move], value: Value, target: Type) -> Bool {
+  move = moves.last() else return true
+  later = moves[..moves.size - 1]
+  match (move, value, inside_tolerances(target)) {
+    (:choose(index), _, :one_of(choices)) =>
+      index < choices.size and can_retrace(later, value, choices[index])
+    (:wrap, _, :list(item_type)) => can_retrace(later, value, item_type)
+    (:unwrap(lists), _, wanted) =>
+      unwrapped(value, lists) is some(item) and can_retrace(later, item, wanted)
+    (:enter(:item(index)), :list(items), :list(item_type)) =>
+      index < items.size and can_retrace(later, items[index], item_type)
+    (:enter(:field(name)), :record(fields), :record(field_types)) => {
+      wanted = field_types.get(name) else return false
+      field = fields.get(name) else return not has_type(:null, wanted)
+      can_retrace(later, field, wanted)
+    }
+    else => false
+  }
+}
+
+spec fn inside_tolerances(target: Type) -> Type {
+  claim result is not :tolerating(_, _)
+
+  if target is :tolerating(_, inner) { inside_tolerances(inner) } else { target }
+}
+
+// What's left once this many lists are each cut to their first item, if there are that many.
+pub spec fn unwrapped(value: Value, lists: Int) -> Value? {
+  if lists <= 0 { return value }
+  if unwrapped(value, lists - 1) is some(:list(items)) { items.first() } else { none }
+}
+
+proof fn tolerances_are_not_moves(moves: [Move], value: Value, target: Type) {
+  about can_retrace(moves, value, target)
+  claim can_retrace(moves, value, target) == can_retrace(moves, value, inside_tolerances(target))
 }

@@ -4,12 +4,13 @@
 // way through each choice and each nest of lists, and searches the other items and fields that it
 // passes. So the part that holds the dead end isn't searched again at each level.
 
-import ./dead_ends { Move }
+import ./dead_ends { Move, can_retrace, unwrapped }
 import ./grades { Grade }
 import ./places { Segment }
 import ./refusals { Reason, Refusal }
 import ./search
 import ./steps { Step, place_before }
+import ./tolerances { all_tolerated }
 import ./types { Type }
 import ./values { Value }
 
@@ -20,6 +21,10 @@ pub fn find_all(
   tolerance: Grade,
   take place: List<Segment>,
 ) -> List<Refusal> {
+  claim if result.is_empty() {
+    search.best(value, target) returns found and all_tolerated(found.steps, tolerance)
+  }
+
   var survey = Survey { place }
   survey.check(value, target, tolerance)
   survey.problems
@@ -34,6 +39,11 @@ fn Survey.report(edit self, inside: [Segment], take reason: Reason) {
 
 // allow(may-not-terminate): each move goes into a part of the value or of the type.
 fn Survey.check(edit self, value: Value, target: Type, tolerance: Grade) {
+  claim @problems.size >= (old @problems).size
+  claim if @problems.size == (old @problems).size {
+    search.best(value, target) returns route and all_tolerated(route.steps, tolerance)
+  }
+
   found = search.best(value, target) catch dead_end {
     @retrace(dead_end.moves, value, target, tolerance)
     return
@@ -47,6 +57,9 @@ fn Survey.check(edit self, value: Value, target: Type, tolerance: Grade) {
 // For a value that has no route. `moves` lead from it to the dead end, and the first is listed
 // last.
 fn Survey.retrace(edit self, moves: [Move], value: Value, target: Type, tolerance: Grade) {
+  proved require can_retrace(moves, value, target)
+  claim @problems.size > (old @problems).size
+
   if target is :tolerating(own, inner) { return @retrace(moves, value, inner, own) }
 
   move = moves.last() else return @report([], :no_route(value.kind(), copy target))
@@ -72,12 +85,18 @@ fn Survey.retrace(edit self, moves: [Move], value: Value, target: Type, toleranc
     }
     (:enter(:field(stuck)), :record(fields), :record(field_types)) => {
       for name, field_type in field_types {
+        invariant @problems.size >= (old @problems).size
+        invariant fields.has(stuck) or _rest.has(stuck) or @problems.size > (old @problems).size
+
         if not fields.has(name) and not field_type.allows_null() {
           @report([:field(name)], :missing_field)
         }
       }
 
       for name, field in fields {
+        invariant @problems.size >= (old @problems).size
+        invariant _rest.has(stuck) or @problems.size > (old @problems).size
+
         field_type = field_types.get(name) else continue
         @place.push(:field(name))
         if name == stuck {
@@ -94,19 +113,26 @@ fn Survey.retrace(edit self, moves: [Move], value: Value, target: Type, toleranc
 }
 
 // What's left once this many lists are each cut to their first item.
+// allow(may-not-terminate): it takes off no more lists than the search did.
 fn first_item(value: Value, lists: Size) -> read Value {
+  claim identical(unwrapped(value, lists), some(result))
+
   if lists == 0 { return value }
-  :list(items) = value else panic("the search only takes off lists that are there")
-  first_item(items[0], lists - 1)
+  :list(items) = first_item(value, lists - 1) else panic("the search only takes off lists")
+  items[0]
 }
 
 // For each place, the first of its worst steps that are over their tolerance. Their places are in
 // the value as it was given. The search lists a place's steps together, and before those inside it.
 fn worst_over(take steps: List<Step>, tolerance: Grade) -> List<Step> {
+  claim result.is_empty() == all_tolerated(old steps, tolerance)
+
   // `around` has the steps that took off the lists around the current place. Looking through all
   // of the earlier steps for them would be quadratic.
   var worst = List<Step>(), around = List<Step>()
-  for step in take steps {
+  for at, step in take steps {
+    invariant worst.is_empty() == all_tolerated((old steps)[..at], tolerance)
+
     while around.last() is some(outer) and not outer.encloses(step.place) { _ = around.pop() }
 
     if not step.is_tolerated(tolerance) {

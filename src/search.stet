@@ -5,7 +5,7 @@
 // is never longer than the type is deep, however deeply the input is nested.
 
 import ./batches { is_batch, is_cut, item_count, keeps_batches }
-import ./dead_ends { DeadEnd }
+import ./dead_ends { DeadEnd, Move, can_retrace, unwrapped }
 import ./digits { converts_a_float, holds_float, keeps_digits }
 import ./forecasts
 import ./grades { Grade }
@@ -38,6 +38,8 @@ pub fn best(value: Value, target: Type) -> Converted fails DeadEnd {
       keeps_tolerances(value, target, outside, result.value)
     }
   }
+
+  claim if fails DeadEnd(stuck) { can_retrace(stuck.moves, value, target) }
 
   claim every limit: Loss {
     (succeeds and loses_at_most(result.steps, limit)) == reaches(value, target, limit)
@@ -105,6 +107,8 @@ fn best_choice(value: Value, choices: [Type], needs_list: Bool) -> Converted fai
     }
   }
 
+  claim if fails DeadEnd(stuck) { can_retrace(stuck.moves, value, :one_of(choices)) }
+
   claim every limit: Loss {
     (succeeds and loses_at_most(result.steps, limit)) == (any choice in choices {
       reaches(value, choice, limit) and not (needs_list and is_cut(value, choice))
@@ -159,6 +163,8 @@ fn as_choice(value: Value, choice: Type, needs_list: Bool) -> Converted fails De
     }
   }
 
+  claim if fails DeadEnd(stuck) { can_retrace(stuck.moves, value, choice) }
+
   claim every limit: Loss {
     (succeeds and loses_at_most(result.steps, limit))
       == (reaches(value, choice, limit) and not (needs_list and is_cut(value, choice)))
@@ -199,6 +205,13 @@ fn from_first_item(items: [Value], target: Type, take made: List<Step>) -> Conve
     if succeeds and all_tolerated(result.steps, outside) {
       all_tolerated(old made, outside)
         and keeps_tolerances(:list(items), target, outside, result.value)
+    }
+  }
+
+  claim every original: Value {
+    if fails DeadEnd(stuck)
+        and identical(unwrapped(original, (old made).size), some(Value.list(items))) {
+      can_retrace(stuck.moves, original, target)
     }
   }
 
@@ -254,6 +267,8 @@ fn to_list(value: Value, item_type: Type) -> Converted fails DeadEnd {
       keeps_tolerances(value, :list(item_type), outside, result.value)
     }
   }
+
+  claim if fails DeadEnd(stuck) { can_retrace(stuck.moves, value, :list(item_type)) }
 
   claim every limit: Loss {
     (succeeds and loses_at_most(result.steps, limit)) == reaches(value, :list(item_type), limit)
@@ -335,6 +350,13 @@ fn unnested(items: [Value], item_type: Type, take made: List<Step>) -> Converted
     }
   }
 
+  claim every original: Value {
+    if fails DeadEnd(stuck)
+        and identical(unwrapped(original, (old made).size), some(Value.list(items))) {
+      can_retrace(stuck.moves, original, :list(item_type))
+    }
+  }
+
   claim every limit: Loss {
     (succeeds and loses_at_most(result.steps, limit))
       == (loses_at_most(old made, limit) and all_reach(innermost(items), item_type, limit))
@@ -370,6 +392,8 @@ fn each_item(items: [Value], item_type: Type) -> Converted fails DeadEnd {
       keeps_tolerances(:list(items), :list(item_type), outside, result.value)
     }
   }
+
+  claim if fails DeadEnd(stuck) { can_retrace(stuck.moves, :list(items), :list(item_type)) }
 
   claim every limit: Loss {
     (succeeds and loses_at_most(result.steps, limit)) == all_reach(items, item_type, limit)
@@ -432,6 +456,8 @@ fn to_record(value: Value, field_types: Map<Text, Type>) -> Converted? fails Dea
       keeps_tolerances(value, :record(field_types), outside, found.value)
     }
   }
+
+  claim if fails DeadEnd(stuck) { can_retrace(stuck.moves, value, :record(field_types)) }
 
   claim every limit: Loss {
     value is :list(_)
@@ -535,6 +561,11 @@ fn best_at(segment: Segment, part: Value, target: Type) -> Converted fails DeadE
     if succeeds and all_tolerated(result.steps, outside) {
       keeps_tolerances(part, target, outside, result.value)
     }
+  }
+
+  claim if fails DeadEnd(stuck) {
+    stuck.moves.last() == Move.enter(segment)
+      and can_retrace(stuck.moves[..stuck.moves.size - 1], part, target)
   }
 
   claim every limit: Loss {
