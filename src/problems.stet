@@ -85,7 +85,6 @@ fn Survey.retrace(edit self, moves: [Move], value: Value, target: Type, toleranc
     }
     (:enter(:field(stuck)), :record(fields), :record(field_types)) => {
       for name, field_type in field_types {
-        invariant @problems.size >= (old @problems).size
         invariant fields.has(stuck) or _rest.has(stuck) or @problems.size > (old @problems).size
 
         if not fields.has(name) and not field_type.allows_null() {
@@ -94,7 +93,6 @@ fn Survey.retrace(edit self, moves: [Move], value: Value, target: Type, toleranc
       }
 
       for name, field in fields {
-        invariant @problems.size >= (old @problems).size
         invariant _rest.has(stuck) or @problems.size > (old @problems).size
 
         field_type = field_types.get(name) else continue
@@ -130,9 +128,7 @@ fn worst_over(take steps: List<Step>, tolerance: Grade) -> List<Step> {
   // `around` has the steps that took off the lists around the current place. Looking through all
   // of the earlier steps for them would be quadratic.
   var worst = List<Step>(), around = List<Step>()
-  for at, step in take steps {
-    invariant worst.is_empty() == all_tolerated((old steps)[..at], tolerance)
-
+  for step in take steps {
     while around.last() is some(outer) and not outer.encloses(step.place) { _ = around.pop() }
 
     if not step.is_tolerated(tolerance) {

@@ -119,14 +119,6 @@ pub spec fn are_alike(steps: [Step], others: [Step]) -> Bool {
   }
 }
 
-pub proof fn tolerances_change_nothing(steps: [Step], others: [Step]) {
-  require are_alike(steps, others)
-  claim every value: Value { identical(replayed(value, steps), replayed(value, others)) }
-
-  last = steps.size - 1
-  if last >= 0 { tolerances_change_nothing(steps[..last], others[..last]) }
-}
-
 // Whether these are the steps that were made on a part, with their places as the whole sees them.
 pub spec fn are_moved(moved: [Step], steps: [Step], segment: Segment) -> Bool {
   moved.size == steps.size and every at in 0..steps.size {

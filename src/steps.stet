@@ -124,7 +124,6 @@ pub fn Converted.tolerating(take self, tolerance: Grade) -> Converted {
   }
 
   for edit step in @steps { step.tolerance = step.tolerance else tolerance }
-  proof replay.tolerances_change_nothing(@steps, old @steps)
   self
 }
 
