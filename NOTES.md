@@ -1,9 +1,13 @@
 # Notes
 
 ## Open questions about the spec
-- **Should `anything` be allowed as the type of a row?** Here it fails the import, alone or as a
-  choice, since a list has that type too: `[[1, 2]]` could be one row or two. A field of a row may
-  be `anything`.
+- **Should a default that doesn't have its field's type be converted to it?** Adding it as it is
+  would break rule 6. Here it's never converted or added, and a record that lacks the field is
+  refused, with `wrong_default`. That goes for "1" as an int's default, for the int 0 as a float's,
+  and for `{}` as the default of a record whose own fields have defaults.
+- **Should a field that allows null get its default too?** The ticket speaks of fields that were
+  refused, and this one used to stay missing. Here it's filled. So a record that lacks a field with
+  a default doesn't yet have the type, and rule 6 doesn't leave it alone.
 
 ## Rules that must always hold
 1. If my conversion is graded exact, reversing it gives back my original value.
@@ -22,6 +26,9 @@
 11. A rejected row holds none of my data's values.
 12. An import's time grows in proportion to its rows and problems, and no work is exponential in
     depth.
+13. A default never replaces anything that I sent.
+14. A type with no default anywhere in it never adds a field, and converts and refuses by the other
+    rules alone.
 
 ## Other rules that a user would notice
 - The policy is the tolerances alone. Callers can't add conversions or turn any off.
@@ -29,10 +36,10 @@
   choice was taken.
 - A second tolerance on a type goes around the first, so the first still applies.
 - `convert` names the first step that's over its tolerance, even if a later one there is worse.
-- A refusal for no route names the type without the tolerances around it, and a type's text shows no
-  tolerance.
+- A refusal for no route names the type without the tolerances and defaults around it, and a type's
+  text shows neither.
 - Reversing means undoing the listed steps, last first. So "1" to a flag is exact (text to int to
-  bool), although converting `true` to text afresh gives "true".
+  bool), although converting `true` to text afresh gives "true". A field that was added is taken out.
 - The original is the value, and not the JSON text that it was read from. So JSON's `-0.0` to a
   float is an exact 0.
 - A float stands for the shortest decimal that reads back as it, except that a whole float in Int's
@@ -59,8 +66,14 @@
 - Each choice has its own field and item types, and doesn't protect the lists inside another.
 - Any other list where one item belongs is cut to its first, and its later items are dropped unread,
   which is lossy. An empty list has no route to an item.
-- Fields that the type doesn't name are kept as they are. A missing field stays missing if its type
-  allows null, and is otherwise refused.
+- Fields that the type doesn't name are kept as they are. A missing field that has no default stays
+  missing if its type allows null, and is otherwise refused.
+- A missing field that has a default is added, by an exact step. Added fields and their steps follow
+  those that were sent, in the type's order. A field that's null, blank or has no route was sent.
+  - A field's default is the outermost one in its type, so a second replaces the first. If it has
+    none of its own, it's that of its first choice that has one.
+  - A default does nothing on a type that isn't a field's, such as a list's item type or a row's.
+  - The step's `tolerance` is the innermost one around the field's whole type, and not a choice's.
 - Between lossy ways that are allowed, only the worst kind of loss counts, and not how often it
   occurs.
 - Among several types, a value that already has one is left alone. Then the best grade wins, then
@@ -74,8 +87,10 @@
 - An import's rows are the list's items, once every outer list that only holds a list is taken off.
   A value that isn't a list is one row. Only a row type that allows a list fails the call, and it
   does so even if there are no rows.
-- A rejected row's problems are each missing field, each value with no route, and each place with a
-  step over its tolerance, in every field and item.
+- `anything` as the row type fails the import, alone or as a choice, since `[[1, 2]]` could be one
+  row or two. A field of a row may be `anything`.
+- A rejected row's problems are each missing field that wouldn't be filled, each value with no route,
+  and each place with a step over its tolerance, in every field and item.
   - A place has one problem at most: the worst step there that's over, and of those the first.
   - They come in the order sent, and a place comes before those inside it. A record's missing fields
     come before its other fields, in the type's order.
