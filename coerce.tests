@@ -437,6 +437,93 @@ test "a rejected row holds no value of mine, and no name that the type doesn't h
   expect not logged.contains("secret") and not logged.contains("4242")
 }
 
+fn line_type() -> Type {
+  Type.with_fields([
+    ("id", :int),
+    ("qty", Type.int.with_default(:int(1))),
+    ("unit", Type.text.with_default(:text("each"))),
+  ])
+}
+
+test "a missing field gets its default, by an exact step" {
+  expect result_of(`{"id":7}`, line_type(), :exact) == `{"id":7,"qty":1,"unit":"each"} (exact)`
+  expect steps_of(from_json(`{"id":7}`), line_type())
+    == "qty: missing_to_default (exact), unit: missing_to_default (exact)"
+}
+
+test "added fields and their steps follow those that were sent" {
+  sent = `{"unit":5,"note":"x","id":"07"}`
+  expect result_of(sent, line_type(), :respelled)
+    == `{"unit":"5","note":"x","id":7,"qty":1} (respelled)`
+  expect steps_of(from_json(sent), line_type())
+    == "unit: int_to_text (exact), id: text_to_int (respelled), qty: missing_to_default (exact)"
+}
+
+test "a field that was sent isn't missing, even if it's null, blank or has no route" {
+  sent = `{"id":7,"qty":"3","unit":""}`
+  expect result_of(sent, line_type(), :respelled) == `{"id":7,"qty":3,"unit":""} (exact)`
+  expect steps_of(from_json(sent), line_type()) == "qty: text_to_int (exact)"
+
+  bad = from_json(sent.replace(`"3"`, each("null", `""`, `"x"`)))
+  expect convert(bad, line_type(), :respelled) fails Refusal {
+    place: [:field("qty")],
+    reason: :no_route(_, :int),
+  }
+}
+
+test "defaults are added at any depth" {
+  target = Type.with_fields([
+    ("lines", :list(line_type())),
+    ("tags", Type.list(:text).with_default(:list([]))),
+  ])
+  sent = `{"lines":[{"id":1,"qty":2,"unit":"kg"},{"id":2,"unit":"kg"}]}`
+  expect result_of(sent, target, :respelled)
+    == `{"lines":[{"id":1,"qty":2,"unit":"kg"},{"id":2,"unit":"kg","qty":1}],"tags":[]} (exact)`
+  expect steps_of(from_json(sent), target)
+    == "lines[1].qty: missing_to_default (exact), tags: missing_to_default (exact)"
+}
+
+test "a field may have a default and a tolerance, in either order" {
+  kg = each(
+    Type.int.with_tolerance(:lossy).with_default(:int(0)),
+    Type.int.with_default(:int(0)).with_tolerance(:lossy),
+  )
+  target = Type.with_fields([("kg", kg)])
+  expect result_of(`{}`, target, :respelled) == `{"kg":0} (exact)`
+  expect result_of(`{"kg":2.5}`, target, :respelled) == `{"kg":2} (lossy)`
+  expect convert(from_json(`{}`), target.with_tolerance(:exact), :respelled).steps
+    is [Step { tolerance: some(:lossy), default: some(:int(0)), .. }]
+}
+
+test "reversing takes out the added fields, and keeps one that was sent with its default's value" {
+  sent = each(`{"id":"7"}`, `{"qty":1,"note":"x","id":7}`, `[[{"id":1},[{"unit":5,"id":2}]]]`)
+  outcome = convert(from_json(sent), :list(line_type()), :exact)
+  expect to_json(outcome.reverse() else panic("it's exact")) == sent
+}
+
+test "a default that doesn't have its field's type is never added" {
+  wrong = each(
+    Type.int.with_default(:text("1")),
+    Type.int.or_null().with_default(:float(1.0)),
+    Type.one_of([:int, :list(:int)]).with_default(from_json(`[1,"2"]`)),
+    Type.one_of([:int, line_type()]).with_default(from_json(`{"id":1}`)),
+  )
+  target = Type.with_fields([("a", wrong)])
+  expect result_of(`{}`, target)
+    == "refused: a: this field is missing, and its default doesn't have its type"
+  expect result_of(`{"a":"2"}`, target) == `{"a":2} (exact)`
+}
+
+test "an import fills its rows, and leaves the fields that it would fill out of the problems" {
+  sent = from_json(`[{"id":1},{"unit":"kg"},{"id":"x","qty":2.5}]`)
+  imported = import_rows(sent, line_type(), :respelled)
+  expect imported.accepted_lines() == [`[0]: {"id":1,"qty":1,"unit":"each"} (exact)`]
+  expect imported.problem_lines() == [
+    ["[1].id: this field is missing"],
+    ["[2].id: this text can't be converted to int", "[2].qty: decimal_to_int would be lossy"],
+  ]
+}
+
 test "reading JSON isn't graded" {
   expect result_of("1.10", :text) == `"1.1" (exact)`
   expect result_of(`"\ud800"`, :text) == `"�" (exact)`

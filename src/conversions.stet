@@ -5,7 +5,8 @@ import ./numbers
 import ./values { Kind, Value }
 
 // Where two routes are equally good and equally long, the one from earlier rows wins. An item of a
-// list can be of any kind, which is written as none.
+// list can be of any kind, which is written as none, and so can a default. The last two rows add a
+// field to a record and take it out again, so `apply` makes nothing of a value by them.
 pub table Conversion | source: Kind? | target: Kind? | inverse: Conversion? {
   text_to_null       | :text         | :null         | none
   text_to_bool       | :text         | :bool         | :bool_to_text
@@ -26,6 +27,8 @@ pub table Conversion | source: Kind? | target: Kind? | inverse: Conversion? {
   decimal_to_float   | :decimal      | :float        | :float_to_decimal
   item_to_list       | none          | :list         | :list_to_item
   list_to_item       | :list         | none          | :item_to_list
+  missing_to_default | none          | none          | :default_to_missing
+  default_to_missing | none          | none          | :missing_to_default
 }
 
 // Returns none if this conversion can make nothing of the value.

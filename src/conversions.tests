@@ -9,7 +9,11 @@ test "a conversion's name gives its kinds" {
   conversion = each(Conversion.all)
   source = conversion.source?.name else "item"
   target = conversion.target?.name else "item"
-  expect conversion.name == "{source}_to_{target}"
+  if conversion is :missing_to_default | :default_to_missing {
+    expect conversion.source is none and conversion.target is none
+  } else {
+    expect conversion.name == "{source}_to_{target}"
+  }
 }
 
 test "words for flags are read in any case, with space around them" {

@@ -5,17 +5,17 @@
 
 import ./places { Segment }
 import ./refusals { Reason, Refusal }
-import ./types { Type, has_type }
+import ./types { Type, may_be_missing }
 import ./values { Kind, Value }
 
-// One move of the search. Passing a tolerance isn't one.
+// One move of the search. Passing a tolerance or a default isn't one.
 pub type Move =
   | enter(Segment)  // Into a part of the value, and that part's type.
   | unwrap(Size)    // Into the first item of this many lists, with the same type.
   | wrap            // Into a list's item type, with the same value.
   | choose(Size)    // Into the choice of type at this index, with the same value.
 
-pub type Cause = no_route(Kind) | missing_field
+pub type Cause = no_route(Kind) | missing_field | wrong_default
 
 // The moves that led here are listed from the last to the first.
 pub data DeadEnd { moves: List<Move> = [], cause: Cause }
@@ -43,6 +43,7 @@ pub fn DeadEnd.refusal(self, target: Type) -> Refusal {
   reason: Reason = match @cause {
     :no_route(kind) => :no_route(kind, type_after(@moves, target))
     :missing_field => :missing_field
+    :wrong_default => :wrong_default
   }
 
   Refusal { place, reason }
@@ -52,7 +53,7 @@ pub fn DeadEnd.refusal(self, target: Type) -> Refusal {
 fn type_after(moves: [Move], target: Type) -> Type {
   claim terminates
 
-  if target is :tolerating(_, inner) { return type_after(moves, inner) }
+  if target is :tolerating(_, inner) | :defaulting(_, inner) { return type_after(moves, inner) }
   move = moves.last() else return copy target
   later = moves[..moves.size - 1]
   match (move, target) {
@@ -66,11 +67,11 @@ fn type_after(moves: [Move], target: Type) -> Type {
 }
 
 // Whether these moves can be made on this value and type. They only enter a field that isn't there
-// if its type doesn't allow null.
+// if it may not be missing.
 pub spec fn can_retrace(moves: [Move], value: Value, target: Type) -> Bool {
   move = moves.last() else return true
   later = moves[..moves.size - 1]
-  match (move, value, inside_tolerances(target)) {
+  match (move, value, bare(target)) {
     (:choose(index), _, :one_of(choices)) =>
       index < choices.size and can_retrace(later, value, choices[index])
     (:wrap, _, :list(item_type)) => can_retrace(later, value, item_type)
@@ -80,17 +81,17 @@ pub spec fn can_retrace(moves: [Move], value: Value, target: Type) -> Bool {
       index < items.size and can_retrace(later, items[index], item_type)
     (:enter(:field(name)), :record(fields), :record(field_types)) => {
       wanted = field_types.get(name) else return false
-      field = fields.get(name) else return not has_type(:null, wanted)
+      field = fields.get(name) else return not may_be_missing(wanted)
       can_retrace(later, field, wanted)
     }
     else => false
   }
 }
 
-spec fn inside_tolerances(target: Type) -> Type {
-  claim result is not :tolerating(_, _)
+spec fn bare(target: Type) -> Type {
+  claim result is not :tolerating(_, _) | :defaulting(_, _)
 
-  if target is :tolerating(_, inner) { inside_tolerances(inner) } else { target }
+  if target is :tolerating(_, inner) | :defaulting(_, inner) { bare(inner) } else { target }
 }
 
 // What's left once this many lists are each cut to their first item, if there are that many.
@@ -99,7 +100,7 @@ pub spec fn unwrapped(value: Value, lists: Int) -> Value? {
   if unwrapped(value, lists - 1) is some(:list(items)) { items.first() } else { none }
 }
 
-proof fn tolerances_are_not_moves(moves: [Move], value: Value, target: Type) {
+proof fn moves_go_by_the_bare_type(moves: [Move], value: Value, target: Type) {
   about can_retrace(moves, value, target)
-  claim can_retrace(moves, value, target) == can_retrace(moves, value, inside_tolerances(target))
+  claim can_retrace(moves, value, target) == can_retrace(moves, value, bare(target))
 }

@@ -68,7 +68,7 @@ fn forecast(value: Value, target: Type) -> Forecast {
 
   match target {
     :anything => uniform(value, :nothing)
-    :tolerating(_, inner) => {
+    :tolerating(_, inner) | :defaulting(_, inner) => {
       found = forecast(value, inner)
       proof ignores_tolerance(found, value, target)
       found
@@ -187,7 +187,11 @@ fn worst(forecasts: [Forecast]) -> Loss {
 
 // The forecast for a record's type or a single value's, which a list reaches by its first item.
 fn by_first_items(value: Value, target: Type) -> Forecast {
-  proved require target is not :anything | :list(_) | :one_of(_) | :tolerating(_, _)
+  proved require target is not :anything
+    | :list(_)
+    | :one_of(_)
+    | :tolerating(_, _)
+    | :defaulting(_, _)
   claim result.is_right(value, target)
 
   :list(items) = value else return Forecast { loss: direct_loss(value, target) }
@@ -201,7 +205,11 @@ fn by_first_items(value: Value, target: Type) -> Forecast {
 
 fn direct_loss(value: Value, target: Type) -> Loss {
   proved require value is not :list(_)
-  proved require target is not :anything | :list(_) | :one_of(_) | :tolerating(_, _)
+  proved require target is not :anything
+    | :list(_)
+    | :one_of(_)
+    | :tolerating(_, _)
+    | :defaulting(_, _)
   claim is_least(result, value, target)
 
   if target.single_kind() is some(kind) {
@@ -225,7 +233,7 @@ fn direct_loss(value: Value, target: Type) -> Loss {
 
     if fields.get(name) is some(field) {
       loss = losses.larger(loss, forecast(field, field_type).loss)
-    } else if not field_type.allows_null() {
+    } else if not field_type.allows_missing() {
       return :everything
     }
   }

@@ -61,6 +61,7 @@ fn Survey.retrace(edit self, moves: [Move], value: Value, target: Type, toleranc
   claim @problems.size > (old @problems).size
 
   if target is :tolerating(own, inner) { return @retrace(moves, value, inner, own) }
+  if target is :defaulting(_, inner) { return @retrace(moves, value, inner, tolerance) }
 
   move = moves.last() else return @report([], :no_route(value.kind(), copy target))
   later = moves[..moves.size - 1]
@@ -87,8 +88,9 @@ fn Survey.retrace(edit self, moves: [Move], value: Value, target: Type, toleranc
       for name, field_type in field_types {
         invariant fields.has(stuck) or _rest.has(stuck) or @problems.size > (old @problems).size
 
-        if not fields.has(name) and not field_type.allows_null() {
-          @report([:field(name)], :missing_field)
+        if not fields.has(name) and not field_type.allows_missing() {
+          has_default = field_type.default() is not none
+          @report([:field(name)], if has_default { :wrong_default } else { :missing_field })
         }
       }
 

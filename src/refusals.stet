@@ -8,7 +8,8 @@ import ./values { Kind }
 
 pub type Reason =
   | no_route(Kind, Type)  // No tolerance would let this value, of this kind, become this type.
-  | missing_field  // The field isn't there, and its type doesn't allow null.
+  | missing_field  // The field isn't there, and its type has no default and doesn't allow null.
+  | wrong_default  // The field isn't there, and its default doesn't have its type.
   | over_tolerance(Conversion, Grade)  // The best route has this step, which has this grade.
 
 // Its place is in the value as it was given. It never holds the value, so it's safe to log.
@@ -19,6 +20,7 @@ pub Refusal is Shown {
     message = match @reason {
       :no_route(kind, target) => "this {kind.name} can't be converted to {target}"
       :missing_field => "this field is missing"
+      :wrong_default => "this field is missing, and its default doesn't have its type"
       :over_tolerance(conversion, grade) => "{conversion.name} would be {grade.name}"
     }
 

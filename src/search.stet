@@ -5,7 +5,7 @@
 // is never longer than the type is deep, however deeply the input is nested.
 
 import ./batches { is_batch, is_cut, item_count, keeps_batches }
-import ./dead_ends { DeadEnd, Move, can_retrace, unwrapped }
+import ./dead_ends { Cause, DeadEnd, Move, can_retrace, unwrapped }
 import ./digits { converts_a_float, holds_float, keeps_digits }
 import ./forecasts
 import ./grades { Grade }
@@ -49,6 +49,7 @@ pub fn best(value: Value, target: Type) -> Converted fails DeadEnd {
   found = match target {
     :anything => return Converted { value: copy value }
     :tolerating(tolerance, inner) => return best(value, inner).tolerating(tolerance)
+    :defaulting(_, inner) => return best(value, inner)
     :list(item_type) => return to_list(value, item_type)
     :one_of(choices) => {
       needs_list = value is :list(items) and is_batch(items) and target.allows_list()
@@ -173,6 +174,7 @@ fn as_choice(value: Value, choice: Type, needs_list: Bool) -> Converted fails De
   match choice {
     :one_of(nested) => best_choice(value, nested, needs_list)
     :tolerating(tolerance, inner) => as_choice(value, inner, needs_list).tolerating(tolerance)
+    :defaulting(_, inner) => as_choice(value, inner, needs_list)
     _ if needs_list and not choice.allows_list() => fail no_route(value)
     else => best(value, choice)
   }
@@ -181,7 +183,11 @@ fn as_choice(value: Value, choice: Type, needs_list: Bool) -> Converted fails De
 // `made` has the steps that took off the lists around this one.
 fn from_first_item(items: [Value], target: Type, take made: List<Step>) -> Converted fails DeadEnd {
   proved require not items.is_empty()
-  proved require target is not :anything | :list(_) | :one_of(_) | :tolerating(_, _)
+  proved require target is not :anything
+    | :list(_)
+    | :one_of(_)
+    | :tolerating(_, _)
+    | :defaulting(_, _)
   claim if succeeds { has_type(result.value, target) }
   claim if succeeds { keeps_batches(:list(items), target, result.value) }
   claim if succeeds { keeps_digits(:list(items), result.value) }
@@ -468,10 +474,16 @@ fn to_record(value: Value, field_types: Map<Text, Type>) -> Converted? fails Dea
   claim if value is not :record(_) { succeeds and result is none }
 
   :record(fields) = value else return none
+  var needs_defaults = false
   for name, field_type in field_types {
-    if not fields.has(name) and not field_type.allows_null() {
-      fail DeadEnd { moves: [:enter(:field(name))], cause: :missing_field }
+    if fields.has(name) { continue }
+    has_default = field_type.default() is not none
+    if not field_type.allows_missing() {
+      cause: Cause = if has_default { :wrong_default } else { :missing_field }
+      fail DeadEnd { moves: [:enter(:field(name))], cause }
     }
+
+    if has_default { needs_defaults = true }
   }
 
   var results = Map<Text, Value>(), made = List<Step>()
@@ -532,7 +544,29 @@ fn to_record(value: Value, field_types: Map<Text, Type>) -> Converted? fails Dea
     made.append(take converted.steps)
   }
 
+  if needs_defaults { add_defaults(field_types, edit results, edit made) }
   Converted { value: :record(results), steps: made }
+}
+
+// Adds each missing field that has a default, and its step, in the type's order.
+fn add_defaults(
+  field_types: Map<Text, Type>,
+  edit fields: Map<Text, Value>,
+  edit made: List<Step>,
+) {
+  for name, field_type in field_types {
+    default = field_type.default() else continue
+    if fields.has(name) { continue }
+
+    fields[name] = default.value
+    made.push(Step {
+      place: [:field(name)],
+      conversion: :missing_to_default,
+      grade: :exact,
+      tolerance: field_type.own_tolerance(),
+      default,
+    })
+  }
 }
 
 // Converts a part of a value, and gives places as they're seen from the whole.

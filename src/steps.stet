@@ -15,7 +15,8 @@ pub data Step {
   place: List<Segment> = [],
   conversion: Conversion,
   grade: Grade,
-  tolerance: Grade? = none,  // The innermost one around the part of the type that it serves.
+  tolerance: Grade? = none,        // The innermost one around the part of the type that it serves.
+  default: Frozen<Value>? = none,  // What it added, if it's a `missing_to_default`.
 }
 
 // Whether it's within its type's tolerance or, if there is none, the one that applies outside.
@@ -59,6 +60,11 @@ fn apply_at(conversion: Conversion, place: [Segment], edit value: Value) -> Bool
     }
     :field(name) => {
       :record(fields) = edit value else return false
+      if conversion is :default_to_missing and place.size == 1 {
+        // Fields are added at the end and undone last first, so the others keep their order.
+        return fields.swap_remove(name) is not none
+      }
+
       edit field = fields.get(name) else return false
       apply_at(conversion, place[1..], edit field)
     }

@@ -12,9 +12,10 @@ pub type Type =
   | decimal
   | text
   | list(Type)
-  | record(Map<Text, Type>)  // Fields that aren't named here are kept as they are.
-  | one_of(List<Type>)       // The one that loses least is chosen, and of those the first.
-  | tolerating(Grade, Type)  // The same type, with a tolerance of its own.
+  | record(Map<Text, Type>)          // Fields that aren't named here are kept as they are.
+  | one_of(List<Type>)               // The one that loses least is chosen, and of those the first.
+  | tolerating(Grade, Type)          // The same type, with a tolerance of its own.
+  | defaulting(Frozen<Value>, Type)  // The same type, with a value for a field that's missing.
 
 pub fn Type.with_fields(take fields: List<(Text, Type)>) -> Type { :record(Map.of_pairs(fields)) }
 
@@ -25,6 +26,49 @@ pub fn Type.or_null(take self) -> Type { :one_of([self, :null]) }
 // further out. It changes neither the route that's taken, nor which values have the type.
 pub fn Type.with_tolerance(take self, tolerance: Grade) -> Type { :tolerating(tolerance, self) }
 
+// As a field's type, this adds the field to a record that lacks it, holding this value. The value
+// isn't converted, so if it doesn't have the field's type, such a record is refused.
+pub fn Type.with_default(take self, take value: Value) -> Type {
+  :defaulting(Frozen.of(value), self)
+}
+
+// The default of a field that has this type. It's the outermost, or else the first choice's.
+internal fn Type.default(self) -> Frozen<Value>? {
+  claim identical(result, default_of(self))
+
+  match self {
+    :defaulting(value, _) => value
+    :tolerating(_, inner) => inner.default()
+    :one_of(choices) => {
+      for choice in choices {
+        if choice.default() is some(value) { return value }
+      }
+
+      none
+    }
+    :anything | :null | :bool | :int | :float | :decimal | :text | :list(_) | :record(_) => none
+  }
+}
+
+pub spec fn default_of(field_type: Type) -> Frozen<Value>? {
+  match field_type {
+    :defaulting(value, _) => value
+    :tolerating(_, inner) => default_of(inner)
+    :one_of(choices) =>
+      default_of(choices[try choices.find_where(choice => default_of(choice) is not none)])
+    else => none
+  }
+}
+
+// The innermost tolerance that's around all of this type.
+internal fn Type.own_tolerance(self) -> Grade? {
+  match self {
+    :tolerating(tolerance, inner) => inner.own_tolerance() else tolerance
+    :defaulting(_, inner) => inner.own_tolerance()
+    else => none
+  }
+}
+
 // The kind of value that this asks for, if it's a single value's type with nothing around it.
 internal fn Type.single_kind(self) -> Kind? {
   match self {
@@ -34,7 +78,7 @@ internal fn Type.single_kind(self) -> Kind? {
     :float => :float
     :decimal => :decimal
     :text => :text
-    :anything | :list(_) | :record(_) | :one_of(_) | :tolerating(_, _) => none
+    :anything | :list(_) | :record(_) | :one_of(_) | :tolerating(_, _) | :defaulting(_, _) => none
   }
 }
 
@@ -44,7 +88,7 @@ pub fn Type.allows_null(self) -> Bool {
   match self {
     :anything | :null => true
     :one_of(choices) => choices.any(choice => choice.allows_null())
-    :tolerating(_, inner) => inner.allows_null()
+    :tolerating(_, inner) | :defaulting(_, inner) => inner.allows_null()
     :bool | :int | :float | :decimal | :text | :list(_) | :record(_) => false
   }
 }
@@ -55,11 +99,39 @@ pub fn Type.allows_list(self) -> Bool {
   match self {
     :anything | :list(_) => true
     :one_of(choices) => choices.any(choice => choice.allows_list())
-    :tolerating(_, inner) => inner.allows_list()
+    :tolerating(_, inner) | :defaulting(_, inner) => inner.allows_list()
     :null | :bool | :int | :float | :decimal | :text | :record(_) => false
   }
 }
 
+// Whether a record may be sent without a field of this type.
+internal fn Type.allows_missing(self) -> Bool {
+  claim result == may_be_missing(self)
+
+  if @default() is some(default) { @includes(default.value) } else { @allows_null() }
+}
+
+pub spec fn may_be_missing(field_type: Type) -> Bool {
+  has_type(default_of(field_type)?.value else Value.null, field_type)
+}
+
+fn Type.includes(self, value: Value) -> Bool {
+  claim result == has_type(value, self)
+
+  match self {
+    :anything => true
+    :null | :bool | :int | :float | :decimal | :text => @single_kind() == value.kind()
+    :list(item_type) => value is :list(items) and items.all(item => item_type.includes(item))
+    :record(field_types) => value is :record(fields) and field_types.all((name, field_type) => {
+      if fields.get(name) is some(field) { return field_type.includes(field) }
+      field_type.allows_null() and field_type.default() is none
+    })
+    :one_of(choices) => choices.any(choice => choice.includes(value))
+    :tolerating(_, inner) | :defaulting(_, inner) => inner.includes(value)
+  }
+}
+
+// A record that lacks a field with a default doesn't have the type until that's added.
 pub spec fn has_type(value: Value, target: Type) -> Bool {
   match target {
     :anything => true
@@ -72,9 +144,10 @@ pub spec fn has_type(value: Value, target: Type) -> Bool {
     :list(item_type) => value is :list(items) and every item in items { has_type(item, item_type) }
     :record(field_types) => value is :record(fields) and every name, field_type in field_types {
       has_type(fields.get(name) else Value.null, field_type)
+        and (fields.has(name) or default_of(field_type) is none)
     }
     :one_of(choices) => any choice in choices { has_type(value, choice) }
-    :tolerating(_, inner) => has_type(value, inner)
+    :tolerating(_, inner) | :defaulting(_, inner) => has_type(value, inner)
   }
 }
 
@@ -94,6 +167,6 @@ fn Type.describe(self) -> Text {
     :list(item) => "list of {item.describe()}"
     :record(_) => "record"
     :one_of(choices) => "one of ({choices.map(choice => choice.describe()).join(", ")})"
-    :tolerating(_, inner) => inner.describe()
+    :tolerating(_, inner) | :defaulting(_, inner) => inner.describe()
   }
 }

@@ -28,6 +28,7 @@ fn problems_of(value: Value, target: Type, tolerance: Grade) -> List<Problem> {
 
   match (value, target) {
     (_, :tolerating(own, inner)) => problems_of(value, inner, own)
+    (_, :defaulting(_, inner)) => problems_of(value, inner, tolerance)
     (_, :one_of(choices)) => {
       may_cut = not (allows_list(target) and shapes.has_many_items(value))
       allowed = choices.filter(choice => may_cut or allows_list(choice))
@@ -49,8 +50,9 @@ fn problems_of(value: Value, target: Type, tolerance: Grade) -> List<Problem> {
     (:record(fields), :record(types)) => {
       var found = List<Problem>()
       for name, wanted in types {
-        if fields.has(name) or shapes.has_type(:null, wanted) { continue }
-        found.push(Problem { place: [:field(name)], reason: :missing_field, depth: 1 })
+        if fields.has(name) { continue }
+        reason = shapes.fault_if_missing(wanted) else continue
+        found.push(Problem { place: [:field(name)], reason, depth: 1 })
       }
 
       for name, field in fields {

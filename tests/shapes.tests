@@ -2,7 +2,7 @@
 // says what the best grade is. The other follows NOTES.md, and says which value comes out, even if
 // something is lost. They only ask the package about single values, which numbers.tests covers.
 
-import coerce { Grade, Kind, Refusal, Segment, Step, Type, Value }
+import coerce { Grade, Kind, Reason, Refusal, Segment, Step, Type, Value }
 
 // A Value can't be generated, so these stand in. There are few leaves, so that they often fit.
 pub type Sample =
@@ -63,17 +63,36 @@ pub fn Shape.target(self) -> Type {
   }
 }
 
+// Every default that a field of this type is given, from the outside in. The first one counts.
+pub fn defaults_of(target: Type) -> List<Value> {
+  match target {
+    :defaulting(default, inner) => [copy default.value] + defaults_of(inner)
+    :tolerating(_, inner) => defaults_of(inner)
+    :one_of(choices) => choices.flat_map(defaults_of)
+    else => []
+  }
+}
+
+// Why a record that lacks a field of this type is refused, if it is.
+pub fn fault_if_missing(wanted: Type) -> Reason? {
+  match defaults_of(wanted) {
+    [] if not has_type(:null, wanted) => :missing_field
+    [default, ..] if not has_type(default, wanted) => :wrong_default
+    else => none
+  }
+}
+
 pub fn has_type(value: Value, target: Type) -> Bool {
   match target {
     :anything => true
-    :tolerating(_, inner) => has_type(value, inner)
+    :tolerating(_, inner) | :defaulting(_, inner) => has_type(value, inner)
     :one_of(choices) => choices.any(choice => has_type(value, choice))
     :list(item_type) => value is :list(items) and items.all(item => has_type(item, item_type))
     :record(types) => value is :record(fields) and types.all((name, wanted) => {
       if fields.get(name) is some(field) {
         has_type(field, wanted)
       } else {
-        has_type(:null, wanted)
+        has_type(:null, wanted) and defaults_of(wanted).is_empty()
       }
     })
     else => value.kind().name == "{target}"
@@ -85,12 +104,12 @@ fn can_convert(value: Value, target: Type, tolerance: Grade) -> Bool {
   if value is :list([only]) and can_convert(only, target, tolerance) { return true }
   match target {
     :anything => true
-    :tolerating(_, inner) => can_convert(value, inner, tolerance)
+    :tolerating(_, inner) | :defaulting(_, inner) => can_convert(value, inner, tolerance)
     :one_of(choices) => choices.any(choice => can_convert(value, choice, tolerance))
     :list(item_type) => can_convert(value, item_type, tolerance)
       or (value is :list(items) and items.all(item => can_convert(item, item_type, tolerance)))
     :record(types) => value is :record(fields) and types.all((name, wanted) => {
-      field = fields.get(name) else return has_type(:null, wanted)
+      field = fields.get(name) else return fault_if_missing(wanted) is none
       can_convert(field, wanted, tolerance)
     })
     else => {
@@ -132,7 +151,7 @@ fn least(options: [Expected?]) -> Expected? {
 }
 
 pub fn allows_list(target: Type) -> Bool {
-  if target is :tolerating(_, inner) { return allows_list(inner) }
+  if target is :tolerating(_, inner) | :defaulting(_, inner) { return allows_list(inner) }
   target is :list(_) | :anything or (target is :one_of(choices) and choices.any(allows_list))
 }
 
@@ -148,6 +167,7 @@ pub fn expected(
   if has_type(value, target) { return Expected { value } }
   match (value, target) {
     (_, :tolerating(tolerance, inner)) => expected(value, inner, tolerance, is_list_wanted)
+    (_, :defaulting(_, inner)) => expected(value, inner, own, is_list_wanted)
     (_, :one_of(choices)) => least(
       choices.map(choice => expected(value, choice, own, is_list_wanted or allows_list(target)))
     )
@@ -199,7 +219,7 @@ fn expected_items(items: [Value], item_type: Type, own: Grade?) -> Expected? {
 }
 
 fn expected_fields(fields: Map<Text, Value>, types: Map<Text, Type>, own: Grade?) -> Expected? {
-  if types.any((name, wanted) => not fields.has(name) and not has_type(:null, wanted)) {
+  if types.any((name, wanted) => not fields.has(name) and fault_if_missing(wanted) is not none) {
     return none
   }
 
@@ -210,6 +230,10 @@ fn expected_fields(fields: Map<Text, Value>, types: Map<Text, Type>, own: Grade?
     steps.extend(part.steps)
     results[name] = part.value
     lost = part.lost
+  }
+
+  for name, wanted in types {
+    if not fields.has(name) and defaults_of(wanted) is [default, ..] { results[name] = default }
   }
 
   Expected { value: :record(results), lost, steps }
@@ -242,6 +266,12 @@ fn replay(step: Step, place: [Segment], edit value: Value) {
     }
     some(:field(name)) => {
       :record(fields) = edit value else panic("no record here")
+      if step.conversion is :missing_to_default and place.size == 1 {
+        expect step.grade is :exact and not fields.has(name)
+        fields[name] = (step.default else panic("the step has no default")).value
+        return
+      }
+
       edit field = fields.get(name) else panic("no field here")
       replay(step, place[1..], edit field)
     }
@@ -271,12 +301,12 @@ pub fn has_many_items(value: Value) -> Bool {
 // Whether the value, as it was given, has the fault that the refusal names at the place it names.
 fn is_at_fault(value: Value, refusal: Refusal, tolerance: Grade) -> Bool {
   part = part_at(value, refusal.place)
-    else return refusal.reason is :missing_field
+    else return refusal.reason is :missing_field | :wrong_default
       and refusal.place.last() is some(:field(_))
       and part_at(value, refusal.place[..refusal.place.size - 1]) is some(:record(_))
 
   match refusal.reason {
-    :missing_field => false
+    :missing_field | :wrong_default => false
     :no_route(kind, wanted) => part.kind() == kind
       and expected(part, wanted) is none
       and not (allows_list(wanted) and has_many_items(part))  // The fault is in one of those.
@@ -295,6 +325,7 @@ fn is_at_fault(value: Value, refusal: Refusal, tolerance: Grade) -> Bool {
 fn without_tolerances(target: Type) -> Type {
   match target {
     :tolerating(_, inner) => without_tolerances(inner)
+    :defaulting(default, inner) => :defaulting(default, without_tolerances(inner))
     :list(item_type) => :list(without_tolerances(item_type))
     :one_of(choices) => :one_of(choices.map(without_tolerances))
     :record(types) =>
