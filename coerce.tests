@@ -353,7 +353,14 @@ test "an empty list has no rows" {
 
 test "a row type that allows a list fails the import" {
   ints_or_null = Type.list(:int).or_null()
-  row_type = each(Type.list(:int), ints_or_null, ints_or_null.with_tolerance(:exact), Type.anything)
+  row_type = each(
+    Type.list(:int),
+    ints_or_null,
+    ints_or_null.with_tolerance(:exact),
+    ints_or_null.with_default(:null),
+    Type.anything,
+    Type.one_of([:int, :anything]),
+  )
   expect import_rows(
     from_json(each("[]", "[[1,2]]", "1")),
     row_type,
@@ -512,6 +519,37 @@ test "a default that doesn't have its field's type is never added" {
   expect result_of(`{}`, target)
     == "refused: a: this field is missing, and its default doesn't have its type"
   expect result_of(`{"a":"2"}`, target) == `{"a":2} (exact)`
+}
+
+test "a field that allows null gets its default if it's missing, and not if it's null" {
+  qty = each(Type.int.or_null().with_default(:int(1)), Type.int.with_default(:int(1)).or_null())
+  target = Type.with_fields([("qty", qty)])
+  expect result_of(`{}`, target) == `{"qty":1} (exact)`
+  expect result_of(`{"qty":null}`, target) == `{"qty":null} (exact)`
+  expect result_of(`{"qty":""}`, target) == `{"qty":null} (respelled)`
+}
+
+test "a field's default is the outermost, or else its first choice's" {
+  one = Type.int.with_default(:int(1))
+  two = Type.int.with_default(:int(2))
+  qty = each(two.with_default(:int(1)), Type.one_of([:text, one, two]))
+  expect result_of(`{}`, Type.with_fields([("qty", qty)])) == `{"qty":1} (exact)`
+}
+
+test "a default does nothing on a type that isn't a field's, and makes no record" {
+  one = Type.int.with_default(:int(1))
+  expect result_of("[]", :list(one)) == "[] (exact)"
+  expect result_of("null", one) == "refused: this null can't be converted to int"
+  expect result_of(`{}`, Type.with_fields([("a", Type.with_fields([("b", one)]))]))
+    == "refused: a: this field is missing"
+}
+
+test "among choices, adding a default counts as any other exact step does" {
+  target = Type.one_of([Type.with_fields([("unit", :int)]), line_type()])
+  expect result_of(`{"id":1,"unit":5}`, target) == `{"id":1,"unit":5} (exact)`
+  expect result_of(`{"id":1,"unit":"5"}`, target) == `{"id":1,"unit":5} (exact)`
+  expect result_of(`{"id":1,"unit":"05"}`, target) == `{"id":1,"unit":"05","qty":1} (exact)`
+  expect result_of(`{"id":1}`, :one_of([line_type(), :anything])) == `{"id":1} (exact)`
 }
 
 test "an import fills its rows, and leaves the fields that it would fill out of the problems" {

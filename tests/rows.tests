@@ -154,3 +154,9 @@ test "of two choices that both have problems, only one's are given" {
     for second in choices { check_as_fields(values, :one_of([first, second]), :exact) }
   }
 }
+
+test "a row that lacks fields has the model's problems, with a default at any level" {
+  set_time_limit(120s)
+  values = shapes.sparse_values()
+  for target in shapes.defaulting_types() { check_as_fields(values, target, :respelled) }
+}

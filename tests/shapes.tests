@@ -50,6 +50,8 @@ pub type Shape =
   | either(Shape, Shape)
   | record(Shape, Shape)
   | tolerating(Grade, Shape)
+  | defaulting(Shape)             // Its default has the type.
+  | defaulting_to(Sample, Shape)  // Its default seldom does.
 
 pub fn Shape.target(self) -> Type {
   match self {
@@ -60,6 +62,20 @@ pub fn Shape.target(self) -> Type {
     :either(first, second) => :one_of([first.target(), second.target()])
     :record(a, b) => Type.with_fields([("a", a.target()), ("b", b.target().or_null())])
     :tolerating(tolerance, inner) => inner.target().with_tolerance(tolerance)
+    :defaulting(inner) => inner.target().with_default(inner.example())
+    :defaulting_to(default, inner) => inner.target().with_default(default.value())
+  }
+}
+
+fn Shape.example(self) -> Value {
+  match self {
+    :bool => :bool(false)
+    :int => :int(9)
+    :float => :float(9.5)
+    :list(item) => :list([item.example()])
+    :record(a, b) => Value.with_fields([("a", a.example()), ("b", b.example())])
+    :either(_, inner) | :tolerating(_, inner) | :defaulting(inner) | :defaulting_to(_, inner) =>
+      inner.example()
   }
 }
 
@@ -528,5 +544,48 @@ test "a tolerance at any level judges its own steps, and doesn't change the rout
   types = each(tolerant_types(:exact, :lossy), tolerant_types(:lossy, :respelled))
   for value in mixed_values() {
     for target in types { check_tolerances(value, target, without_tolerances(target)) }
+  }
+}
+
+// Records whose fields have defaults of each sort, inside each thing that can hold a type.
+pub fn defaulting_types() -> List<Type> {
+  nine = Type.int.with_default(:int(9))
+  inner = Type.with_fields([("b", nine), ("a", nine)])
+  fields: List<Type> = [
+    :int,
+    nine,
+    nine.or_null(),
+    nine.with_tolerance(:exact).with_default(:int(8)),
+    Type.int.with_default(:text("9")),
+    Type.list(inner).with_default(:list([])),
+    inner.with_default(coerce.from_json(`{"a":1,"b":2}`)),
+    inner.with_default(coerce.from_json(`{"a":1}`)),
+  ]
+  records = fields.flat_map(a => fields.map(b => Type.with_fields([("a", a), ("b", b)])))
+  records.flat_map(record => [
+    copy record,
+    Type.list(record),
+    Type.list(:one_of([record, :list(record)])),
+    Type.one_of([record, Type.with_fields([("a", :text)])]).with_tolerance(:lossy),
+  ])
+}
+
+// Records that lack some fields. The last way to hold one makes the package go by a forecast.
+pub fn sparse_values() -> List<Value> {
+  fields = [`1`, `"01"`, `0.5`, `null`, `{}`, `{"b":"1"}`, `[[{"a":"x"},{}]]`]
+  records =
+    [`{"a":_}`, `{"c":1,"b":_}`].flat_map(record => fields.map(field => record.replace("_", field)))
+  (records + [`{}`]).flat_map(record => {
+    ["_", `[_,{}]`, "[[_]]", "[[_,[[_]]]]"].map(
+      around => coerce.from_json(around.replace("_", record))
+    )
+  })
+}
+
+test "a default at any level fills just the fields that are missing" {
+  set_time_limit(120s)
+  values = sparse_values()
+  for target in defaulting_types() {
+    for value in values { check_rules(value, target) }
   }
 }
