@@ -168,6 +168,27 @@ fn check_imports() {
   check("no route 10,000 levels down", () => problem_count(deep, :null) == 1)
 }
 
+fn check_defaults() {
+  one = Type.int.with_default(:int(1))
+  good = coerce.from_json(`{"id":"7"}`)
+  bad = coerce.from_json(`{"unit":"kg"}`)
+  lines = Value.list(List.filled_by(200_000, at => if at % 2 == 0 { good } else { bad }))
+  check("200,000 lines with no quantity", () => {
+    imported = coerce.import_rows(lines, Type.with_fields([("id", :int), ("qty", one)]), :exact)
+    imported.accepted.count(row => row.outcome.steps.size == 2) == 100_000
+      and imported.rejected.count(row => row.problems.size == 1) == 100_000
+  })
+
+  wide = Type.with_fields(List.filled_by(200_000, at => ("field {at}", copy one)))
+  check("200,000 defaults in one record", () => reverses(good, wide, 200_000))
+
+  filled = forks(`{"a":[[_,null]]}`, "1", item => {
+    Type.with_fields([("a", :list(item)), ("b", one)]).or_null()
+  })
+
+  check("100 forks that each need a default", () => grade_of(filled) == :exact)
+}
+
 fn main() {
   rows = Value.list(List.filled_by(200_000, at => Value.with_fields([
     ("id", :text("{at}")),
@@ -194,4 +215,5 @@ fn main() {
   })
 
   check_imports()
+  check_defaults()
 }
