@@ -14,7 +14,7 @@ import ./src/conversions
 import ./src/digits
 import ./src/grades
 import ./src/json_text
-import ./src/meanings { is_proved_harmless, means_the_same }
+import ./src/meanings { is_proved_harmless, means_the_same, still_says }
 import ./src/numbers
 import ./src/places
 import ./src/problems
@@ -74,7 +74,8 @@ pub fn convert(value: Value, target: Type, tolerance: Grade) -> Outcome fails Re
   }
 
   claim if succeeds and every step in result.steps { is_proved_harmless(step) } {
-    means_the_same(value, result.value)
+    still_says(value, result.value)
+      and (step_list.adds_a_field(result.steps) or means_the_same(value, result.value))
   }
 
   // Making the listed steps in order, each at its place, turns the value into the result. Each has

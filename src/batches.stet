@@ -44,7 +44,7 @@ pub spec fn keeps_batches(before: Value, target: Type, after: Value) -> Bool {
   is_kept = item_count(after) == item_count(before)
   if item_count(before) > 1 and has_type(:list([]), target) and not is_kept { return false }
   match (before, target) {
-    (_, :tolerating(_, inner)) => keeps_batches(before, inner, after)
+    (_, :tolerating(_, inner) | :defaulting(_, inner)) => keeps_batches(before, inner, after)
     (_, :one_of(choices)) => any choice in choices {
       has_type(after, choice) and keeps_batches(before, choice, after)
     }

@@ -70,7 +70,7 @@ fn forecast(value: Value, target: Type) -> Forecast {
     :anything => uniform(value, :nothing)
     :tolerating(_, inner) | :defaulting(_, inner) => {
       found = forecast(value, inner)
-      proof ignores_tolerance(found, value, target)
+      proof goes_by_inner_type(found, value, target)
       found
     }
     :list(item_type) => as_lists(value, item_type, forecast(value, item_type))
@@ -89,13 +89,13 @@ fn forecast(value: Value, target: Type) -> Forecast {
   }
 }
 
-proof fn ignores_tolerance(found: Forecast, value: Value, target: Type) {
-  require target is :tolerating(_, inner) and found.is_right(value, inner)
+proof fn goes_by_inner_type(found: Forecast, value: Value, target: Type) {
+  require target is :tolerating(_, inner) | :defaulting(_, inner) and found.is_right(value, inner)
   claim found.is_right(value, target)
 
   if value is :list(items) {
     prove every at in 0..items.size { found.items[at].is_right(items[at], target) } by {
-      ignores_tolerance(found.items[at], items[at], target)
+      goes_by_inner_type(found.items[at], items[at], target)
     }
   }
 }
@@ -226,7 +226,7 @@ fn direct_loss(value: Value, target: Type) -> Loss {
             or if fields.get(done) is some(field) {
               reaches(field, wanted, limit)
             } else {
-              types.has_type(:null, wanted)
+              types.may_be_missing(wanted)
             }
         }
     }

@@ -5,12 +5,19 @@ import ./grades { Meaning, deserved, meaning }
 import ./numbers
 import ./places { Segment }
 import ./replay { leads, made_at, part_of, replayed }
-import ./steps { Step }
+import ./steps { Step, adds_a_field }
 import ./values { Value }
 
 // Whether two values say the same at every place. So they have the same items and the same fields.
 pub spec fn means_the_same(a: Value, b: Value) -> Bool {
   every place: List<Segment> { identical(said_at(a, place), said_at(b, place)) }
+}
+
+// Whether `b` says the same as `a` wherever that says anything. So it can only have more fields.
+pub spec fn still_says(a: Value, b: Value) -> Bool {
+  every place: List<Segment> {
+    said_at(a, place) is :nothing_there or identical(said_at(a, place), said_at(b, place))
+  }
 }
 
 spec type Said = nothing_there | list_of(Int) | record | means(Meaning) | just(Value)
@@ -49,12 +56,14 @@ pub spec fn is_proved_harmless(step: Step) -> Bool {
 
 pub proof fn harmless_steps_keep_meaning(original: Value, steps: [Step], converted: Value) {
   require leads(original, steps, converted), every step in steps { is_proved_harmless(step) }
-  claim means_the_same(original, converted)
+  claim still_says(original, converted)
+  claim adds_a_field(steps) or means_the_same(original, converted)
 
   if steps.last() is some(last) and replayed(original, steps[..steps.size - 1]) is some(before) {
     harmless_steps_keep_meaning(original, steps[..steps.size - 1], before)
     prove every place: List<Segment> {
       identical(said_at(before, place), said_at(converted, place))
+        or (last.conversion is :missing_to_default and said_at(before, place) is :nothing_there)
     } by {
       harmless_step_keeps_meaning(last, last.place, before, converted, place)
     }
@@ -70,6 +79,7 @@ proof fn harmless_step_keeps_meaning(
 ) {
   require is_proved_harmless(step), identical(made_at(step, at, before), some(after))
   claim identical(said_at(before, place), said_at(after, place))
+    or (step.conversion is :missing_to_default and said_at(before, place) is :nothing_there)
 
   if at.size == 0 {
     if step.conversion is :item_to_list {

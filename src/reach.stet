@@ -5,7 +5,7 @@ import ./grades { Grade }
 import ./losses { Loss }
 import ./routes
 import ./steps { loses_at_most }
-import ./types { Type, has_type }
+import ./types { Type, has_type, may_be_missing }
 import ./values { Kind, Value }
 
 // Whether there's some way to convert the value that loses no more than `limit`. It tries every
@@ -14,7 +14,7 @@ import ./values { Kind, Value }
 pub spec fn reaches(value: Value, target: Type, limit: Loss) -> Bool {
   match target {
     :anything => true
-    :tolerating(_, inner) => reaches(value, inner, limit)
+    :tolerating(_, inner) | :defaulting(_, inner) => reaches(value, inner, limit)
     :one_of(choices) => any choice in choices {
       reaches(value, choice, limit) and (is_cut(value, target) or not is_cut(value, choice))
     }
@@ -32,7 +32,7 @@ pub spec fn reaches(value: Value, target: Type, limit: Loss) -> Bool {
       if fields.get(name) is some(field) {
         reaches(field, field_type, limit)
       } else {
-        has_type(:null, field_type)
+        may_be_missing(field_type)
       }
     }
     else => target.single_kind() is some(kind) and has_route(value, kind, limit)
@@ -81,7 +81,10 @@ pub proof fn wider_limit_reaches(value: Value, target: Type, limit: Loss, wider:
   require limit.is_within(wider) or wider is :items, reaches(value, target, limit)
   claim reaches(value, target, wider)
 
-  if target is :tolerating(_, inner) { wider_limit_reaches(value, inner, limit, wider) }
+  if target is :tolerating(_, inner) | :defaulting(_, inner) {
+    wider_limit_reaches(value, inner, limit, wider)
+  }
+
   if value is :record(fields) and target is :record(field_types) {
     prove every name, field_type in field_types {
       if fields.get(name) is some(field) { reaches(field, field_type, wider) }
@@ -121,7 +124,7 @@ pub proof fn a_cut_loses_items(value: Value, target: Type, limit: Loss) {
     } by {
       a_cut_loses_items(value, choice, limit)
     }
-  } else if target is :tolerating(_, inner) {
+  } else if target is :tolerating(_, inner) | :defaulting(_, inner) {
     a_cut_loses_items(value, inner, limit)
   } else if value is :list([only]) {
     a_cut_loses_items(only, target, limit)
@@ -144,7 +147,7 @@ pub proof fn own_type_is_reached(value: Value, target: Type) {
     }
 
     if items is [only] { a_cut_loses_items(only, item_type, :nothing) }
-  } else if target is :tolerating(_, inner) {
+  } else if target is :tolerating(_, inner) | :defaulting(_, inner) {
     own_type_is_reached(value, inner)
   } else if target is :one_of(choices) {
     prove every choice in choices {
@@ -191,9 +194,9 @@ pub proof fn wrapping_whole_adds_nothing(value: Value, item_type: Type, limit: L
         wrapping_whole_adds_nothing(value, choice, limit)
         more_choices_reach(value, choice, choices, limit)
       }
-    } else if item_type is :tolerating(tolerance, inner_type) {
+    } else if item_type is :tolerating(_, inner_type) | :defaulting(_, inner_type) {
       wrapping_whole_adds_nothing(value, inner_type, limit)
-      tolerant_items_reach(value, tolerance, inner_type, limit)
+      dressed_items_reach(value, inner_type, item_type, limit)
     } else if item_type is :list(inner_type) {
       if all_reach(items, inner_type, limit) {
         prove every item in items { reaches(item, item_type, limit) } by {
@@ -216,11 +219,13 @@ proof fn more_choices_reach(value: Value, choice: Type, choices: List<Type>, lim
   }
 }
 
-proof fn tolerant_items_reach(value: Value, tolerance: Grade, item_type: Type, limit: Loss) {
+// A tolerance or a default around the item type changes nothing.
+proof fn dressed_items_reach(value: Value, item_type: Type, dressed: Type, limit: Loss) {
+  require dressed is :tolerating(_, inner) | :defaulting(_, inner) and identical(inner, item_type)
   require reaches(value, :list(item_type), limit)
-  claim reaches(value, :list(:tolerating(tolerance, item_type)), limit)
+  claim reaches(value, :list(dressed), limit)
 
   if value is :list([only]) and reaches(only, :list(item_type), limit) {
-    tolerant_items_reach(only, tolerance, item_type, limit)
+    dressed_items_reach(only, item_type, dressed, limit)
   }
 }

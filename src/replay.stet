@@ -51,6 +51,11 @@ pub spec fn replayed(value: Value, steps: [Step]) -> Value? {
 }
 
 pub spec fn made_at(step: Step, place: [Segment], value: Value) -> Value? {
+  if step.conversion is :missing_to_default and place is [:field(name)] {
+    default = try step.default
+    return if step.grade is :exact { with_new_field(value, name, default.value) } else { none }
+  }
+
   if place.size > 0 {
     return with_part(value, place[0], try made_at(step, place[1..], try part_of(value, place[0])))
   }
@@ -81,6 +86,16 @@ fn with_field(fields: Map<Text, Value>, name: Text, part: Value) -> Map<Text, Va
   var changed = copy fields
   if edit changed.get(name) is some(field) { field = part }
   changed
+}
+
+// Returns none unless this is a record that lacks the field. Only proofs call it.
+pub fn with_new_field(whole: Value, name: Text, part: Value) -> Value? {
+  :record(fields) = whole else return none
+  if fields.has(name) { return none }
+
+  var changed = copy fields
+  changed[name] = part
+  :record(changed)
 }
 
 pub proof fn part_is_replaced(whole: Value, segment: Segment, part: Value) {
@@ -116,6 +131,7 @@ pub spec fn are_alike(steps: [Step], others: [Step]) -> Bool {
     steps[at].conversion == others[at].conversion
       and steps[at].grade == others[at].grade
       and steps[at].place == others[at].place
+      and identical(steps[at].default, others[at].default)
   }
 }
 
@@ -125,6 +141,7 @@ pub spec fn are_moved(moved: [Step], steps: [Step], segment: Segment) -> Bool {
     moved[at].conversion == steps[at].conversion
       and moved[at].grade == steps[at].grade
       and moved[at].place == [segment] + steps[at].place
+      and identical(moved[at].default, steps[at].default)
   }
 }
 

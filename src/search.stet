@@ -16,7 +16,7 @@ import ./replay { is_rebuilt, leads, part_of, rebuilds, replayed, with_part }
 import ./routes
 import ./steps { Converted, Step, loses_at_most }
 import ./tolerances { all_tolerated, carries, keeps_tolerances, names_tolerance }
-import ./types { Type, has_type }
+import ./types { Type, default_of, has_type, may_be_missing }
 import ./values { Value }
 
 // allow(deep-input): it only goes as deep as the value and the type that the caller has built.
@@ -242,7 +242,7 @@ fn from_first_item(items: [Value], target: Type, take made: List<Step>) -> Conve
 }
 
 fn preceded_by(take made: List<Step>, take converted: Converted) -> Converted {
-  claim result.steps == old made + (old converted).steps,
+  claim identical(result.steps, old made + (old converted).steps),
     identical(result.value, (old converted).value)
   claim every original: Value {
     if replayed(original, old made) is some(between) {
@@ -476,6 +476,14 @@ fn to_record(value: Value, field_types: Map<Text, Type>) -> Converted? fails Dea
   :record(fields) = value else return none
   var needs_defaults = false
   for name, field_type in field_types {
+    invariant needs_defaults == any done, wanted in field_types {
+      not _rest.has(done) and not fields.has(done) and default_of(wanted) is not none
+    }
+
+    invariant every done, wanted in field_types {
+      _rest.has(done) or fields.has(done) or may_be_missing(wanted)
+    }
+
     if fields.has(name) { continue }
     has_default = field_type.default() is not none
     if not field_type.allows_missing() {
@@ -554,7 +562,46 @@ fn add_defaults(
   edit fields: Map<Text, Value>,
   edit made: List<Step>,
 ) {
+  claim every name, sent in old fields { identical(fields.get(name), some(sent)) }
+  claim every name, field_type in field_types {
+    (old fields).has(name) or identical(fields.get(name), default_of(field_type)?.value)
+  }
+
+  claim every original: Value {
+    if rebuilds(original, old made, :record(old fields)) {
+      rebuilds(original, made, :record(fields))
+    }
+  }
+
+  claim converts_a_float(made) == converts_a_float(old made)
+  claim every own: Grade {
+    if carries(made, own) {
+      carries(old made, own) or names_tolerance(:record(field_types), own)
+    }
+  }
+
+  claim every outside: Grade {
+    all_tolerated(made, outside) == all_tolerated(old made, outside)
+  }
+
+  claim every limit: Loss { loses_at_most(made, limit) == loses_at_most(old made, limit) }
+
   for name, field_type in field_types {
+    invariant every done, wanted in field_types {
+      (old fields).has(done)
+        or if _rest.has(done) {
+          not fields.has(done)
+        } else {
+          identical(fields.get(done), default_of(wanted)?.value)
+        }
+    }
+
+    invariant every original: Value {
+      if rebuilds(original, old made, :record(old fields)) {
+        rebuilds(original, made, :record(fields))
+      }
+    }
+
     default = field_type.default() else continue
     if fields.has(name) { continue }
 

@@ -138,6 +138,10 @@ pub fn Converted.is_better_than(self, other: Converted) -> Bool {
   @loss().is_less_than(other.loss())
 }
 
+pub spec fn adds_a_field(steps: [Step]) -> Bool {
+  any step in steps { step.conversion is :missing_to_default }
+}
+
 pub spec fn loses_at_most(steps: [Step], limit: Loss) -> Bool {
   every step in steps { step.loss().is_within(limit) }
 }

@@ -14,6 +14,7 @@ pub spec fn keeps_tolerances(before: Value, target: Type, tolerance: Grade, afte
   match (before, target) {
     (_, :anything) => identical(before, after)
     (_, :tolerating(own, inner)) => keeps_tolerances(before, inner, own, after)
+    (_, :defaulting(_, inner)) => keeps_tolerances(before, inner, tolerance, after)
     (_, :one_of(choices)) => any choice in choices {
       has_type(after, choice) and keeps_tolerances(before, choice, tolerance, after)
     }
@@ -54,6 +55,7 @@ pub spec fn all_tolerated(steps: [Step], outside: Grade) -> Bool {
 pub spec fn names_tolerance(target: Type, own: Grade) -> Bool {
   match target {
     :tolerating(tolerance, inner) => tolerance == own or names_tolerance(inner, own)
+    :defaulting(_, inner) => names_tolerance(inner, own)
     :list(item_type) => names_tolerance(item_type, own)
     :record(field_types) => any _, field_type in field_types { names_tolerance(field_type, own) }
     :one_of(choices) => any choice in choices { names_tolerance(choice, own) }

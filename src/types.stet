@@ -1,6 +1,7 @@
 // The types that a caller can ask for.
 
 import ./grades { Grade }
+import ./tolerances { names_tolerance }
 import ./values { Kind, Value }
 
 pub type Type =
@@ -62,6 +63,8 @@ pub spec fn default_of(field_type: Type) -> Frozen<Value>? {
 
 // The innermost tolerance that's around all of this type.
 internal fn Type.own_tolerance(self) -> Grade? {
+  claim if result is some(own) { names_tolerance(self, own) }
+
   match self {
     :tolerating(tolerance, inner) => inner.own_tolerance() else tolerance
     :defaulting(_, inner) => inner.own_tolerance()
