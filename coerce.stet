@@ -11,6 +11,7 @@ import decimal
 import json
 import ./src/batches
 import ./src/conversions
+import ./src/defaults
 import ./src/digits
 import ./src/grades
 import ./src/json_text
@@ -64,6 +65,10 @@ pub fn convert(value: Value, target: Type, tolerance: Grade) -> Outcome fails Re
 
   // Where the type allows a list, a list that was sent there loses none of its items.
   claim if succeeds { batches.keeps_batches(value, target, result.value) }
+
+  // A missing field gets its default, and no default replaces anything that was sent.
+  claim if succeeds { defaults.fills_only_gaps(value, target, result.value) }
+  claim if succeeds and step_list.adds_a_field(result.steps) { defaults.names_default(target) }
 
   // An int is read straight from its digits, and a float is only converted if the caller sent one.
   claim if succeeds { digits.keeps_digits(value, result.value) }

@@ -80,7 +80,9 @@ fn Route.follow(self, value: Value) -> Converted? {
   }
 
   claim if result is some(found) {
-    every step in found.steps { step.tolerance is none }
+    every step in found.steps {
+      step.tolerance is none and step.conversion is not :missing_to_default
+    }
   }
 
   claim if result is some(found) and @conversions.last()?.target is some(kind) {
@@ -127,7 +129,9 @@ pub fn best_route(value: Value, target: Kind) -> Converted? {
   claim if result is some(found) { found.value.kind() == target }
   claim if result is some(found) { leads(value, found.steps, found.value) }
   claim if result is some(found) {
-    every step in found.steps { step.tolerance is none }
+    every step in found.steps {
+      step.tolerance is none and step.conversion is not :missing_to_default
+    }
   }
 
   claim if value.kind() == target { identical(result, some(Converted { value })) }

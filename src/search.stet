@@ -6,6 +6,7 @@
 
 import ./batches { is_batch, is_cut, item_count, keeps_batches }
 import ./dead_ends { Cause, DeadEnd, Move, can_retrace, unwrapped }
+import ./defaults { fills_only_gaps, names_default }
 import ./digits { converts_a_float, holds_float, keeps_digits }
 import ./forecasts
 import ./grades { Grade }
@@ -14,7 +15,7 @@ import ./places { Segment }
 import ./reach { all_reach, innermost, reaches }
 import ./replay { is_rebuilt, leads, part_of, rebuilds, replayed, with_part }
 import ./routes
-import ./steps { Converted, Step, loses_at_most }
+import ./steps { Converted, Step, adds_a_field, loses_at_most }
 import ./tolerances { all_tolerated, carries, keeps_tolerances, names_tolerance }
 import ./types { Type, default_of, has_type, may_be_missing }
 import ./values { Value }
@@ -28,6 +29,9 @@ pub fn best(value: Value, target: Type) -> Converted fails DeadEnd {
   claim if succeeds { rebuilds(value, result.steps, result.value) }
   claim if succeeds { keeps_digits(value, result.value) }
   claim if succeeds and converts_a_float(result.steps) { holds_float(value) }
+
+  claim if succeeds { fills_only_gaps(value, target, result.value) }
+  claim if succeeds and adds_a_field(result.steps) { names_default(target) }
 
   claim every own: Grade {
     if succeeds and carries(result.steps, own) { names_tolerance(target, own) }
@@ -94,6 +98,14 @@ fn best_choice(value: Value, choices: [Type], needs_list: Bool) -> Converted fai
   claim if succeeds { keeps_digits(value, result.value) }
   claim if succeeds and converts_a_float(result.steps) { holds_float(value) }
 
+  claim if succeeds {
+    any choice in choices {
+      has_type(result.value, choice) and fills_only_gaps(value, choice, result.value)
+    }
+  }
+
+  claim if succeeds and adds_a_field(result.steps) { names_default(:one_of(choices)) }
+
   claim every own: Grade {
     if succeeds and carries(result.steps, own) {
       any choice in choices { names_tolerance(choice, own) }
@@ -154,6 +166,9 @@ fn as_choice(value: Value, choice: Type, needs_list: Bool) -> Converted fails De
   claim if succeeds { keeps_digits(value, result.value) }
   claim if succeeds and converts_a_float(result.steps) { holds_float(value) }
 
+  claim if succeeds { fills_only_gaps(value, choice, result.value) }
+  claim if succeeds and adds_a_field(result.steps) { names_default(choice) }
+
   claim every own: Grade {
     if succeeds and carries(result.steps, own) { names_tolerance(choice, own) }
   }
@@ -199,6 +214,11 @@ fn from_first_item(items: [Value], target: Type, take made: List<Step>) -> Conve
     if succeeds and leads(original, old made, :list(items)) {
       rebuilds(original, result.steps, result.value)
     }
+  }
+
+  claim if succeeds { fills_only_gaps(:list(items), target, result.value) }
+  claim if succeeds and adds_a_field(result.steps) {
+    adds_a_field(old made) or names_default(target)
   }
 
   claim every own: Grade {
@@ -263,6 +283,9 @@ fn to_list(value: Value, item_type: Type) -> Converted fails DeadEnd {
   claim if succeeds { rebuilds(value, result.steps, result.value) }
   claim if succeeds { keeps_digits(value, result.value) }
   claim if succeeds and converts_a_float(result.steps) { holds_float(value) }
+
+  claim if succeeds { fills_only_gaps(value, :list(item_type), result.value) }
+  claim if succeeds and adds_a_field(result.steps) { names_default(item_type) }
 
   claim every own: Grade {
     if succeeds and carries(result.steps, own) { names_tolerance(item_type, own) }
@@ -344,6 +367,14 @@ fn unnested(items: [Value], item_type: Type, take made: List<Step>) -> Converted
     }
   }
 
+  claim if succeeds {
+    fills_only_gaps(:list(items), :list(item_type), result.value)
+  }
+
+  claim if succeeds and adds_a_field(result.steps) {
+    adds_a_field(old made) or names_default(item_type)
+  }
+
   claim every own: Grade {
     if succeeds and carries(result.steps, own) {
       carries(old made, own) or names_tolerance(item_type, own)
@@ -388,6 +419,12 @@ fn each_item(items: [Value], item_type: Type) -> Converted fails DeadEnd {
   claim if succeeds { rebuilds(:list(items), result.steps, result.value) }
   claim if succeeds { keeps_digits(:list(items), result.value) }
   claim if succeeds and converts_a_float(result.steps) { holds_float(:list(items)) }
+
+  claim if succeeds {
+    fills_only_gaps(:list(items), :list(item_type), result.value)
+  }
+
+  claim if succeeds and adds_a_field(result.steps) { names_default(item_type) }
 
   claim every own: Grade {
     if succeeds and carries(result.steps, own) { names_tolerance(item_type, own) }
@@ -449,6 +486,14 @@ fn to_record(value: Value, field_types: Map<Text, Type>) -> Converted? fails Dea
   claim if succeeds and result is some(found) { keeps_digits(value, found.value) }
   claim if succeeds and result is some(found) and converts_a_float(found.steps) {
     holds_float(value)
+  }
+
+  claim if succeeds and result is some(found) {
+    fills_only_gaps(value, :record(field_types), found.value)
+  }
+
+  claim if succeeds and result is some(found) and adds_a_field(found.steps) {
+    names_default(:record(field_types))
   }
 
   claim every own: Grade {
@@ -529,6 +574,15 @@ fn to_record(value: Value, field_types: Map<Text, Type>) -> Converted? fails Dea
       }
     }
 
+    invariant every done, converted in results {
+      fields.get(done) is some(part)
+        and if field_types.get(done) is some(wanted) {
+          fills_only_gaps(part, wanted, converted)
+        } else {
+          identical(part, converted)
+        }
+    }
+
     invariant every done, _ in fields { results.has(done) == not _rest.has(done) }
     invariant every done, converted in results {
       fields.has(done) and if field_types.get(done) is some(wanted) { has_type(converted, wanted) }
@@ -553,6 +607,12 @@ fn to_record(value: Value, field_types: Map<Text, Type>) -> Converted? fails Dea
   }
 
   if needs_defaults { add_defaults(field_types, edit results, edit made) }
+
+  // This keeps the proof quick.
+  prove every name, field in fields {
+    results.get(name) is some(converted) and keeps_digits(field, converted)
+  }
+
   Converted { value: :record(results), steps: made }
 }
 
@@ -563,6 +623,7 @@ fn add_defaults(
   edit made: List<Step>,
 ) {
   claim every name, sent in old fields { identical(fields.get(name), some(sent)) }
+  claim every name, _ in fields { (old fields).has(name) or field_types.has(name) }
   claim every name, field_type in field_types {
     (old fields).has(name) or identical(fields.get(name), default_of(field_type)?.value)
   }
@@ -633,6 +694,9 @@ fn best_at(segment: Segment, part: Value, target: Type) -> Converted fails DeadE
       }
     }
   }
+
+  claim if succeeds { fills_only_gaps(part, target, result.value) }
+  claim if succeeds and adds_a_field(result.steps) { names_default(target) }
 
   claim every own: Grade {
     if succeeds and carries(result.steps, own) { names_tolerance(target, own) }

@@ -124,6 +124,7 @@ pub fn Converted.tolerating(take self, tolerance: Grade) -> Converted {
     all_tolerated(result.steps, outside) == all_tolerated(old @steps, tolerance)
   }
 
+  claim adds_a_field(result.steps) == adds_a_field(old @steps)
   claim converts_a_float(result.steps) == converts_a_float(old @steps)
   claim every value: Value {
     identical(replayed(value, result.steps), replayed(value, old @steps))

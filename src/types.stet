@@ -1,5 +1,6 @@
 // The types that a caller can ask for.
 
+import ./defaults { names_default }
 import ./grades { Grade }
 import ./tolerances { names_tolerance }
 import ./values { Kind, Value }
@@ -36,6 +37,7 @@ pub fn Type.with_default(take self, take value: Value) -> Type {
 // The default of a field that has this type. It's the outermost, or else the first choice's.
 internal fn Type.default(self) -> Frozen<Value>? {
   claim identical(result, default_of(self))
+  claim if result is not none { names_default(self) }
 
   match self {
     :defaulting(value, _) => value
