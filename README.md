@@ -12,7 +12,8 @@ that it made, and grades each one by what happened to the actual value.
 
 Your tolerance is the worst grade that you'll accept. The route with the best grade is always the
 one taken, so a wider tolerance never makes a result worse. Any part of your type may have a
-tolerance of its own, and a batch of rows can be imported with all of its problems listed at once.
+tolerance of its own, a field may have a default, and a batch of rows can be imported with all of
+its problems listed at once.
 
 Where your type allows a list, even as one of several choices, a list that you send there keeps all
 of its items, however many lists of one are around it. Each is converted, or the value is refused at
@@ -65,11 +66,13 @@ demo/main.stet goes on to read the result into a record of its own.
   `:text`, `:list` or `:record`. Build one yourself, or read it with `from_json`, which rounds no
   number.
 - A `Type` is one of the first six of those, `:list(item)`, `Type.with_fields(…)`,
-  `:one_of([…])`, `some_type.or_null()`, `some_type.with_tolerance(grade)` or `:anything`.
+  `:one_of([…])`, `some_type.or_null()`, `some_type.with_tolerance(grade)`,
+  `some_type.with_default(value)` or `:anything`.
 - `convert` returns an `Outcome`, which has `value`, `steps`, `grade()` and `reverse()`. Each `Step`
   has a `place`, a `conversion`, a `grade` and, if the type gave it one, a `tolerance`.
 - Or it fails with a `Refusal`, which has a `place` in the value as you gave it, and a `reason`:
-  `no_route`, `missing_field` or `over_tolerance`. It never holds any of your data's values.
+  `no_route`, `missing_field`, `wrong_default` or `over_tolerance`. It never holds any of your
+  data's values.
 
 ## A tolerance for each field, and importing rows
 ```stet
@@ -102,12 +105,47 @@ fn main() {
   needs the single item.
 - The rows are the list's items, once every outer list that only holds a list is taken off. Any
   other value is one row. The call only fails, with `RowTypeAllowsList`, if the row type allows a
-  list, as `:anything` does too.
+  list, as `:anything` does too, alone or as a choice.
 - Each row has its `place` in the value as you gave it. An accepted row has the `outcome` that it
   would have alone. A rejected row has its `problems`, which are refusals placed in the whole value:
-  each missing field, each value with no route, and each place with a step over its tolerance.
+  each missing field that wouldn't be filled, each value with no route, and each place with a step
+  over its tolerance.
 - A problem holds its whole place and, if there's no route, a copy of the type that belongs there.
   So each row that isn't a record at all takes about 25 KB if the record has 200 fields.
+
+## A default for a missing field
+```stet
+import local/coerce { Type }
+
+fn main() {
+  line = Type.with_fields([
+    ("id", :int),
+    ("qty", Type.int.with_default(:int(1))),
+    ("unit", Type.text.with_default(:text("each"))),
+  ])
+
+  outcome = coerce.convert(coerce.from_json(`{"unit":"kg","id":"7"}`), line, tolerance: :exact)
+  Console.print(coerce.to_json(outcome.value))
+  for step in outcome.steps { Console.print("{step}") }
+}
+```
+```text
+{"unit":"kg","id":7,"qty":1}
+id: text_to_int (exact)
+qty: missing_to_default (exact)
+```
+- This works at any depth, and in an import too. Added fields and their steps follow those that were
+  sent, in the type's order. The step is exact, its `default` is the value that it added, and
+  `reverse` takes the field out again.
+- A field that was sent is converted or refused as ever, even if it's null or blank. One that's
+  missing gets its default even if its type allows null. `with_default` may come before or after
+  `or_null` and `with_tolerance`.
+- **A default isn't converted, so give it the field's type.** For a float that's `:float(0.0)` and
+  not `:int(0)`, and for a record it includes the fields that have defaults of their own. Otherwise a
+  record that lacks the field is refused, with `wrong_default`.
+- Among choices, adding a default counts as any other exact step does. So it beats a choice that
+  respells something, and loses to one that the value already has.
+- The type in a `no_route` refusal still has the defaults inside it, though its text shows none.
 
 ## The table of conversions
 | From | To |
@@ -119,6 +157,7 @@ fn main() {
 | decimal | text, int, float |
 | an item | a list of it |
 | a list | its first item, unless it has more and the type allows a list |
+| a missing field | its default |
 
 A route may pass through an int or a decimal, as `"1"` does on its way to `true`, but never through
 a float. Digits that don't fit in an int are refused at any tolerance, so ask for a decimal if they
@@ -133,19 +172,24 @@ don't panic is only tested.
   otherwise it gives none. It never meets a step that it can't undo. The proof leaves out running out
   of stack, and a panic while a decimal is printed or cut to its whole part.
 - **Meaning.** An exact or respelled result has the same items and fields, apart from lists of one
-  that were put on or taken off, and each single value means what it did. This leaves out a result
-  that has an exact step between text and a float, and it takes the package's word for what a single
-  value means. Both of those are only tested.
+  that were put on or taken off and defaults that were added, and each single value means what it
+  did. This leaves out a result that has an exact step between text and a float, and it takes the
+  package's word for what a single value means. Both of those are only tested.
+- **Defaults.** A default replaces nothing: each field that was sent is converted from what was sent,
+  or kept as it is if the type doesn't name it. Each missing field that has a default holds that very
+  value, and no other field is added. Inside a choice, that goes by a choice that the result has. If
+  the type has no default, no step adds a field.
 - **Tolerance.** No step of a result is graded worse than its own `tolerance`, or the call's if it
   has none. Each single value is converted, and each list is cut, within the innermost tolerance
   around its type. Inside a choice, that goes by a choice that the result has: that it's the very one
   that was taken is only tested.
 - **The best route.** No way of converting a value has a better grade than the one that's taken,
   whatever the tolerances. A value is accepted if some way is within the call's tolerance and all of
-  the type's, and if the type has none, only then. The ways cover every choice of type, and every way
-  to wrap and unwrap lists without loss. Those that cut a list where the type allows one are left
-  out, and are all lossy. For a single value they're the routes that the package lists and manages
-  to follow. That it misses none, so that `"42"` is accepted as an int at all, is only tested.
+  the type's, and if the type has none, only then. The ways cover every choice of type, every default
+  that has its field's type, and every way to wrap and unwrap lists without loss. Those that cut a
+  list where the type allows one are left out, and are all lossy. For a single value they're the
+  routes that the package lists and manages to follow. That it misses none, so that `"42"` is
+  accepted as an int at all, is only tested.
 - **Rows.** An import fails just when the row type allows a list. Otherwise every row is reported
   once, with its place, in the order sent. It's accepted, with the very outcome that `convert` gives,
   if it would convert alone, and otherwise it's rejected with at least one problem.
@@ -156,10 +200,11 @@ don't panic is only tested.
   else the whole part of the exact decimal. No step converts a float unless the value held one, and
   `from_json` never makes one. That a decimal is read and cut with every digit is only tested.
 - **Type.** A result has the type that was asked for. A value that already has it is accepted with
-  no steps, and a result with no steps is the very value that was given.
+  no steps, and a result with no steps is the very value that was given. A record that lacks a field
+  with a default doesn't yet have the type.
 - **Steps.** Making the listed steps in order, each at its place, turns the value into the result.
   A step is graded exact just when its inverse restores what was there, and otherwise respelled just
-  when the meaning is the same.
+  when the meaning is the same. One that adds a field is exact, and its record lacked that field.
 - The search for a route always ends.
 
 The proofs go by Stet's model of Maps, in which records with the same fields in the same order are
@@ -176,6 +221,8 @@ about the meaning of a respelled step, rest on that check.
   are compared with a slow model.
 - That tolerances don't change the route, and that a type with several refuses no more than it
   should. These are compared with the slow model too.
+- That added fields and their steps follow those that were sent, in the type's order, and which
+  `tolerance` such a step shows.
 - What a refusal says, and that its place is where the fault is.
 - Which problems a rejected row has, and their order, which are compared with a slow model, and that
   they hold none of your values.
