@@ -1,0 +1,50 @@
+# Reviews
+
+## 2027-01-06, at 6e3ec5c
+**No bug was found.**
+
+### What was tried
+All of it went through a caller in a separate project.
+- The ticket's six cases and README.md's three examples.
+- 300,000 random values and types, with choices, tolerances, defaults and extra lists, against a
+  Python model of the rules for lists, records and choices. Values, field order, steps, reversing and
+  the problems over a tolerance all agreed. Where there was no route, the check was only that the
+  value is refused, and that an import lists that refusal and no place twice.
+- 297,000 conversions of numbers against Python's fractions, many of them near 2^53, 2^63 and the
+  ends of a float's range. Every value agreed, as did whether it was lossy.
+- Every Unicode character in a name, a text and a default. Empty, dotted and disguised repeated
+  names. Empty, repeated and nested rows.
+- A million lines imported (0.7 s), a record of 400,000 fields (0.4 s) and nine million digits
+  (0.2 s). Only unlikely types were slow, at about 15 s each: 3,000 nested records with defaults,
+  100 nested lists around 10,000 items, and a default of 10,000 items with 100,000 rejected rows.
+
+### For the owner to decide
+Each of these follows README.md or NOTES.md, and each was seen. The likeliest to hurt come first. A
+*line* is the ticket's: an int `id`, with `qty` and `unit` defaulting to 1 and "each".
+
+1. **Defaults let a later choice take a record that was meant for an earlier one.** The type is a
+   choice of a record with the ints `id` and `kg`, or else a line. `{"id":7,"kg":"3"}` gives
+   `{"id":7,"kg":3}`. But `{"id":7,"kg":"03"}` gives `{"id":7,"kg":"03","qty":1,"unit":"each"}`,
+   graded exact, so a weighed order becomes an order for one. With "x" as `kg` it's accepted too.
+2. **A small, bad import can take gigabytes.** 100,000 null rows (500 KB) against a record of 200
+   fields took 2.4 GB, and 51 MB against a record of one. A null in a field whose type is that record
+   costs as much. Nested records count too: with 2,000 fields in all, 10,000 rows took 2.4 GB.
+3. **Two pages of rows lose all but the first row of each.** At lossy, importing
+   `[[{"id":1},{"id":2}],[{"id":3},{"id":4}]]` as lines accepts 1 and 3, and rejects nothing. Only a
+   lossy step on each shows the loss. One such page imports whole.
+4. **A default of the wrong type shows only when a record lacks the field,** which is then refused.
+   It's easy to write one: the int 0 for a decimal or a float, `from_json("0.5")` for a float, or `{}`
+   for a record whose fields all have defaults. This is NOTES.md's first open question.
+5. **A tolerance can't be tightened.** 3.5 to `Type.int.with_tolerance(:lossy).with_tolerance(:exact)`
+   gives 3, even if the call is exact too. A second default, by contrast, replaces the first.
+6. **A code that's sent as a JSON number may be respelled, and called exact.** As text, `1.10` is
+   "1.1", and `1000000000000000000000` is "1e21".
+7. **Long digits can be an exact float that's another number.** As an int or a float,
+   "12345678901234567000" is exact, though the float is 12345678901234567168. It prints and reverses
+   as it was sent. "12345678901234567168" itself is lossy.
+8. **A rejected row's problems may be those of the wrong choice.** Against a record with `sku`, or one
+   with the ints `id` and `kg`, `{"id":"x","kg":"y"}` has one problem: that `sku` is missing.
+9. **README.md's other limits are as it says.** "07" is refused as an exact int or a decimal, and
+   accepted in the other order. `{"a":[1,"x"]}` is cut although one choice has a list there.
+   `[[[1,2],[3,[4,5]]]]` keeps two items where four could be kept. Half a surrogate pair becomes
+   U+FFFD, with no step.
