@@ -111,7 +111,8 @@ fn main() {
   each missing field that wouldn't be filled, each value with no route, and each place with a step
   over its tolerance.
 - A problem holds its whole place and, if there's no route, a copy of the type that belongs there.
-  So each row that isn't a record at all takes about 25 KB if the record has 200 fields.
+  So where a record of 200 fields belongs, each row or field that holds something else, such as null,
+  takes about 25 KB. The fields of nested records count too.
 
 ## A default for a missing field
 ```stet
@@ -164,59 +165,60 @@ a float. Digits that don't fit in an int are refused at any tolerance, so ask fo
 may be longer. NOTES.md has the finer rules.
 
 ## What's proved
-These hold for every value and type, however they're nested. The claims are on `convert` and
-`import_rows` in coerce.stet, and in proved.stet. They speak of calls that return: that those two
-don't panic is only tested.
+These hold for every value and type, however they're nested, with the three gaps that follow the
+list. The main claims are in coerce.stet and proved.stet.
 
-- **Reversing.** If an outcome is exact, `reverse` gives back the very value that was given, and
-  otherwise it gives none. It never meets a step that it can't undo. The proof leaves out running out
-  of stack, and a panic while a decimal is printed or cut to its whole part.
-- **Meaning.** An exact or respelled result has the same items and fields, apart from lists of one
-  that were put on or taken off and defaults that were added, and each single value means what it
-  did. This leaves out a result that has an exact step between text and a float, and it takes the
-  package's word for what a single value means. Both of those are only tested.
-- **Defaults.** A default replaces nothing: each field that was sent is converted from what was sent,
+- **Type.** A result has the type that you asked for. A value that already has it is accepted with
+  no steps, and a result with no steps is the very value that you sent. A record may have extra
+  fields, and may lack one that allows null and has no default.
+- **Reversing.** If an outcome is exact, `reverse` gives back the very value that you sent, and
+  otherwise it gives none. It never meets a step that it can't undo.
+- **Meaning.** In an exact or respelled result, each single value means what it did. The items and
+  fields are the same, apart from added defaults, and lists of one that were put on or taken off. If
+  any step is an exact one between text and a float, this rule is only tested for that result.
+- **Defaults.** A default replaces nothing: each field that you sent is converted from what you sent,
   or kept as it is if the type doesn't name it. Each missing field that has a default holds that very
-  value, and no other field is added. Inside a choice, that goes by a choice that the result has. If
-  the type has no default, no step adds a field.
-- **Tolerance.** No step of a result is graded worse than its own `tolerance`, or the call's if it
-  has none. Each single value is converted, and each list is cut, within the innermost tolerance
-  around its type. Inside a choice, that goes by a choice that the result has: that it's the very one
-  that was taken is only tested.
-- **The best route.** No way of converting a value has a better grade than the one that's taken,
-  whatever the tolerances. A value is accepted if some way is within the call's tolerance and all of
-  the type's, and if the type has none, only then. The ways cover every choice of type, every default
-  that has its field's type, and every way to wrap and unwrap lists without loss. Those that cut a
-  list where the type allows one are left out, and are all lossy. For a single value they're the
-  routes that the package lists and manages to follow. That it misses none, so that `"42"` is
-  accepted as an int at all, is only tested.
+  value, and no other field is added. If the type has no default, no step adds a field.
+- **Tolerance.** Each single value is converted, and each list is cut, within the innermost tolerance
+  around its type, or else the call's. No step is graded worse than the `tolerance` that it shows, or
+  the call's if it shows none.
+- **The best route.** No route has a better grade than the one that's taken, whatever the tolerances.
+  That counts every choice of type, every default that has its field's type, and every way to wrap
+  and unwrap lists without loss. It doesn't count cutting a list where the type allows one, which
+  is always lossy.
+- **Accepting.** A value is accepted if one of those routes is within the strictest tolerance in the
+  call and the type. If the type has no tolerances, every other value is refused.
 - **Rows.** An import fails just when the row type allows a list. Otherwise every row is reported
-  once, with its place, in the order sent. It's accepted, with the very outcome that `convert` gives,
-  if it would convert alone, and otherwise it's rejected with at least one problem.
-- **Lists.** Where the type allows a list, a list of two or more items comes back with as many, not
-  counting lists of one around either. That holds in every field and item. Inside a choice, it goes
-  by the item and field types of a choice that the result has.
-- **Digits.** An int that comes from text or a decimal is what std's integer parser reads there, or
-  else the whole part of the exact decimal. No step converts a float unless the value held one, and
-  `from_json` never makes one. That a decimal is read and cut with every digit is only tested.
-- **Type.** A result has the type that was asked for. A value that already has it is accepted with
-  no steps, and a result with no steps is the very value that was given. A record that lacks a field
-  with a default doesn't yet have the type.
-- **Steps.** Making the listed steps in order, each at its place, turns the value into the result.
-  A step is graded exact just when its inverse restores what was there, and otherwise respelled just
-  when the meaning is the same. One that adds a field is exact, and its record lacked that field.
+  once, with its place, in the order sent. If `convert` would accept the row, it's accepted with that
+  very outcome. If not, it's rejected with at least one problem.
+- **Lists.** Where the type allows a list, in any field or item, a list of two or more items comes
+  back with as many. Lists of one around it don't count.
+- **Digits.** An int that comes from text or a decimal is read straight from the digits, or is the
+  whole part of the exact decimal. No step converts from a float unless you sent one, and `from_json`
+  never makes one.
+- **Steps.** Making the listed steps in order, each at its place, turns your value into the result.
+  A step is exact if undoing it restores what was there, or else respelled if the meaning is the same,
+  or else lossy. One that adds a field is exact, and its record lacked that field.
 - The search for a route always ends.
 
-The proofs go by Stet's model of Maps, in which records with the same fields in the same order are
-the same.
+The rules share these gaps:
+- **They trust the package's code for single values.** What a number, a flag or a text means, what
+  each conversion makes of it, and that no route for it is missed are only tested. So it's tests that
+  show that `"42"` is accepted as an int, that `3.5` to `3` is lossy, and that a decimal is read and
+  cut with every digit.
+- **They don't say which choice was taken.** Defaults, Tolerance and Lists are each proved for some
+  choice that the result fits. If it fits several, that they hold for the one taken is only tested.
+- **They speak of calls that return.** That `convert` and `import_rows` don't panic, and that listing
+  a row's problems ends, is only tested. `reverse` could panic only by running out of stack, or while
+  it prints a decimal or cuts off its fraction.
 
-**Checked on every call:** the grade of a step on a single value. The package runs the inverse, and
-if that doesn't give back the original, it compares the meanings. The proofs about reversing, and
-about the meaning of a respelled step, rest on that check.
+The proofs count two records as the same if they have the same fields and values, in the same order.
 
-**Only tested:**
-- That each conversion gives the right value, with every digit, and that the line between respelled
-  and lossy is in the right place.
+**Checked on every call:** the grade of a step on a single value. The package undoes the step, and if
+that doesn't give back the original, it compares the meanings. The proofs about reversing, and about
+the meaning of a respelled step, rest on that check.
+
+**Only tested,** besides those gaps:
 - Which value comes out when several ways have the same grade, and the order of the losses. These
   are compared with a slow model.
 - That tolerances don't change the route, and that a type with several refuses no more than it
