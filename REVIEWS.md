@@ -48,3 +48,49 @@ Each of these follows README.md or NOTES.md, and each was seen. The likeliest to
    accepted in the other order. `{"a":[1,"x"]}` is cut although one choice has a list there.
    `[[[1,2],[3,[4,5]]]]` keeps two items where four could be kept. Half a surrogate pair becomes
    U+FFFD, with no step.
+
+## 2027-01-06, a second review, at 5538a76
+**No bug was found.** But point 10 loses data much as a fault did that the owner has reported before.
+
+### What was tried
+This looked where the first review didn't, again through a caller in a separate project.
+- The exact refusal, and a row's whole list of problems in order, for 100,000 random values and
+  types, of which 85,686 had no route. All agreed with a Python model, which took the routes for
+  single values from the package.
+- 100,000 JSON texts that were damaged, cut short or doubled, read and written back, against Python's
+  parser. All agreed, apart from 19 that were refused for too large an exponent. By hand: a byte
+  order mark, 10,000 levels, and `from_json`'s options for depth, comments and repeated names.
+- Text that only looks like a number, rows inside an envelope, and tables inside an extra list.
+- `json.decode` of a result into money, a u64 and floats. Sixteen tasks importing with one type, and
+  editing one result's default, which changed no other. `stet release` of the package.
+- 297 repeating shapes of value and type, each repeated 30 and 60 times. The slowest took 0.05 s.
+  Imports with 100 choices, 500 optional fields, hard floats or huge exponents grew in proportion
+  from 50,000 rows to 200,000, and took 2.1 s at most.
+
+### For the owner to decide
+Each of these follows README.md or NOTES.md, and each was seen. The likeliest to hurt come first.
+
+10. **One bad cell turns a table inside an extra list into its first column.** To a list of lists of
+    int, at lossy, `[[1,2],[3,"x"]]` is refused at `[1][1]`, and `[[[1,2],[3,4]]]` gives
+    `[[1,2],[3,4]]`. But `[[[1,2],[3,"x"]]]` is accepted, as `[[1,3]]`. So 1,000 rows of three cells,
+    with one "n/a", became one row of the 1,000 first cells. That also happens if the call is exact
+    and only the int is lossy.
+    - This is very like Fault 1 of "Keep my rows when I ask for a list", with lists as the rows. A
+      user would expect a refusal at `[0][1][1]`.
+    - It isn't counted as a bug, since NOTES.md leaves the outer list on when only that way has a
+      route, and each row then stands where an int belongs. README.md's fourth limit has a similar
+      case, but doesn't say that a cell with no route can cause it.
+11. **Any record is a good row, if every field is optional or has a default.** With an optional `id`
+    and a `qty` that defaults to 1, importing `{"rows":[{"id":1},{"id":"x"}]}` accepts one row and
+    rejects none, even at exact. So does importing `{"error":"timeout"}`. A misspelled name gets the
+    default too: `{"id":1,"Qty":12}` gives `{"id":1,"Qty":12,"qty":1}`, exact.
+12. **A tolerance that's given before `or_null` doesn't cover the null.** At lossy,
+    `Type.int.with_tolerance(:exact).or_null()` refuses `[4,5]`, but makes `[null,5]` null, and the 5
+    is lost. With `or_null` first, `[null,5]` is refused. For a default, either order works.
+13. **"NaN" is accepted as a float, and then can't be written.** A row with "NaN" for an optional
+    float is accepted at exact. `to_json` then fails for any value that holds it, and names no place.
+    README.md's test, `outcome.reverse() == value`, is also false if the value is a float NaN.
+14. **Text that only looks like a number is called respelled.** As an int, the code "12E3" is 12000,
+    a spreadsheet's rounded id "1.23457E+15" is 1234570000000000, and a German "1.000" is 1.
+15. **A blank cell becomes a list that holds a blank.** To an optional list of text, "" gives `[""]`
+    and "null" gives `["null"]`, both exact. To an optional list of int, "" gives null.
