@@ -94,3 +94,48 @@ Each of these follows README.md or NOTES.md, and each was seen. The likeliest to
     a spreadsheet's rounded id "1.23457E+15" is 1234570000000000, and a German "1.000" is 1.
 15. **A blank cell becomes a list that holds a blank.** To an optional list of text, "" gives `[""]`
     and "null" gives `["null"]`, both exact. To an optional list of int, "" gives null.
+
+## 2027-01-07, a third review, at de62023
+**No bug was found.** Points 16 and 17 change a table's shape and call that exact.
+
+### What was tried
+This looked where the other two didn't, again through a caller in a separate project.
+- Every text of up to six characters from `01-+.e` and space, words with odd space around them, and
+  numbers with runs of up to 100,000 zeros or nines, each to null, bool, int, float and decimal. All
+  711,035 agreed with a Python model on the value, on whether it's lossy, and on reversing.
+- Floats built by hand: every power of two with its neighbors, every power of ten, and odd NaNs.
+- 40,000 random values and types, each changed in ways that shouldn't matter. Adding a field that the
+  type doesn't name, reordering the fields, and nesting or repeating a choice changed no result. With
+  no tolerance in the type, one more list around the value never gave a worse grade.
+- The caller built for JavaScript and for WebAssembly. For 212,000 of those calls, both gave the
+  native answers. With `max_depth` raised, both read 1,000 levels, but WebAssembly ran out of stack at
+  3,000 and JavaScript at 9,990. Native tasks read 9,990.
+- A search among 15,000 repeating shapes, bred for slowness. The worst grew with the cube of its
+  depth, and took 2 s at 400 levels. Up to 200,000 names that were chosen to collide or need escapes
+  took 0.1 s, and 20 million spaces, zeros or nines took 1 s at most.
+- Forging or editing an `Outcome` from outside the package, which doesn't compile.
+
+### For the owner to decide
+None of these breaks README.md or NOTES.md, and each was seen. The likeliest to hurt come first.
+
+16. **A single row where a list of rows belongs is split into one row for each cell.** To a list of
+    lists of float, the point `[51.5,-0.12]` gives `[[51.5],[-0.12]]`, exact. Someone who leaves off
+    the list when there's just one point means `[[51.5,-0.12]]`. Neither page says that a list is
+    never wrapped whole, though it follows from what README.md calls proved under Lists.
+17. **One bad cell turns a table of one row on its side.** To a list of optional lists of int,
+    `[[1,2,3]]` is left alone, and `[[1,null,3],[4,5,6]]` is refused at `[0][1]`. But `[[1,null,3]]`
+    gives `[[1],null,[3]]`, exact. A blank cell does the same, respelled. To a plain list of lists of
+    int, `[[1,[],3]]` gives `[[1],[],[3]]`. Unlike point 10, no tolerance stops the exact ones.
+18. **A whole number that a float has blurred loses a whole unit.** JavaScript sends `0.29 * 100` as
+    `28.999999999999996`, which is a lossy 28 as an int. It has the same grade and step as 28.5.
+19. **A float that's written with more digits than it needs is lossy as a float.** C's `%.17g` writes
+    0.1 as `0.10000000000000001`, so such a feed needs the lossy tolerance. As a float or else text,
+    that number becomes text. Even `18446744073709551616` is lossy, though a float holds it exactly.
+20. **Null becomes a list that holds a null.** To a list of optional text, or of `anything`, null
+    gives `[null]`, exact. So "no tags" is one tag.
+21. **Outer lists multiply an import's memory.** 250,000 bad rows (500 KB) took 96 MB in one list, and
+    1.8 GB inside 99, which `from_json` allows by default. Unlike point 2, the sender alone decides
+    this, and the type had one field.
+22. **A row's place can't be printed.** `"{row.place}"` doesn't compile in a caller, and nor do
+    `"{row}"` and `json.encode(row)` for a rejected row, which the ticket wanted to log. Its problems
+    do print, with their places. To name an accepted row, a caller has to match on the segments.
