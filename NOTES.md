@@ -1,14 +1,5 @@
 # Notes
 
-## Open questions about the spec
-- **Should a default that doesn't have its field's type be converted to it?** Adding it as it is
-  would break rule 6. Here it's never converted or added, and a record that lacks the field is
-  refused, with `wrong_default`. That goes for "1" as an int's default, for the int 0 as a float's,
-  and for `{}` as the default of a record whose own fields have defaults.
-- **Should a field that allows null get its default too?** The ticket speaks of fields that were
-  refused, and this one used to stay missing. Here it's filled. So a record that lacks a field with
-  a default doesn't yet have the type, and rule 6 doesn't leave it alone.
-
 ## Rules that must always hold
 1. If my conversion is graded exact, reversing it gives back my original value.
 2. If my conversion is graded exact or respelled, it still means what I sent.
@@ -70,6 +61,11 @@
   missing if its type allows null, and is otherwise refused.
 - A missing field that has a default is added, by an exact step. Added fields and their steps follow
   those that were sent, in the type's order. A field that's null, blank or has no route was sent.
+  - A default is never converted. If it doesn't have its field's type, it's never added, and a record
+    that lacks the field is refused, with `wrong_default`. That goes for "1" as an int's default, for
+    the int 0 as a float's, and for `{}` as the default of a record whose own fields have defaults.
+  - A missing field that allows null gets its default too. So a record that lacks a field with a
+    default doesn't yet have the type, and rule 6 doesn't leave it alone.
   - A field's default is the outermost one in its type, so a second replaces the first. If it has
     none of its own, it's that of its first choice that has one.
   - A default does nothing on a type that isn't a field's, such as a list's item type or a row's.
