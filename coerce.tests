@@ -396,6 +396,37 @@ fn problems_of(source: Str, row_type: Type, tolerance: Grade) -> List<List<Text>
   import_rows(from_json(source), row_type, tolerance).problem_lines()
 }
 
+fn entry_type() -> Type { Type.with_fields([("id", :int)]) }
+
+test "pages of rows are rejected, and aren't cut to their first rows" {
+  pages = `[[{"id":1},{"id":2}],[{"id":3},{"id":4}]]`
+  entry = each(entry_type(), entry_type().with_tolerance(:lossy))
+  imported = import_rows(from_json(pages), entry, each(Grade.all))
+  expect imported.accepted.is_empty()
+  expect imported.rejected.map(row => row.place) == [[Segment.item(0)], [Segment.item(1)]]
+  expect imported.problem_lines() == [
+    ["[0]: this list can't be converted to record"],
+    ["[1]: this list can't be converted to record"],
+  ]
+  expect result_of(pages, :list(entry)) == `[{"id":1},{"id":3}] (lossy)`
+}
+
+test "a row in a list of one is still unwrapped, and a list in its field is still cut" {
+  sent = from_json(`[{"id":1},[{"id":2}],[[{"id":3},{"id":4}]],{"id":[5,6]}]`)
+  imported = import_rows(sent, entry_type(), :lossy)
+  expect imported.accepted_lines()
+    == [`[0]: {"id":1} (exact)`, `[1]: {"id":2} (exact)`, `[3]: {"id":5} (lossy)`]
+  expect imported.problem_lines() == [["[2]: this list can't be converted to record"]]
+}
+
+test "a row that's a list of several items has one problem, whatever they are" {
+  expect problems_of(`["2.50",["02","2"],["x","2"]]`, :int, :exact) == [
+    ["[0]: decimal_to_int would be lossy"],
+    ["[1]: this list can't be converted to int"],
+    ["[2]: this list can't be converted to int"],
+  ]
+}
+
 test "a place has its worst step as its one problem, and a cut is only named if its item has a route" {
   expect problems_of(`["2.50",["02","2"],["x","2"]]`, :int, :exact) == [
     ["[0]: decimal_to_int would be lossy"],
