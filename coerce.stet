@@ -9,7 +9,7 @@ pub module
 
 import decimal
 import json
-import ./src/batches
+import ./src/batches { item_count }
 import ./src/conversions
 import ./src/defaults
 import ./src/digits
@@ -192,7 +192,12 @@ pub fn import_rows(value: Value, row_type: Type, tolerance: Grade) -> Imported
     }
   }
 
-  // Nor is a row in both, since it goes by what converting it alone would do.
+  // A row that's accepted is one item, so no others were dropped with the lists around it.
+  claim if succeeds {
+    every row in result.accepted { row_at(value, row.place) is some(sent) and item_count(sent) == 1 }
+  }
+
+  // No row is in both lists, since it goes by that and by what converting it alone would do.
   claim if succeeds {
     every row in result.accepted {
       row_at(value, row.place) is some(sent)
@@ -203,7 +208,12 @@ pub fn import_rows(value: Value, row_type: Type, tolerance: Grade) -> Imported
 
   claim if succeeds {
     every row in result.rejected {
-      row_at(value, row.place) is some(sent) and convert(sent, row_type, tolerance) fails _
+      row_at(value, row.place) is some(sent)
+        and if item_count(sent) > 1 {
+          row.problems is [Refusal { place, reason: :no_route(:list, _) }] and place == row.place
+        } else {
+          convert(sent, row_type, tolerance) fails _
+        }
     }
   }
 

@@ -72,6 +72,10 @@ fn rows_of(value: Value) -> List<(List<Segment>, Value)> {
   List.filled_by(core.size, index => (place + [Segment.item(index)], core[index]))
 }
 
+fn bare(target: Type) -> Type {
+  if target is :tolerating(_, inner) | :defaulting(_, inner) { bare(inner) } else { target }
+}
+
 fn check_import(value: Value, row_type: Type, tolerance: Grade) {
   if allows_list(row_type) {
     expect coerce.import_rows(value, row_type, tolerance) fails coerce.RowTypeAllowsList {}
@@ -80,6 +84,12 @@ fn check_import(value: Value, row_type: Type, tolerance: Grade) {
 
   var wanted = Imported {}
   for (place, row) in rows_of(value) {
+    if shapes.has_many_items(row) {
+      problem = Refusal { place, reason: :no_route(:list, bare(row_type)) }
+      wanted.rejected.push(RejectedRow { place, problems: [problem] })
+      continue
+    }
+
     problems = inside(place, 0, problems_of(row, row_type, tolerance))
     outcome = coerce.convert(row, row_type, tolerance) catch alone {
       // The model's way is the one that the row's own refusal points into.
@@ -129,6 +139,13 @@ test "every small value has the model's problems, for every small type" {
   values = shapes.small_values()
   for target in shapes.small_types() {
     for tolerance in Grade.all { check_as_fields(values, target, tolerance) }
+  }
+}
+
+test "every small value is imported as a row by the rules" {
+  rows = Value.list(shapes.small_values())
+  for row_type in shapes.small_types() + shapes.tolerant_types(:exact, :lossy) {
+    for tolerance in Grade.all { check_import(rows, row_type, tolerance) }
   }
 }
 
