@@ -13,13 +13,17 @@
    is dropped.
 9. Tolerances never change which route is taken, or which values have a type.
 10. Every row that I import is reported once: accepted with the very outcome that it has alone, if
-    it would convert alone, and otherwise rejected with at least one problem.
+    it would convert alone, and otherwise rejected with at least one problem. Rule 15 makes the one
+    exception.
 11. A rejected row holds none of my data's values.
 12. An import's time grows in proportion to its rows and problems, and no work is exponential in
     depth.
 13. A default never replaces anything that I sent.
 14. A type with no default anywhere in it never adds a field, and converts and refuses by the other
     rules alone.
+15. An import never drops a row of mine without telling me. So a row that's a list of two or more
+    items, however many lists of one are around it, is rejected at every tolerance. Its one problem,
+    at the row's place, is that this list has no route to the row type.
 
 ## Other rules that a user would notice
 - The policy is the tolerances alone. Callers can't add conversions or turn any off.

@@ -106,6 +106,10 @@ fn main() {
 - The rows are the list's items, once every outer list that only holds a list is taken off. Any
   other value is one row. The call only fails, with `RowTypeAllowsList`, if the row type allows a
   list, as `:anything` does too, alone or as a choice.
+- **Pages aren't joined.** A row that's a list of two or more items, however many lists of one are
+  around it, is rejected at every tolerance, and never cut to its first. So ten pages of 100 rows are
+  ten rejected rows, each with one problem, such as `[0]: this list can't be converted to record`.
+  Import each page by itself, or join them first.
 - Each row has its `place` in the value as you gave it. An accepted row has the `outcome` that it
   would have alone. A rejected row has its `problems`, which are refusals placed in the whole value:
   each missing field that wouldn't be filled, each value with no route, and each place with a step
@@ -189,8 +193,9 @@ list. The main claims are in coerce.stet and proved.stet.
 - **Accepting.** A value is accepted if one of those routes is within the strictest tolerance in the
   call and the type. If the type has no tolerances, every other value is refused.
 - **Rows.** An import fails just when the row type allows a list. Otherwise every row is reported
-  once, with its place, in the order sent. If `convert` would accept the row, it's accepted with that
-  very outcome. If not, it's rejected with at least one problem.
+  once, with its place, in the order sent. A list of two or more items, inside any lists of one, is
+  rejected with one problem, at its place: that a list has no route. Any other row is accepted if
+  `convert` would accept it, with that very outcome. If not, it's rejected with at least one problem.
 - **Lists.** Where the type allows a list, in any field or item, a list of two or more items comes
   back with as many. Lists of one around it don't count.
 - **Digits.** An int that comes from text or a decimal is read straight from the digits, or is the

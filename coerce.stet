@@ -170,7 +170,7 @@ pub RowTypeAllowsList is Shown {
 
 // Converts each row by itself, so that a bad one doesn't hold up the others. The rows are the
 // list's items, once every outer list that only holds a list is taken off. Any other value is one
-// row.
+// row. A row that's a list of two or more items is rejected, so pages of rows aren't joined or cut.
 pub fn import_rows(value: Value, row_type: Type, tolerance: Grade) -> Imported
     fails RowTypeAllowsList {
   claim fails == types.has_type(:list([]), row_type)
@@ -192,9 +192,11 @@ pub fn import_rows(value: Value, row_type: Type, tolerance: Grade) -> Imported
     }
   }
 
-  // A row that's accepted is one item, so no others were dropped with the lists around it.
+  // A row that's accepted has no second item, which would have been dropped with its list.
   claim if succeeds {
-    every row in result.accepted { row_at(value, row.place) is some(sent) and item_count(sent) == 1 }
+    every row in result.accepted {
+      row_at(value, row.place) is some(sent) and item_count(sent) <= 1
+    }
   }
 
   // No row is in both lists, since it goes by that and by what converting it alone would do.
@@ -248,6 +250,13 @@ fn Imported.add(
   row_type: Type,
   tolerance: Grade,
 ) {
+  // It may be a page of rows, and converting it would keep only the first.
+  if row is :list(items) and batches.is_batch(items) {
+    problem = problems.of_whole_list(row_type, place)
+    @rejected.push(RejectedRow { place, problems: [problem] })
+    return
+  }
+
   outcome = convert(row, row_type, tolerance) catch _ {
     found = problems.find_all(row, row_type, tolerance, place)
     @rejected.push(RejectedRow { place, problems: found })

@@ -428,11 +428,12 @@ test "a row that's a list of several items has one problem, whatever they are" {
 }
 
 test "a place has its worst step as its one problem, and a cut is only named if its item has a route" {
-  expect problems_of(`["2.50",["02","2"],["x","2"]]`, :int, :exact) == [
-    ["[0]: decimal_to_int would be lossy"],
-    ["[1]: list_to_item would be lossy", "[1][0]: text_to_int would be respelled"],
-    ["[2][0]: this text can't be converted to int"],
-  ]
+  expect problems_of(`[{"id":"2.50"},{"id":["02","2"]},{"id":["x","2"]}]`, entry_type(), :exact)
+    == [
+      ["[0].id: decimal_to_int would be lossy"],
+      ["[1].id: list_to_item would be lossy", "[1].id[0]: text_to_int would be respelled"],
+      ["[2].id[0]: this text can't be converted to int"],
+    ]
   expect result_of(`"2.50"`, :int, :exact) == "refused: text_to_decimal would be respelled"
 }
 
@@ -454,6 +455,8 @@ test "every item's problems are given, in the choice that the refusal points int
 test "a refusal that points into no choice is the one problem" {
   expect problems_of(`[["x",2],1]`, Type.int.or_null(), :exact)
     == [["[0]: this list can't be converted to one of (int, null)"]]
+  expect problems_of(`{"id":["x",2]}`, Type.with_fields([("id", Type.int.or_null())]), :exact)
+    == [["id: this list can't be converted to one of (int, null)"]]
 }
 
 test "a problem's place counts the lists that were taken off around it, and no others" {

@@ -30,6 +30,11 @@ pub fn find_all(
   survey.problems
 }
 
+// The one problem of a list that may not be cut, whatever is in it.
+pub fn of_whole_list(target: Type, take place: List<Segment>) -> Refusal {
+  Refusal { place, reason: :no_route(:list, target.bare()) }
+}
+
 // The place that's being looked at, and the problems so far.
 type Survey { place: List<Segment>, problems: List<Refusal> = [] }
 

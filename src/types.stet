@@ -74,6 +74,11 @@ internal fn Type.own_tolerance(self) -> Grade? {
   }
 }
 
+// The same type, without the tolerances and defaults around it.
+internal fn Type.bare(self) -> read Type {
+  if self is :tolerating(_, inner) | :defaulting(_, inner) { inner.bare() } else { self }
+}
+
 // The kind of value that this asks for, if it's a single value's type with nothing around it.
 internal fn Type.single_kind(self) -> Kind? {
   match self {
