@@ -259,6 +259,31 @@ test "only the worst kind of loss counts, and not how often it occurs" {
   expect result_of("[[[1,2],[3,[4,5]]]]", :list(:list(:int))) == "[[1,3]] (lossy)"
 }
 
+fn table_type() -> Type { :list(:list(:int)) }
+
+test "a bad cell doesn't turn a table inside an extra list into its first column" {
+  rows = List.filled_by(1_000, at => if at == 500 { `[7,"n/a",9]` } else { "[7,8,9]" })
+  sent = "[{rows.join(",")}]"
+  fault = "[500][1]: this text can't be converted to int"
+  expect result_of(sent, table_type()) == "refused: {fault}"
+  expect result_of("[{sent}]", table_type()) == "refused: [0]{fault}"
+}
+
+test "a table with no route is refused at its fault, whatever lists are around it" {
+  expect result_of(`[[[1,2],[3,"x"]]]`, table_type())
+    == "refused: [0][1][1]: this text can't be converted to int"
+  expect result_of(`[[1,2,[3,"x"]]]`, table_type())
+    == "refused: [0][2][1]: this text can't be converted to int"
+  expect result_of(`{"t":[[[[1,2],[3,"x"]]]]}`, Type.with_fields([("t", table_type().or_null())]))
+    == "refused: t[0][0][1][1]: this text can't be converted to int"
+}
+
+test "a list that has a route without its outer lists takes the best, with or without them" {
+  expect result_of("[[[1,2],[3,4.5]]]", table_type()) == "[[1,2],[3,4]] (lossy)"
+  expect result_of("[[[1,2],[3,[4,5]]]]", table_type()) == "[[1,3]] (lossy)"
+  expect result_of(`[[[1,"x"],[2,"y"]]]`, :list(:int)) == "[1,2] (lossy)"
+}
+
 fn parcel_type() -> Type {
   Type.with_fields([
     ("zip", Type.int.with_tolerance(:exact)),
