@@ -1,6 +1,7 @@
 // Rules about several calls, which are proved for every value and type.
 
 import ./coerce { Grade, Type, Value }
+import ./src/extra_lists { has_extra_lists }
 import ./src/steps
 
 // Converts a value and reverses the outcome. Only `convert` makes an Outcome, so this covers every
@@ -15,4 +16,19 @@ pub fn round_trip(value: Value, target: Type, tolerance: Grade) -> (Grade, Value
 
   outcome = coerce.convert(value, target, tolerance)
   (outcome.grade(), outcome.reverse())
+}
+
+// Extra lists around a list, in any field or item, neither give a value a route nor take one away.
+pub proof fn extra_lists_change_no_route(sent: Value, plain: Value, target: Type) {
+  require has_extra_lists(sent, plain)
+  claim has_route(sent, target) == has_route(plain, target)
+}
+
+// Whether it's accepted, or only a tolerance in the type stands in the way.
+fn has_route(value: Value, target: Type) -> Bool {
+  _ = coerce.convert(value, target, :lossy) catch refusal {
+    return refusal.reason is :over_tolerance(_, _)
+  }
+
+  true
 }

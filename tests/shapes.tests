@@ -189,7 +189,7 @@ pub fn expected(
     )
     (:list(items), :list(item_type)) => {
       (place, core) = core_of(items)
-      flat = expected_items(core, item_type, own).map(found => found.at(place))
+      flat = (try expected_items(core, item_type, own)).at(place)
       least([expected_items(items, item_type, own), flat])
     }
     (_, :list(item_type)) => {
@@ -350,8 +350,42 @@ fn without_tolerances(target: Type) -> Type {
   }
 }
 
+// Takes off every list that only holds a list, at any depth.
+fn without_extra_lists(value: Value) -> Value {
+  match value {
+    :list(items) => :list(core_of(items).1.map(without_extra_lists))
+    :record(fields) =>
+      Value.with_fields(fields.map((name, field) => (name, without_extra_lists(field))))
+    else => value
+  }
+}
+
+// Where a place in the value is, once those lists are taken off.
+fn place_without_extra_lists(value: Value, place: [Segment]) -> List<Segment> {
+  [first, ..] = place else return []
+  rest = place_without_extra_lists(part_at(value, [first]) else Value.null, place[1..])
+  if value is :list([:list(_)]) { rest } else { [first] + rest }
+}
+
+fn fault_in(value: Value, target: Type) -> Refusal? {
+  _ = coerce.convert(value, target, :lossy) catch refusal { return refusal }
+  none
+}
+
+// This compares two of the package's own answers, so it shares no mistake with the models.
+fn check_extra_lists(value: Value, target: Type) {
+  plain = without_extra_lists(value)
+  if plain == value { return }
+
+  moved = fault_in(value, target)
+    .map(fault => Refusal { ..fault, place: place_without_extra_lists(value, fault.place) })
+
+  expect moved == fault_in(plain, target)
+}
+
 fn check_rules(value: Value, target: Type) {
   plain = without_tolerances(target)
+  check_extra_lists(value, plain)
   check_route(value, plain)
   if plain != target { check_tolerances(value, target, plain) }
 }
