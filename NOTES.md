@@ -24,6 +24,9 @@
 15. An import never drops a row of mine without telling me. So a row that's a list of two or more
     items, however many lists of one are around it, is rejected at every tolerance. Its one problem,
     at the row's place, is that this list has no route to the row type.
+16. Where I ask for a list, extra lists around mine never give it a route that it lacks without them.
+    If it has none once every outer list that only holds a list is taken off, it's refused at that
+    same fault, placed in the value as I gave it. This holds in every field, item and choice.
 
 ## Other rules that a user would notice
 - The policy is the tolerances alone. Callers can't add conversions or turn any off.
@@ -79,8 +82,9 @@
 - Among several types, a value that already has one is left alone. Then the best grade wins, then
   the smallest loss (precision, a fraction, a number made a flag, items), and then the first listed.
 - Where a list belongs and the value is a list that only holds another list, the outer lists are
-  taken off if that loses less, or if there's no route with them on. So `[[1, 2]]` to a list of int
-  is `[1, 2]`. If both ways are allowed and lose as much, they stay on.
+  taken off if that loses less, or if either way has no route. So `[[1, 2]]` to a list of int is
+  `[1, 2]`. If both ways are allowed and lose as much, they stay on. The list inside is then an item,
+  and rule 16 holds for it too.
 - A step's place is in the value as the steps before it left it. Lists are unwrapped first and items
   are wrapped last, so those levels don't show in a step's place. They do in a refusal's, if the
   value had them.

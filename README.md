@@ -20,6 +20,9 @@ of its items, however many lists of one are around it. Each is converted, or the
 the fault. Any other list is cut to its first item where a single one belongs, so
 `[[1, 2], [3, 4]]` to a list of int is a lossy `[1, 3]`.
 
+Extra lists around yours never give it a route that it lacks without them. To a list of lists of int,
+`[[1, 2], [3, "x"]]` is refused at `[1][1]`, and so `[[[1, 2], [3, "x"]]]` is refused at `[0][1][1]`.
+
 There are some limits to know of:
 - **Tolerances never change which route is taken.** The route is chosen and then judged, and if it's
   over a tolerance, no other is tried. So `"07"` is refused as a choice of an exact int or a plain

@@ -27,7 +27,7 @@ spec fn Forecast.is_right(self, value: Value, target: Type) -> Bool {
 }
 
 // Whether a list that only holds a list should have its outer lists taken off, on its way to a list
-// of `item_type`. It should if that loses less, or if there's no route with them on.
+// of `item_type`. It should if that loses less, or if either way has no route.
 pub fn favors_unnesting(list: Value, item_type: Type) -> Bool {
   proved require not is_cut(list, item_type)
 
@@ -59,7 +59,7 @@ pub fn favors_unnesting(list: Value, item_type: Type) -> Bool {
     }
   }
 
-  nested is :everything or least.is_less_than(nested)
+  least is :everything or least.is_less_than(nested)
 }
 
 // allow(deep-input): it only goes as deep as the value and the type that the caller has built.
@@ -168,7 +168,7 @@ fn as_lists(value: Value, item_type: Type, as_items: Forecast) -> Forecast {
 
   nested = worst(as_items.items)
   loss = match items {
-    [:list(_)] if as_items.is_cut => parts[0].loss
+    [:list(_)] if as_items.is_cut or parts[0].loss is :everything => parts[0].loss
     [:list(_)] => losses.smaller(nested, parts[0].loss)
     else => nested
   }

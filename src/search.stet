@@ -320,8 +320,9 @@ fn to_list(value: Value, item_type: Type) -> Converted fails DeadEnd {
   // [[1, 2]] would lose its 2 on the way to a list of int, unless the outer list is taken off.
   if is_batch(items) and not item_type.allows_list() { return unnested(items, item_type, []) }
 
-  // Otherwise the outer lists may stay on or come off. Trying both ways is quickest, unless the
-  // same question would come up again inside each.
+  // Otherwise the outer lists may stay on, but only if there's a route without them too, as there
+  // always is when nothing is lost. Trying both ways is quickest, unless the same question would
+  // come up again inside each.
   if forks_again(items) {
     if forecasts.favors_unnesting(value, item_type) { return unnested(items, item_type, []) }
     return each_item(items, item_type)
@@ -329,7 +330,7 @@ fn to_list(value: Value, item_type: Type) -> Converted fails DeadEnd {
 
   nested = each_item(items, item_type) catch _ { return unnested(items, item_type, []) }
   if nested.grade() is :exact { return nested }
-  flat = unnested(items, item_type, []) catch _ { return nested }
+  flat = unnested(items, item_type, [])
   if flat.is_better_than(nested) { flat } else { nested }
 }
 

@@ -43,8 +43,11 @@ fn check_forks() {
   unnested = forks(`{"a":[[_,null]]}`, "01", item => list_in_field(item).or_null())
   check("100 forks that are taken off", () => grade_of(unnested) == :respelled)
 
-  kept = forks(`{"a":[[[_,"x"],null]]}`, "01", item => list_in_field(:list(item)).or_null())
+  kept = forks(`{"a":[[[_,[null,1]],null]]}`, "01", item => list_in_field(:list(item)).or_null())
   check("100 forks that are kept", () => grade_of(kept) == :lossy)
+
+  unkept = forks(`{"a":[[[_,"x"],null]]}`, "01", item => list_in_field(:list(item)).or_null())
+  check("100 forks that only have a route if they're kept", () => grade_of(unkept) is none)
 
   uncut = forks(`{"a":[[_,"x"]]}`, "01", item => list_in_field(item).or_null())
   check("100 forks that may not be cut", () => grade_of(uncut) is none)
