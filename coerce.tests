@@ -1,3 +1,5 @@
+import sim
+
 // What converting gives, as a line such as "text_to_int (exact)".
 fn steps_of(value: Value, target: Type) -> Text {
   outcome = convert(value, target, :lossy) catch refusal { return "refused: {refusal}" }
@@ -501,6 +503,26 @@ test "a rejected row holds no value of mine, and no name that the type doesn't h
   logged = "{import_rows(sent, parcel_type(), :respelled).rejected}"
   expect logged.contains("zip") and logged.contains("qty") and logged.contains("kg")
   expect not logged.contains("secret") and not logged.contains("4242")
+}
+
+// How many bytes an import asks for, if it rejects each of 1,000 copies of a row with one problem.
+fn bytes_to_reject(row: Str, row_type: Type) -> Int {
+  rows = Value.list(List.filled(1_000, from_json(row)))
+  sim.bytes_allocated(() => {
+    rejected = import_rows(rows, row_type, :lossy).rejected
+    expect rejected.count(one => one.problems.size == 1) == 1_000
+  })
+}
+
+fn record_of_ints(field_count: Size) -> Type {
+  Type.with_fields(List.filled_by(field_count, at => ("field {at}", Type.int)))
+}
+
+test "a null costs little more where a record of 200 fields belongs than where one of one does" {
+  (large, small) = (record_of_ints(200), record_of_ints(1))
+  expect bytes_to_reject("null", large) <= 2 * bytes_to_reject("null", small)
+  expect bytes_to_reject(`{"a":null}`, Type.with_fields([("a", large)]))
+    <= 2 * bytes_to_reject(`{"a":null}`, Type.with_fields([("a", small)]))
 }
 
 fn line_type() -> Type {
