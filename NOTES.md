@@ -27,6 +27,7 @@
 16. Where I ask for a list, extra lists around mine never give it a route that it lacks without them.
     If it has none once every outer list that only holds a list is taken off, it's refused at that
     same fault, placed in the value as I gave it. This holds in every field, item and choice.
+17. The memory that a problem takes doesn't grow with the size of the type that belongs there.
 
 ## Other rules that a user would notice
 - The policy is the tolerances alone. Callers can't add conversions or turn any off.

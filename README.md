@@ -117,9 +117,10 @@ fn main() {
   would have alone. A rejected row has its `problems`, which are refusals placed in the whole value:
   each missing field that wouldn't be filled, each value with no route, and each place with a step
   over its tolerance.
-- A problem holds its whole place and, if there's no route, a copy of the type that belongs there.
-  So where a record of 200 fields belongs, each row or field that holds something else, such as null,
-  takes about 25 KB. The fields of nested records count too.
+- A problem holds its whole place. If its reason is `:no_route(kind, wanted)`, then `wanted.value` is
+  the type that belongs there. An import makes one copy of that part of the row type, which all such
+  problems share, so a large type doesn't make each of them larger. A refusal from `convert` has a
+  copy of its own.
 
 ## A default for a missing field
 ```stet

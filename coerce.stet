@@ -25,8 +25,9 @@ import ./src/replay
 import ./src/routes
 import ./src/rows { row_at, row_count, row_index }
 import ./src/search
-import ./src/steps as step_list
+import ./src/steps as step_list { Converted }
 import ./src/tolerances { has_tolerance, names_tolerance }
+import ./src/type_copies { TypeCopies }
 import ./src/types
 import ./src/undoing { undone }
 import ./src/values
@@ -106,14 +107,6 @@ pub fn convert(value: Value, target: Type, tolerance: Grade) -> Outcome fails Re
   }
 
   found = search.best(value, target) catch dead_end { fail dead_end.refusal(target) }
-  if found.steps.find_where(step => not step.is_tolerated(tolerance)) is some(at) {
-    step = found.steps[at]
-    fail Refusal {
-      place: step_list.place_before(found.steps[..at], step.place),
-      reason: :over_tolerance(step.conversion, step.grade),
-    }
-  }
-
   proof if replay.replayed(value, found.steps) is some(made) {
     replay.rebuilt_is_identical(made, found.value)
   }
@@ -124,6 +117,19 @@ pub fn convert(value: Value, target: Type, tolerance: Grade) -> Outcome fails Re
 
   proof if every step in found.steps { is_proved_harmless(step) } {
     meanings.harmless_steps_keep_meaning(value, found.steps, found.value)
+  }
+
+  judged(found, tolerance)
+}
+
+// Fails at the first step that's over its tolerance.
+fn judged(take found: Converted, tolerance: Grade) -> Outcome fails Refusal {
+  if found.steps.find_where(step => not step.is_tolerated(tolerance)) is some(at) {
+    step = found.steps[at]
+    fail Refusal {
+      place: step_list.place_before(found.steps[..at], step.place),
+      reason: :over_tolerance(step.conversion, step.grade),
+    }
   }
 
   Outcome { value: found.value, steps: found.steps }
@@ -225,7 +231,7 @@ pub fn import_rows(value: Value, row_type: Type, tolerance: Grade) -> Imported
 
   if row_type.allows_list() { fail RowTypeAllowsList {} }
 
-  var imported = Imported {}
+  var imported = Imported {}, copies = TypeCopies.new()
   if value is :list(items) {
     (outer_count, core) = batches.without_outer_lists(items)
     outer = List.filled(outer_count, Segment.item(0))
@@ -234,10 +240,10 @@ pub fn import_rows(value: Value, row_type: Type, tolerance: Grade) -> Imported
       invariant every done in imported.accepted { row_index(done.place) < index }
       invariant every done in imported.rejected { row_index(done.place) < index }
 
-      imported.add(outer + [:item(index)], row, row_type, tolerance)
+      imported.add(outer + [:item(index)], row, row_type, tolerance, edit copies)
     }
   } else {
-    imported.add([], value, row_type, tolerance)
+    imported.add([], value, row_type, tolerance, edit copies)
   }
 
   imported
@@ -249,16 +255,18 @@ fn Imported.add(
   row: Value,
   row_type: Type,
   tolerance: Grade,
+  edit copies: TypeCopies,
 ) {
   // It may be a page of rows, and converting it would keep only the first.
   if row is :list(items) and batches.is_batch(items) {
-    problem = problems.of_whole_list(row_type, place)
+    problem = problems.of_whole_list(row_type, place, edit copies)
     @rejected.push(RejectedRow { place, problems: [problem] })
     return
   }
 
-  outcome = convert(row, row_type, tolerance) catch _ {
-    found = problems.find_all(row, row_type, tolerance, place)
+  // This doesn't call `convert`, whose refusal would copy a type for each row.
+  outcome = judged(search.best(row, row_type), tolerance) catch _ {
+    found = problems.find_all(row, row_type, tolerance, place, edit copies)
     @rejected.push(RejectedRow { place, problems: found })
     return
   }

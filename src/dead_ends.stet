@@ -41,7 +41,7 @@ pub fn DeadEnd.refusal(self, target: Type) -> Refusal {
   }
 
   reason: Reason = match @cause {
-    :no_route(kind) => :no_route(kind, type_after(@moves, target))
+    :no_route(kind) => :no_route(kind, Frozen.of(type_after(@moves, target)))
     :missing_field => :missing_field
     :wrong_default => :wrong_default
   }

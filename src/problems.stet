@@ -11,6 +11,7 @@ import ./refusals { Reason, Refusal }
 import ./search
 import ./steps { Step, place_before }
 import ./tolerances { all_tolerated }
+import ./type_copies { TypeCopies }
 import ./types { Type }
 import ./values { Value }
 
@@ -20,19 +21,20 @@ pub fn find_all(
   target: Type,
   tolerance: Grade,
   take place: List<Segment>,
+  edit copies: TypeCopies,
 ) -> List<Refusal> {
   claim if result.is_empty() {
     search.best(value, target) returns found and all_tolerated(found.steps, tolerance)
   }
 
   var survey = Survey { place }
-  survey.check(value, target, tolerance)
+  survey.check(value, target, tolerance, edit copies)
   survey.problems
 }
 
 // The one problem of a list that may not be cut, whatever is in it.
-pub fn of_whole_list(target: Type, take place: List<Segment>) -> Refusal {
-  Refusal { place, reason: :no_route(:list, target.bare()) }
+pub fn of_whole_list(target: Type, take place: List<Segment>, edit copies: TypeCopies) -> Refusal {
+  Refusal { place, reason: :no_route(:list, copies.share(target)) }
 }
 
 // The place that's being looked at, and the problems so far.
@@ -43,14 +45,14 @@ fn Survey.report(edit self, inside: [Segment], take reason: Reason) {
 }
 
 // allow(may-not-terminate): each move goes into a part of the value or of the type.
-fn Survey.check(edit self, value: Value, target: Type, tolerance: Grade) {
+fn Survey.check(edit self, value: Value, target: Type, tolerance: Grade, edit copies: TypeCopies) {
   claim @problems.size >= (old @problems).size
   claim if @problems.size == (old @problems).size {
     search.best(value, target) returns route and all_tolerated(route.steps, tolerance)
   }
 
   found = search.best(value, target) catch dead_end {
-    @retrace(dead_end.moves, value, target, tolerance)
+    @retrace(dead_end.moves, value, target, tolerance, edit copies)
     return
   }
 
@@ -61,30 +63,41 @@ fn Survey.check(edit self, value: Value, target: Type, tolerance: Grade) {
 
 // For a value that has no route. `moves` lead from it to the dead end, and the first is listed
 // last.
-fn Survey.retrace(edit self, moves: [Move], value: Value, target: Type, tolerance: Grade) {
+fn Survey.retrace(
+  edit self,
+  moves: [Move],
+  value: Value,
+  target: Type,
+  tolerance: Grade,
+  edit copies: TypeCopies,
+) {
   proved require can_retrace(moves, value, target)
   claim @problems.size > (old @problems).size
 
-  if target is :tolerating(own, inner) { return @retrace(moves, value, inner, own) }
-  if target is :defaulting(_, inner) { return @retrace(moves, value, inner, tolerance) }
+  if target is :tolerating(own, inner) { return @retrace(moves, value, inner, own, edit copies) }
+  if target is :defaulting(_, inner) {
+    return @retrace(moves, value, inner, tolerance, edit copies)
+  }
 
-  move = moves.last() else return @report([], :no_route(value.kind(), copy target))
+  move = moves.last() else return @report([], :no_route(value.kind(), copies.share(target)))
   later = moves[..moves.size - 1]
   match (move, value, target) {
-    (:choose(index), _, :one_of(choices)) => @retrace(later, value, choices[index], tolerance)
-    (:wrap, _, :list(item_type)) => @retrace(later, value, item_type, tolerance)
+    (:choose(index), _, :one_of(choices)) =>
+      @retrace(later, value, choices[index], tolerance, edit copies.part(index))
+    (:wrap, _, :list(item_type)) =>
+      @retrace(later, value, item_type, tolerance, edit copies.part(0))
     (:unwrap(lists), _, _) => {
       // A cut isn't judged here, since the item that it leaves has no route.
       @place.grow_by(lists, :item(0))
-      @retrace(later, first_item(value, lists), target, tolerance)
+      @retrace(later, first_item(value, lists), target, tolerance, edit copies)
       @place.truncate(@place.size - lists)
     }
     (:enter(:item(stuck)), :list(items), :list(item_type)) => for index, item in items {
       @place.push(:item(index))
       if index == stuck {
-        @retrace(later, item, item_type, tolerance)
+        @retrace(later, item, item_type, tolerance, edit copies.part(0))
       } else {
-        @check(item, item_type, tolerance)
+        @check(item, item_type, tolerance, edit copies.part(0))
       }
 
       _ = @place.pop()
@@ -102,12 +115,13 @@ fn Survey.retrace(edit self, moves: [Move], value: Value, target: Type, toleranc
       for name, field in fields {
         invariant _rest.has(stuck) or @problems.size > (old @problems).size
 
-        field_type = field_types.get(name) else continue
+        position = field_types.position(name) else continue
+        field_type = field_types.value_at(position)
         @place.push(:field(name))
         if name == stuck {
-          @retrace(later, field, field_type, tolerance)
+          @retrace(later, field, field_type, tolerance, edit copies.part(position))
         } else {
-          @check(field, field_type, tolerance)
+          @check(field, field_type, tolerance, edit copies.part(position))
         }
 
         _ = @place.pop()

@@ -7,7 +7,7 @@ import ./types { Type }
 import ./values { Kind }
 
 pub type Reason =
-  | no_route(Kind, Type)  // No tolerance would let this value, of this kind, become this type.
+  | no_route(Kind, Frozen<Type>)  // No tolerance lets this value, of this kind, become this type.
   | missing_field  // The field isn't there, and its type has no default and doesn't allow null.
   | wrong_default  // The field isn't there, and its default doesn't have its type.
   | over_tolerance(Conversion, Grade)  // The best route has this step, which has this grade.
@@ -18,7 +18,7 @@ pub data Refusal { place: List<Segment> = [], reason: Reason }
 pub Refusal is Shown {
   fn text(self) -> Text {
     message = match @reason {
-      :no_route(kind, target) => "this {kind.name} can't be converted to {target}"
+      :no_route(kind, target) => "this {kind.name} can't be converted to {target.value}"
       :missing_field => "this field is missing"
       :wrong_default => "this field is missing, and its default doesn't have its type"
       :over_tolerance(conversion, grade) => "{conversion.name} would be {grade.name}"

@@ -138,6 +138,11 @@ fn problem_count(value: Value, target: Type) -> Int {
 }
 
 fn check_imports() {
+  nulls = Value.list(List.filled(200_000, Value.null))
+  check("200,000 nulls for a record of 10,000 fields", () => {
+    coerce.import_rows(nulls, record_type(10_000), :lossy).rejected.size == 200_000
+  })
+
   check("200,000 orders", imports_half_of_the_orders)
 
   for item in [`"x"`, `"2.50"`, `[1,2]`, `[["01"]]`] {

@@ -11,7 +11,8 @@ fn Bulk.of_size(self, size: Size) -> Type {
   match self {
     :fields => Type.with_fields(List.filled_by(size, at => ("field {at}", Type.int)))
     :nested_fields => Type.with_fields([("inner", Bulk.fields.of_size(size))])
-    :choices => :one_of(List.filled(size, Bulk.fields.of_size(1)))
+    // These are empty, since trying any other choice may take a few bytes that are then freed.
+    :choices => :one_of(List.filled(size, Type.one_of([])))
     :levels => {
       var deep = Type.int
       for _ in 0..size { deep = :list(deep) }
@@ -47,7 +48,8 @@ fn bytes_to_reject(row_count: Size, row: Value, row_type: Type) -> Int {
 
 test "more problems cost no more if the type that belongs there is large" {
   set_time_limit(120s)
-  (bulk, source) = (each(Bulk.all), each("null", "[]", "[1,2]"))
+  (bulk, source) = (each(Bulk.all), each("null", "[[],[]]", "[1,2]"))
+  _ = bytes_to_reject(1, :null, :int)  // A test's first measurement is 16 bytes over any later one.
   for outer in Holder.all {
     for inner in Holder.all {
       costs = [1, 200].map(size => {

@@ -32,7 +32,7 @@ fn problems_of(value: Value, target: Type, tolerance: Grade) -> List<Problem> {
     (_, :one_of(choices)) => {
       may_cut = not (allows_list(target) and shapes.has_many_items(value))
       allowed = choices.filter(choice => may_cut or allows_list(choice))
-      no_way: List<Problem> = [Problem { reason: :no_route(value.kind(), target) }]
+      no_way: List<Problem> = [Problem { reason: :no_route(value.kind(), Frozen.of(target)) }]
       ways = [no_way] + allowed.map(choice => problems_of(value, choice, tolerance))
       ways.sorted_by(way => -(first_fault(way) else panic("this choice has a route")).depth)[0]
     }
@@ -62,7 +62,7 @@ fn problems_of(value: Value, target: Type, tolerance: Grade) -> List<Problem> {
 
       found
     }
-    else => [Problem { reason: :no_route(value.kind(), target) }]
+    else => [Problem { reason: :no_route(value.kind(), Frozen.of(target)) }]
   }
 }
 
@@ -85,7 +85,7 @@ fn check_import(value: Value, row_type: Type, tolerance: Grade) {
   var wanted = Imported {}
   for (place, row) in rows_of(value) {
     if shapes.has_many_items(row) {
-      problem = Refusal { place, reason: :no_route(:list, bare(row_type)) }
+      problem = Refusal { place, reason: :no_route(:list, Frozen.of(bare(row_type))) }
       wanted.rejected.push(RejectedRow { place, problems: [problem] })
       continue
     }

@@ -324,8 +324,8 @@ fn is_at_fault(value: Value, refusal: Refusal, tolerance: Grade) -> Bool {
   match refusal.reason {
     :missing_field | :wrong_default => false
     :no_route(kind, wanted) => part.kind() == kind
-      and expected(part, wanted) is none
-      and not (allows_list(wanted) and has_many_items(part))  // The fault is in one of those.
+      and expected(part, wanted.value) is none
+      and not (allows_list(wanted.value) and has_many_items(part))  // The fault is in one of those.
     :over_tolerance(:list_to_item, _) => part is :list(items) and items.size > 1
     :over_tolerance(_, _) => part is not :list(_)
       and [Type.null, :bool, :int, :float, :decimal, :text].any(single => {
