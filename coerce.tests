@@ -505,6 +505,49 @@ test "a rejected row holds no value of mine, and no name that the type doesn't h
   expect not logged.contains("secret") and not logged.contains("4242")
 }
 
+fn card_type() -> Type { Type.with_fields([("number", :int), ("cvc", :int)]) }
+
+fn transfer_type() -> Type { Type.with_fields([("iban", :text), ("fee", :int)]) }
+
+fn payment_type() -> Type { :one_of([card_type(), transfer_type()]) }
+
+test "a record with no route is refused by the choice that names most of its fields" {
+  payment = each(payment_type(), payment_type().or_null())
+  expect result_of(`{"iban":"DE1","fee":"x"}`, payment)
+    == "refused: fee: this text can't be converted to int"
+
+  sent = `[{"iban":"DE1"},{"number":"x","fee":"y"},{"number":1,"iban":null,"fee":"y"}]`
+  expect problems_of(sent, payment, :lossy) == [
+    ["[0].fee: this field is missing"],
+    ["[1].cvc: this field is missing", "[1].number: this text can't be converted to int"],
+    [
+      "[2].iban: this null can't be converted to text",
+      "[2].fee: this text can't be converted to int",
+    ],
+  ]
+}
+
+test "a record that's taken out of a list is refused by that choice too" {
+  sent = each(`[{"iban":"DE1","fee":"x"}]`, `[{"iban":"DE1","fee":"x"},{"number":1,"cvc":2}]`)
+  expect result_of(sent, payment_type()) == "refused: [0].fee: this text can't be converted to int"
+}
+
+test "only a record choice is passed over, and nested choices count as one list" {
+  deep = Type.with_fields([("iban", Type.with_fields([("a", card_type())]))])
+  transfers = Type.list(Type.with_fields([("iban", card_type())]))
+  sent = `{"iban":{"a":{}},"fee":"x"}`
+  expect result_of(sent, :one_of([deep, transfers]))
+    == "refused: iban.a.number: this field is missing"
+  expect result_of(sent, :one_of([:one_of([deep, transfers]), transfer_type()]))
+    == "refused: iban.number: this field is missing"
+}
+
+test "a record takes a choice that it has a route to, even one that names none of its fields" {
+  cash = Type.with_fields([("change", Type.int.with_default(:int(0)))])
+  expect result_of(`{"iban":"DE1","fee":"x"}`, :one_of([transfer_type(), cash]), :exact)
+    == `{"iban":"DE1","fee":"x","change":0} (exact)`
+}
+
 // How many bytes an import asks for, if it rejects each of 1,000 copies of a row with one problem.
 fn bytes_to_reject(row: Str, row_type: Type) -> Int {
   rows = Value.list(List.filled(1_000, from_json(row)))
