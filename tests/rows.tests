@@ -16,6 +16,30 @@ fn first_fault(problems: [Problem]) -> Problem? {
   problems.first_where(problem => problem.reason is not :over_tolerance(_, _))
 }
 
+fn bare(target: Type) -> Type {
+  if target is :tolerating(_, inner) | :defaulting(_, inner) { bare(inner) } else { target }
+}
+
+// Nested choices as one list, each with the tolerance that applies to it.
+fn flat_choices(target: Type, tolerance: Grade) -> List<Type> {
+  match target {
+    :tolerating(own, inner) => flat_choices(inner, own)
+    :defaulting(_, inner) => flat_choices(inner, tolerance)
+    :one_of(choices) => choices.flat_map(choice => flat_choices(choice, tolerance))
+    else => [target.with_tolerance(tolerance)]
+  }
+}
+
+// Whether both are record choices, and the first names fewer of the fields that were sent.
+fn names_fewer(choice: Type, other: Type, value: Value) -> Bool {
+  match (bare(choice), bare(other), value) {
+    (_, _, :list([first, ..])) => names_fewer(choice, other, first)
+    (:record(types), :record(others), :record(fields)) =>
+      types.keys().count(name => fields.has(name)) < others.keys().count(name => fields.has(name))
+    else => false
+  }
+}
+
 fn problems_of(value: Value, target: Type, tolerance: Grade) -> List<Problem> {
   if expected(value, target) is some(route) {
     over = route.refusals(tolerance)
@@ -29,9 +53,13 @@ fn problems_of(value: Value, target: Type, tolerance: Grade) -> List<Problem> {
   match (value, target) {
     (_, :tolerating(own, inner)) => problems_of(value, inner, own)
     (_, :defaulting(_, inner)) => problems_of(value, inner, tolerance)
-    (_, :one_of(choices)) => {
+    (_, :one_of(_)) => {
+      choices = flat_choices(target, tolerance)
       may_cut = not (allows_list(target) and shapes.has_many_items(value))
-      allowed = choices.filter(choice => may_cut or allows_list(choice))
+      allowed = choices.filter(
+        choice => (may_cut or allows_list(choice))
+          and not choices.any(other => names_fewer(choice, other, value))
+      )
       no_way: List<Problem> = [Problem { reason: :no_route(value.kind(), Frozen.of(target)) }]
       ways = [no_way] + allowed.map(choice => problems_of(value, choice, tolerance))
       ways.sorted_by(way => -(first_fault(way) else panic("this choice has a route")).depth)[0]
@@ -70,10 +98,6 @@ fn rows_of(value: Value) -> List<(List<Segment>, Value)> {
   :list(items) = value else return [([], value)]
   (place, core) = core_of(items)
   List.filled_by(core.size, index => (place + [Segment.item(index)], core[index]))
-}
-
-fn bare(target: Type) -> Type {
-  if target is :tolerating(_, inner) | :defaulting(_, inner) { bare(inner) } else { target }
 }
 
 fn check_import(value: Value, row_type: Type, tolerance: Grade) {
@@ -169,6 +193,39 @@ test "of two choices that both have problems, only one's are given" {
   ])
   for first in choices {
     for second in choices { check_as_fields(values, :one_of([first, second]), :exact) }
+  }
+}
+
+test "of three choices, however they're nested, a record's problems are the model's" {
+  set_time_limit(120s)
+  sources = [
+    `{}`,
+    `{"a":"x"}`,
+    `{"b":"x","c":"01"}`,
+    `{"a":{"a":"x"},"b":1}`,
+    `{"c":"x","a":{},"b":1}`,
+  ]
+  values = sources.flat_map(source => {
+    ["_", "[[_]]", `[_,{"c":1}]`].map(around => coerce.from_json(around.replace("_", source)))
+  })
+
+  a = Type.with_fields([("a", :int)])
+  choices: List<Type> = [
+    a,
+    Type.with_fields([("a", a)]).with_tolerance(:lossy),
+    Type.with_fields([("b", :int), ("a", :int)]),
+    Type.with_fields([("c", :int), ("b", :int), ("d", :int)]).with_default(:null),
+    Type.list(Type.with_fields([("a", a)])),
+    :null,
+  ]
+  (first, second, third) = (each(choices), each(choices), each(choices))
+  for target in [
+    Type.one_of([first, second, third]),
+    Type.one_of([Type.one_of([first, second]).with_tolerance(:respelled), third]),
+    Type.one_of([first, :one_of([second.or_null(), third])]),
+  ] {
+    check_as_fields(values, target, :exact)
+    check_import(:list(values), target, :exact)
   }
 }
 
