@@ -82,6 +82,13 @@
   occurs.
 - Among several types, a value that already has one is left alone. Then the best grade wins, then
   the smallest loss (precision, a fraction, a number made a flag, items), and then the first listed.
+- A value with no route to any choice is refused by the first of those that got furthest into it,
+  counting fields and items. If none got into it, the refusal names the whole choice. Nested choices
+  count as one list.
+  - For a record, each record choice that names fewer of the fields that were sent than another
+    record choice does is passed over first. This never changes what's accepted.
+  - That also goes for a record that those choices would take out of a list, as its first item.
+  - A list of records isn't a record choice, so it's never passed over, and passes over no other.
 - Where a list belongs and the value is a list that only holds another list, the outer lists are
   taken off if that loses less, or if either way has no route. So `[[1, 2]]` to a list of int is
   `[1, 2]`. If both ways are allowed and lose as much, they stay on. The list inside is then an item,

@@ -27,6 +27,9 @@ There are some limits to know of:
 - **Tolerances never change which route is taken.** The route is chosen and then judged, and if it's
   over a tolerance, no other is tried. So `"07"` is refused as a choice of an exact int or a plain
   decimal, although it's a respelled 7 if the decimal is listed first.
+- **The fields that you sent don't decide which choice is taken.** A record that has a route to some
+  choice takes the best one, even if that choice names none of its fields and needs defaults. So a
+  transfer with a bad fee is accepted, if another choice is a record whose fields all have defaults.
 - **A choice doesn't protect the lists inside another.** Each has its own field and item types. So
   `{"a": [1, "x"]}` is a lossy `{"a": 1}` if `a` is an int in one choice and a list of int in another.
 - **Reading JSON isn't graded.** Grades begin at the value that `from_json` gives. So `1.10` to text
@@ -76,6 +79,9 @@ demo/main.stet goes on to read the result into a record of its own.
 - Or it fails with a `Refusal`, which has a `place` in the value as you gave it, and a `reason`:
   `no_route`, `missing_field`, `wrong_default` or `over_tolerance`. It never holds any of your
   data's values.
+- If a record has no route to any choice, a record choice that names fewer of its fields than another
+  is passed over. So for a card or a transfer, `{"iban": "DE1", "fee": "x"}` is refused at `fee`, and
+  not for lacking the card's fields. A rejected row's problems come from that same choice.
 
 ## A tolerance for each field, and importing rows
 ```stet

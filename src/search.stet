@@ -11,6 +11,7 @@ import ./digits { converts_a_float, holds_float, keeps_digits }
 import ./forecasts
 import ./grades { Grade }
 import ./losses { Loss }
+import ./misses { Miss }
 import ./places { Segment }
 import ./reach { all_reach, innermost, reaches }
 import ./replay { is_rebuilt, leads, part_of, rebuilds, replayed, with_part }
@@ -57,7 +58,9 @@ pub fn best(value: Value, target: Type) -> Converted fails DeadEnd {
     :list(item_type) => return to_list(value, item_type)
     :one_of(choices) => {
       needs_list = value is :list(items) and is_batch(items) and target.allows_list()
-      return best_choice(value, choices, needs_list)
+      return best_choice(value, choices, needs_list) catch miss {
+        fail (miss.closest(value, target) else no_route(value))
+      }
     }
     _ if value is :list(items) and not items.is_empty() => return from_first_item(items, target, [])
     :record(field_types) => to_record(value, field_types)
@@ -76,7 +79,7 @@ fn no_route(value: Value) -> DeadEnd { DeadEnd { cause: :no_route(value.kind()) 
 
 // `needs_list` says that the value is a batch, and that one of these choices, or of those that
 // they're nested in, allows a list. Any choice that allows none would cut it, and is passed over.
-fn best_choice(value: Value, choices: [Type], needs_list: Bool) -> Converted fails DeadEnd {
+fn best_choice(value: Value, choices: [Type], needs_list: Bool) -> Converted fails Miss {
   proved require if needs_list { item_count(value) > 1 }
   proved require every choice in choices {
     if item_count(value) > 1 and not is_cut(value, choice) { needs_list }
@@ -120,7 +123,7 @@ fn best_choice(value: Value, choices: [Type], needs_list: Bool) -> Converted fai
     }
   }
 
-  claim if fails DeadEnd(stuck) { can_retrace(stuck.moves, value, :one_of(choices)) }
+  claim if fails Miss(miss) { miss.can_retrace(value, :one_of(choices)) }
 
   claim every limit: Loss {
     (succeeds and loses_at_most(result.steps, limit)) == (any choice in choices {
@@ -128,7 +131,7 @@ fn best_choice(value: Value, choices: [Type], needs_list: Bool) -> Converted fai
     })
   }
 
-  var chosen: Converted? = none, closest: DeadEnd? = none
+  var chosen: Converted? = none, misses = List<(Size, Miss)>()
   for index, choice in choices {
     invariant every limit: Loss {
       (chosen is some(so_far) and loses_at_most(so_far.steps, limit))
@@ -137,12 +140,8 @@ fn best_choice(value: Value, choices: [Type], needs_list: Bool) -> Converted fai
         })
     }
 
-    found = as_choice(value, choice, needs_list) catch dead_end {
-      // The choice that got furthest into the value says the most about what's wrong with it.
-      if dead_end.depth() > (closest?.depth() else 0) {
-        closest = dead_end.by_way_of(:choose(index))
-      }
-
+    found = as_choice(value, choice, needs_list) catch miss {
+      if miss.got_inside() { misses.push((index, miss)) }
       continue
     }
 
@@ -151,11 +150,11 @@ fn best_choice(value: Value, choices: [Type], needs_list: Bool) -> Converted fai
     chosen = found
   }
 
-  chosen else fail (closest else no_route(value))
+  chosen else fail Miss.among(misses)
 }
 
 // Hands `needs_list` down to nested choices, since asking again at each level would be quadratic.
-fn as_choice(value: Value, choice: Type, needs_list: Bool) -> Converted fails DeadEnd {
+fn as_choice(value: Value, choice: Type, needs_list: Bool) -> Converted fails Miss {
   proved require if needs_list { item_count(value) > 1 }
   proved require if item_count(value) > 1 and not is_cut(value, choice) { needs_list }
   claim if succeeds { has_type(result.value, choice) }
@@ -179,7 +178,7 @@ fn as_choice(value: Value, choice: Type, needs_list: Bool) -> Converted fails De
     }
   }
 
-  claim if fails DeadEnd(stuck) { can_retrace(stuck.moves, value, choice) }
+  claim if fails Miss(miss) { miss.can_retrace(value, choice) }
 
   claim every limit: Loss {
     (succeeds and loses_at_most(result.steps, limit))
@@ -190,8 +189,8 @@ fn as_choice(value: Value, choice: Type, needs_list: Bool) -> Converted fails De
     :one_of(nested) => best_choice(value, nested, needs_list)
     :tolerating(tolerance, inner) => as_choice(value, inner, needs_list).tolerating(tolerance)
     :defaulting(_, inner) => as_choice(value, inner, needs_list)
-    _ if needs_list and not choice.allows_list() => fail no_route(value)
-    else => best(value, choice)
+    _ if needs_list and not choice.allows_list() => fail Miss.stuck(no_route(value))
+    else => best(value, choice) catch dead_end { fail Miss.stuck(dead_end) }
   }
 }
 

@@ -176,6 +176,22 @@ fn check_imports() {
   check("no route 10,000 levels down", () => problem_count(deep, :null) == 1)
 }
 
+fn check_record_choices() {
+  choices = List.filled_by(10_000, at => Type.with_fields([("id", :int), ("field {at}", :int)]))
+  wide = Value.with_fields(List.filled_by(200_000, at => ("field {at + 9_999}", Value.null)))
+  check("a record of 200,000 fields with no route to 10,000 choices", () => {
+    problem_count(wide, :one_of(choices)) == 2
+  })
+
+  // Searching again, once it's known which choices to pass over, would double the work at each
+  // level.
+  (value, target) = forks(`{"a":[[_,null]],"b":1}`, "x", item => {
+    Type.one_of([record_type(1), Type.with_fields([("a", :list(item)), ("b", :int)]), :null])
+  })
+
+  check("100 forks that each pass over a choice", () => problem_count(value, target) == 1)
+}
+
 fn check_defaults() {
   one = Type.int.with_default(:int(1))
   good = coerce.from_json(`{"id":"7"}`)
@@ -223,5 +239,6 @@ fn main() {
   })
 
   check_imports()
+  check_record_choices()
   check_defaults()
 }
