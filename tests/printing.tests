@@ -1,0 +1,18 @@
+// Prints rows and places as a caller would, with only what the package makes public.
+
+import coerce { Type }
+
+test "a rejected row prints as its problems, and any row's place as text" {
+  row_type = Type.with_fields([("id", :int), ("qty", :int)])
+  sent = coerce.from_json(`[[{"id":1,"qty":2},{"qty":"x"}]]`)
+  imported = coerce.import_rows(sent, row_type, :lossy)
+  expect imported.accepted.map(row => coerce.place_text(row.place)) == ["[0][0]"]
+  expect imported.rejected.map(row => coerce.place_text(row.place)) == ["[0][1]"]
+  expect "{imported.rejected[0]}"
+    == "[0][1].id: this field is missing; [0][1].qty: this text can't be converted to int"
+}
+
+test "a place's text has a dot before each field but the first, and the empty place has none" {
+  expect coerce.place_text([:field("lines"), :item(2), :field("qty")]) == "lines[2].qty"
+  expect coerce.place_text([]) == ""
+}
