@@ -1,6 +1,6 @@
-// Prints rows and places as a caller would, with only what the package makes public.
+// How rows and places print. test/caller.sh shows that another project can print them too.
 
-import coerce { Type }
+import coerce { Refusal, Segment, Type }
 
 test "a rejected row prints as its problems, and any row's place as text" {
   row_type = Type.with_fields([("id", :int), ("qty", :int)])
@@ -15,4 +15,9 @@ test "a rejected row prints as its problems, and any row's place as text" {
 test "a place's text has a dot before each field but the first, and the empty place has none" {
   expect coerce.place_text([:field("lines"), :item(2), :field("qty")]) == "lines[2].qty"
   expect coerce.place_text([]) == ""
+}
+
+test "any place is spelled as a problem spells it" (first: Segment, rest: List<Segment>) {
+  problem = Refusal { place: [first] + rest, reason: :missing_field }
+  expect "{problem}" == "{coerce.place_text(problem.place)}: this field is missing"
 }
