@@ -96,17 +96,16 @@ fn main() {
   rows = coerce.from_json(`[{"zip":"10001","qty":"02","kg":"3.5"}, {"kg":"n/a","zip":"02134"}]`)
 
   imported = coerce.import_rows(rows, order, tolerance: :respelled)
-  for row in imported.accepted { Console.print(coerce.to_json(row.outcome.value)) }
-  for row in imported.rejected {
-    for problem in row.problems { Console.print("{problem}") }
+  for row in imported.accepted {
+    Console.print("{coerce.place_text(row.place)}: {coerce.to_json(row.outcome.value)}")
   }
+
+  for row in imported.rejected { Console.print("{row}") }
 }
 ```
 ```text
-{"zip":10001,"qty":2,"kg":3}
-[1].qty: this field is missing
-[1].kg: this text can't be converted to int
-[1].zip: text_to_int would be respelled
+[0]: {"zip":10001,"qty":2,"kg":3}
+[1].qty: this field is missing; [1].kg: this text can't be converted to int; [1].zip: text_to_int would be respelled
 ```
 - A field, an item, a choice or a whole record may have a tolerance, in `convert` too. Each step is
   judged by the innermost one around the part of the type that it serves, or else by the call's. So
@@ -123,6 +122,8 @@ fn main() {
   would have alone. A rejected row has its `problems`, which are refusals placed in the whole value:
   each missing field that wouldn't be filled, each value with no route, and each place with a step
   over its tolerance.
+- A rejected row prints as its problems, in order, joined by "; ". `coerce.place_text(place)` spells
+  any place as they do, such as `[0][1]` or `lines[2].qty`. The empty place is empty text.
 - A problem holds its whole place. If its reason is `:no_route(kind, wanted)`, then `wanted.value` is
   the type that belongs there. An import makes one copy of that part of the row type, which all such
   problems share, so a large type doesn't make each of them larger. A refusal from `convert` has a

@@ -163,6 +163,10 @@ pub data AcceptedRow { place: List<Segment>, outcome: Outcome }
 // holds none of the row's values, so it's safe to log.
 pub data RejectedRow { place: List<Segment>, problems: List<Refusal> }
 
+pub RejectedRow is Shown {
+  fn text(self) -> Text { @problems.map(problem => "{problem}").join("; ") }
+}
+
 // Both lists are in the order that the rows were sent.
 pub data Imported { accepted: List<AcceptedRow> = [], rejected: List<RejectedRow> = [] }
 
@@ -273,6 +277,10 @@ fn Imported.add(
 
   @accepted.push(AcceptedRow { place, outcome })
 }
+
+// The place of a row, a step or a refusal, spelled as in a problem, such as "[0][1]" or
+// "lines[2].qty". The whole value's place is empty text.
+pub fn place_text(place: [Segment]) -> Text { places.spell(place) }
 
 // Reads JSON. A number becomes an int if it's written as one and fits, and otherwise a decimal, so
 // none is rounded. `options` has the limits on size and depth.

@@ -500,7 +500,8 @@ test "a problem's place counts the lists that were taken off around it, and no o
 
 test "a rejected row holds no value of mine, and no name that the type doesn't have" {
   sent = from_json(`[{"zip":"04242","qty":"secret","kg":{"secret":4242},"secret":4242}]`)
-  logged = "{import_rows(sent, parcel_type(), :respelled).rejected}"
+  rejected = import_rows(sent, parcel_type(), :respelled).rejected
+  logged = "{rejected} {rejected.map(row => row.place)}"
   expect logged.contains("zip") and logged.contains("qty") and logged.contains("kg")
   expect not logged.contains("secret") and not logged.contains("4242")
 }
