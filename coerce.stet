@@ -99,6 +99,10 @@ pub fn convert(value: Value, target: Type, tolerance: Grade) -> Outcome fails Re
     }
   }
 
+  // Whatever the tolerances, it's accepted or over one of them just when there's some way.
+  claim reaches(value, target, :items)
+    == (succeeds or fails Refusal { reason: :over_tolerance(_, _), .. })
+
   // Whatever the tolerances, no way has a better grade than the one that's taken.
   claim if succeeds {
     every grade: Grade {
@@ -221,11 +225,15 @@ pub fn import_rows(value: Value, row_type: Type, tolerance: Grade) -> Imported
   claim if succeeds {
     every row in result.rejected {
       row_at(value, row.place) is some(sent)
-        and if item_count(sent) > 1 {
-          row.problems is [Refusal { place, reason: :no_route(:list, _) }] and place == row.place
-        } else {
-          convert(sent, row_type, tolerance) fails _
-        }
+        and if convert(sent, row_type, tolerance) returns _ { item_count(sent) > 1 }
+    }
+  }
+
+  claim if succeeds {
+    every row in result.rejected {
+      if row_at(value, row.place) is some(sent) and item_count(sent) > 1 {
+        row.problems is [Refusal { place, reason: :no_route(:list, _) }] and place == row.place
+      }
     }
   }
 

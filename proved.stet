@@ -21,7 +21,11 @@ pub fn round_trip(value: Value, target: Type, tolerance: Grade) -> (Grade, Value
 // Extra lists around a list, in any field or item, neither give a value a route nor take one away.
 pub proof fn extra_lists_change_no_route(sent: Value, plain: Value, target: Type) {
   require has_extra_lists(sent, plain)
-  claim has_route(sent, target) == has_route(plain, target)
+  claim if has_route(sent, target) returns with_lists and has_route(plain, target) returns without {
+    with_lists == without
+  }
+
+  extra_lists.reaches_the_same_types(sent, plain, target)
 }
 
 // Whether it's accepted, or only a tolerance in the type stands in the way.

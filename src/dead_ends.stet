@@ -88,7 +88,7 @@ pub spec fn can_retrace(moves: [Move], value: Value, target: Type) -> Bool {
   }
 }
 
-pub spec fn bare(target: Type) -> Type {
+spec fn bare(target: Type) -> Type {
   claim result is not :tolerating(_, _) | :defaulting(_, _)
 
   if target is :tolerating(_, inner) | :defaulting(_, inner) { bare(inner) } else { target }

@@ -46,6 +46,11 @@ pub fn favors_unnesting(list: Value, item_type: Type) -> Bool {
   nested = worst(as_items.items)
   least = as_lists(list, item_type, as_items).loss
   proof if list is :list(items) {
+    if all_reach(items, item_type, :nothing) {
+      reach.only_a_loss_needs_outer_lists(items, item_type, :nothing)
+      reach.none_or_all(items, item_type, :nothing)
+    }
+
     if reaches(list, :list(item_type), :everything) {
       reach.wider_limit_reaches(list, :list(item_type), :everything, :items)
     }

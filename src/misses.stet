@@ -3,7 +3,7 @@
 // That depends on all of the choices, however they're nested. So the search only keeps what each
 // one met, and no fields are counted for a value that turns out to have a route.
 
-import ./dead_ends { DeadEnd, bare, can_retrace }
+import ./dead_ends { DeadEnd, can_retrace }
 import ./types { Type }
 import ./values { Value }
 
@@ -14,11 +14,13 @@ pub type Miss =
   | among(List<(Size, Miss)>)
 
 pub spec fn Miss.can_retrace(self, value: Value, choice: Type) -> Bool {
-  match self {
-    :stuck(dead_end) => can_retrace(dead_end.moves, value, choice)
-    :among(misses) => bare(choice) is :one_of(choices) and every (index, miss) in misses {
+  match (self, choice) {
+    (_, :tolerating(_, inner) | :defaulting(_, inner)) => @can_retrace(value, inner)
+    (:stuck(dead_end), _) => can_retrace(dead_end.moves, value, choice)
+    (:among(misses), :one_of(choices)) => every (index, miss) in misses {
       index < choices.size and miss.can_retrace(value, choices[index])
     }
+    else => false
   }
 }
 
@@ -34,19 +36,29 @@ pub fn Miss.got_inside(self) -> Bool {
 // if another names more of the fields that were sent. Of the rest, it's the first that got
 // furthest.
 pub fn Miss.closest(take self, value: Value, target: Type) -> DeadEnd? {
+  proved require @can_retrace(value, target)
+  claim if result is some(stuck) { can_retrace(stuck.moves, value, target) }
+
   @furthest(value, target, most_named(value, target))
 }
 
 // `needed` is how many of the fields a record choice has to name.
 // allow(deep-input): it only goes as deep as the search did.
 fn Miss.furthest(take self, value: Value, choice: Type, needed: Int) -> DeadEnd? {
+  proved require @can_retrace(value, choice)
+  claim if result is some(stuck) { can_retrace(stuck.moves, value, choice) }
+
+  if choice is :tolerating(_, inner) | :defaulting(_, inner) {
+    return @furthest(value, inner, needed)
+  }
+
   match take self {
     :stuck(dead_end) => {
-      if choice.bare() is :record(_) and most_named(value, choice) < needed { return none }
+      if choice is :record(_) and most_named(value, choice) < needed { return none }
       dead_end
     }
     :among(misses) => {
-      :one_of(choices) = choice.bare() else panic("the search only tries choices that are there")
+      :one_of(choices) = choice else panic("the search only tries choices that are there")
       var furthest: DeadEnd? = none
       for (index, miss) in take misses {
         dead_end = miss.furthest(value, choices[index], needed) else continue
@@ -63,8 +75,9 @@ fn Miss.furthest(take self, value: Value, choice: Type, needed: Int) -> DeadEnd?
 // The most fields of a record that any one record choice names. A list gives it its first item.
 // allow(deep-input): it only goes as deep as the search did.
 fn most_named(value: Value, target: Type) -> Int {
-  match (value, target.bare()) {
+  match (value, target) {
     (:list([first, ..]), _) => most_named(first, target)
+    (_, :tolerating(_, inner) | :defaulting(_, inner)) => most_named(value, inner)
     (_, :one_of(choices)) => {
       var most = 0
       for choice in choices { most = max(most, most_named(value, choice)) }

@@ -34,6 +34,8 @@ pub fn find_all(
 
 // The one problem of a list that may not be cut, whatever is in it.
 pub fn of_whole_list(target: Type, take place: List<Segment>, edit copies: TypeCopies) -> Refusal {
+  claim result.place == old place, result.reason is :no_route(:list, _)
+
   Refusal { place, reason: :no_route(:list, copies.share(target)) }
 }
 

@@ -10,7 +10,8 @@ import ./values { Kind, Value }
 
 // Whether there's some way to convert the value that loses no more than `limit`. It tries every
 // choice of type, and takes off any number of outer lists, but cuts no batch where the type allows
-// a list. It pays no heed to the type's tolerances.
+// a list, and only leaves an outer list on if there's a way without it. It pays no heed to the
+// type's tolerances.
 pub spec fn reaches(value: Value, target: Type, limit: Loss) -> Bool {
   match target {
     :anything => true
@@ -20,6 +21,7 @@ pub spec fn reaches(value: Value, target: Type, limit: Loss) -> Bool {
     }
     :list(item_type) => if value is :list(items) {
       (not cuts_only_item(items, item_type)
+          and (items is not [:list(_)] or reaches(items[0], target, :items))
           and every item in items { reaches(item, item_type, limit) })
         or (items is [:list(_)] and reaches(items[0], target, limit))
     } else {
@@ -146,7 +148,7 @@ pub proof fn own_type_is_reached(value: Value, target: Type) {
       own_type_is_reached(item, item_type)
     }
 
-    if items is [only] { a_cut_loses_items(only, item_type, :nothing) }
+    if items is [only] { wrapping_whole_adds_nothing(only, item_type, :nothing) }
   } else if target is :tolerating(_, inner) | :defaulting(_, inner) {
     own_type_is_reached(value, inner)
   } else if target is :one_of(choices) {
@@ -170,10 +172,12 @@ pub proof fn list_of_one_reaches(list: Value, item: Value, target: Type, limit: 
 // Taking off some of the outer lists is never better than taking off none or all of them.
 pub proof fn none_or_all(items: List<Value>, item_type: Type, limit: Loss) {
   claim reaches(:list(items), :list(item_type), limit)
-    == (all_reach(items, item_type, limit) or all_reach(innermost(items), item_type, limit))
+    == (all_reach(innermost(items), item_type, limit)
+      or (all_reach(items, item_type, limit) and all_reach(innermost(items), item_type, :items)))
 
   if items is [:list(inner)] {
     none_or_all(inner, item_type, limit)
+    none_or_all(inner, item_type, :items)
     if inner is [only] and reaches(only, item_type, limit) {
       list_of_one_reaches(items[0], only, item_type, limit)
     }
@@ -184,19 +188,26 @@ pub proof fn none_or_all(items: List<Value>, item_type: Type, limit: Loss) {
 // can be wrapped instead.
 pub proof fn wrapping_whole_adds_nothing(value: Value, item_type: Type, limit: Loss) {
   require limit.is_within(:spelling), reaches(value, item_type, limit)
+  claim if value is :list(items) {
+    every item in items { reaches(item, item_type, limit) }
+  }
+
   claim reaches(value, :list(item_type), limit)
 
   if value is :list(items) {
     if item_type is :one_of(choices) {
       prove every choice in choices {
-        if reaches(value, choice, limit) { reaches(value, :list(item_type), limit) }
+        if reaches(value, choice, limit) {
+          every item in items { reaches(item, item_type, limit) }
+        }
       } by {
         wrapping_whole_adds_nothing(value, choice, limit)
-        more_choices_reach(value, choice, choices, limit)
+        prove every item in items { reaches(item, item_type, limit) } by {
+          a_cut_loses_items(item, choice, limit)
+        }
       }
     } else if item_type is :tolerating(_, inner_type) | :defaulting(_, inner_type) {
       wrapping_whole_adds_nothing(value, inner_type, limit)
-      dressed_items_reach(value, inner_type, item_type, limit)
     } else if item_type is :list(inner_type) {
       if all_reach(items, inner_type, limit) {
         prove every item in items { reaches(item, item_type, limit) } by {
@@ -204,28 +215,19 @@ pub proof fn wrapping_whole_adds_nothing(value: Value, item_type: Type, limit: L
         }
       }
     }
+
+    if items is [only] { wrapping_whole_adds_nothing(only, item_type, limit) }
   }
 }
 
-proof fn more_choices_reach(value: Value, choice: Type, choices: List<Type>, limit: Loss) {
-  require any listed in choices { identical(listed, choice) }
-  require limit.is_within(:spelling), reaches(value, :list(choice), limit)
-  claim reaches(value, :list(:one_of(choices)), limit)
+// So the ways that rule 16 leaves out are all lossy, and it never stands in the way of rule 4.
+pub proof fn only_a_loss_needs_outer_lists(items: List<Value>, item_type: Type, limit: Loss) {
+  require limit.is_within(:spelling), all_reach(items, item_type, limit)
+  claim all_reach(innermost(items), item_type, limit)
 
-  a_cut_loses_items(value, choice, limit)
-
-  if value is :list([only]) and reaches(only, :list(choice), limit) {
-    more_choices_reach(only, choice, choices, limit)
-  }
-}
-
-// A tolerance or a default around the item type changes nothing.
-proof fn dressed_items_reach(value: Value, item_type: Type, dressed: Type, limit: Loss) {
-  require dressed is :tolerating(_, inner) | :defaulting(_, inner) and identical(inner, item_type)
-  require reaches(value, :list(item_type), limit)
-  claim reaches(value, :list(dressed), limit)
-
-  if value is :list([only]) and reaches(only, :list(item_type), limit) {
-    dressed_items_reach(only, item_type, dressed, limit)
+  if items is [:list(inner)] {
+    wrapping_whole_adds_nothing(items[0], item_type, limit)
+    none_or_all(inner, item_type, limit)
+    if all_reach(inner, item_type, limit) { only_a_loss_needs_outer_lists(inner, item_type, limit) }
   }
 }

@@ -309,12 +309,23 @@ fn to_list(value: Value, item_type: Type) -> Converted fails DeadEnd {
 
   prove every limit: Loss {
     reaches(value, :list(item_type), limit)
-      == (all_reach(items, item_type, limit) or all_reach(innermost(items), item_type, limit))
+      == (all_reach(innermost(items), item_type, limit)
+        or (all_reach(items, item_type, limit) and all_reach(innermost(items), item_type, :items)))
   } by {
     reach.none_or_all(items, item_type, limit)
   }
 
-  proof if has_type(items[0], item_type) { reach.own_type_is_reached(items[0], item_type) }
+  proof if has_type(items[0], item_type) {
+    reach.own_type_is_reached(items[0], item_type)
+    reach.a_cut_loses_items(items[0], item_type, :nothing)
+  }
+
+  proof if all_reach(items, item_type, :nothing) {
+    reach.only_a_loss_needs_outer_lists(items, item_type, :nothing)
+    prove every item in innermost(items) { reaches(item, item_type, :items) } by {
+      reach.wider_limit_reaches(item, item_type, :nothing, :items)
+    }
+  }
 
   // [[1, 2]] would lose its 2 on the way to a list of int, unless the outer list is taken off.
   if is_batch(items) and not item_type.allows_list() { return unnested(items, item_type, []) }
