@@ -44,15 +44,10 @@ pub proof fn reaches_the_same_types(sent: Value, plain: Value, target: Type) {
         reaches_the_same_types(sent, plain, choice)
       }
     }
-    (:list([only]), _, _) if has_extra_lists(only, plain) => {
-      has_as_many_items(only, plain)
+    (:list([only]), _, _) if has_extra_lists(only, plain) =>
       reaches_the_same_types(only, plain, target)
-    }
     (:list(items), :list(own), _) => {
-      if items.size > 0 {
-        has_as_many_items(items[0], own[0])
-        reaches_the_same_types(items[0], own[0], target)
-      }
+      if items.size > 0 { reaches_the_same_types(items[0], own[0], target) }
 
       if target is :list(item_type) {
         prove every at in 0..own.size {

@@ -227,7 +227,6 @@ pub proof fn only_a_loss_needs_outer_lists(items: List<Value>, item_type: Type, 
 
   if items is [:list(inner)] {
     wrapping_whole_adds_nothing(items[0], item_type, limit)
-    none_or_all(inner, item_type, limit)
     if all_reach(inner, item_type, limit) { only_a_loss_needs_outer_lists(inner, item_type, limit) }
   }
 }
