@@ -1,5 +1,14 @@
 # Notes
 
+## Open questions about the spec
+- **Should a value that has a route keep a lossy result that breaks rule 16 in one of its choices or
+  items?** The ticket says that such a value converts as it did, and also that the rule holds in
+  every choice and item. Here the rule wins. So to a list of lists of int, or else a list of int,
+  `[[[1, 2], [3, "x"]]]` gives `[1, 3]`, as it does without its outer list, and not `[[1, 3]]`.
+- **Do the fields of a record inside a list decide which choice is blamed?** The ticket only speaks
+  of a record. Here they do, if the choices would take that record out as the list's first item. So
+  as a card or a transfer, `[{"iban": "DE1", "fee": "x"}]` is refused at `[0].fee`.
+
 ## Rules that must always hold
 1. If my conversion is graded exact, reversing it gives back my original value.
 2. If my conversion is graded exact or respelled, it still means what I sent.
@@ -63,8 +72,8 @@
   This holds in every field and item. So to an optional list of int, `[null, 1, 2]` is refused at
   `[0]`, while `[null]` is null.
 - Each choice has its own field and item types, and doesn't protect the lists inside another.
-- Any other list where one item belongs is cut to its first, and its later items are dropped unread,
-  which is lossy. An empty list has no route to an item.
+- Any other list where one item belongs, unless it's an import's row, is cut to its first, and its
+  later items are dropped unread, which is lossy. An empty list has no route to an item.
 - Fields that the type doesn't name are kept as they are. A missing field that has no default stays
   missing if its type allows null, and is otherwise refused.
 - A missing field that has a default is added, by an exact step. Added fields and their steps follow
@@ -87,7 +96,6 @@
   count as one list.
   - For a record, each record choice that names fewer of the fields that were sent than another
     record choice does is passed over first. This never changes what's accepted.
-  - That also goes for a record that those choices would take out of a list, as its first item.
   - A list of records isn't a record choice, so it's never passed over, and passes over no other.
 - Where a list belongs and the value is a list that only holds another list, the outer lists are
   taken off if that loses less, or if either way has no route. So `[[1, 2]]` to a list of int is

@@ -17,8 +17,8 @@ its problems listed at once.
 
 Where your type allows a list, even as one of several choices, a list that you send there keeps all
 of its items, however many lists of one are around it. Each is converted, or the value is refused at
-the fault. Any other list is cut to its first item where a single one belongs, so
-`[[1, 2], [3, 4]]` to a list of int is a lossy `[1, 3]`.
+the fault. Any other list, unless it's an import's row, is cut to its first item where a single one
+belongs, so `[[1, 2], [3, 4]]` to a list of int is a lossy `[1, 3]`.
 
 Extra lists around yours never give it a route that it lacks without them. To a list of lists of int,
 `[[1, 2], [3, "x"]]` is refused at `[1][1]`, and so `[[[1, 2], [3, "x"]]]` is refused at `[0][1][1]`.
@@ -27,7 +27,7 @@ There are some limits to know of:
 - **Tolerances never change which route is taken.** The route is chosen and then judged, and if it's
   over a tolerance, no other is tried. So `"07"` is refused as a choice of an exact int or a plain
   decimal, although it's a respelled 7 if the decimal is listed first.
-- **The fields that you sent don't decide which choice is taken.** A record that has a route to some
+- **A choice that names more of your fields isn't preferred.** A record that has a route to some
   choice takes the best one, even if that choice names none of its fields and needs defaults. So a
   transfer with a bad fee is accepted, if another choice is a record whose fields all have defaults.
 - **A choice doesn't protect the lists inside another.** Each has its own field and item types. So
@@ -199,8 +199,8 @@ list. The main claims are in coerce.stet and proved.stet.
   the call's if it shows none.
 - **The best route.** No route has a better grade than the one that's taken, whatever the tolerances.
   That counts every choice of type, every default that has its field's type, and every way to wrap
-  and unwrap lists without loss. It doesn't count cutting a list where the type allows one, which
-  is always lossy.
+  and unwrap lists without loss. It doesn't count cutting a list where the type allows one, or
+  a way that only extra lists would give. Both are always lossy.
 - **Accepting.** A value is accepted if one of those routes is within the strictest tolerance in the
   call and the type. If the type has no tolerances, every other value is refused.
 - **Rows.** An import fails just when the row type allows a list. Otherwise every row is reported
@@ -209,6 +209,8 @@ list. The main claims are in coerce.stet and proved.stet.
   `convert` would accept it, with that very outcome. If not, it's rejected with at least one problem.
 - **Lists.** Where the type allows a list, in any field or item, a list of two or more items comes
   back with as many. Lists of one around it don't count.
+- **Extra lists.** Putting more lists around any of your lists, in any field or item, neither gives
+  the value a route nor takes one away. That a refusal stays at the same fault is only tested.
 - **Digits.** An int that comes from text or a decimal is read straight from the digits, or is the
   whole part of the exact decimal. No step converts from a float unless you sent one, and `from_json`
   never makes one.
@@ -241,11 +243,14 @@ the meaning of a respelled step, rest on that check.
   should. These are compared with the slow model too.
 - That added fields and their steps follow those that were sent, in the type's order, and which
   `tolerance` such a step shows.
-- What a refusal says, and that its place is where the fault is.
+- What a refusal says, that its place is where the fault is, and which choice it blames.
 - Which problems a rejected row has, and their order, which are compared with a slow model, and that
   they hold none of your values.
 - That an import's time grows in proportion to its rows and problems. test/large.stet has 200,000 of
   each.
+- That a problem's memory doesn't grow with the type that it names. tests/memory.tests counts the
+  bytes.
+- How rows and places print. test/caller.sh prints them from another project.
 - That no work is exponential in depth, that a large type costs nothing extra for items that aren't
   of its kind, and that nesting choices costs little. test/large.stet tries each.
 - The rest of reading and writing JSON.

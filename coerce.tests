@@ -286,6 +286,11 @@ test "a list that has a route without its outer lists takes the best, with or wi
   expect result_of(`[[[1,"x"],[2,"y"]]]`, :list(:int)) == "[1,2] (lossy)"
 }
 
+test "a choice that only had a route by the outer lists gives way to one that has its own" {
+  sent = each(`[[1,2],[3,"x"]]`, `[[[1,2],[3,"x"]]]`)
+  expect result_of(sent, :one_of([table_type(), :list(:int)])) == "[1,3] (lossy)"
+}
+
 fn parcel_type() -> Type {
   Type.with_fields([
     ("zip", Type.int.with_tolerance(:exact)),
