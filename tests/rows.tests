@@ -2,7 +2,7 @@
 // in shapes.tests for the best route of each part, and knows nothing of the search's dead ends.
 
 import coerce { AcceptedRow, Grade, Imported, Reason, Refusal, RejectedRow, Segment, Type, Value }
-import ./shapes { Sample, Shape, allows_list, core_of, expected }
+import ./shapes { Sample, Shape, allows_list, core_of, expected, is_same }
 
 // `depth` counts the items and fields that lead to it, but not the lists that were taken off.
 type Problem { place: List<Segment> = [], reason: Reason, depth: Int = 0 }
@@ -119,7 +119,8 @@ fn check_import(value: Value, row_type: Type, tolerance: Grade) {
       // The model's way is the one that the row's own refusal points into.
       named = first_fault(problems) else problems[0]
       expect named.place == place + alone.place
-      expect named.reason == alone.reason or first_fault(problems) is none
+      expect is_same(Refusal { reason: named.reason }, Refusal { reason: alone.reason })
+        or first_fault(problems) is none
 
       refusals = problems.map(problem => Refusal { place: problem.place, reason: problem.reason })
       wanted.rejected.push(RejectedRow { place, problems: refusals })
@@ -130,7 +131,18 @@ fn check_import(value: Value, row_type: Type, tolerance: Grade) {
     wanted.accepted.push(AcceptedRow { place, outcome })
   }
 
-  expect coerce.import_rows(value, row_type, tolerance) == wanted
+  check_same_rows(coerce.import_rows(value, row_type, tolerance), wanted)
+}
+
+fn check_same_rows(imported: Imported, wanted: Imported) {
+  expect imported.accepted.map(row => row.place) == wanted.accepted.map(row => row.place)
+  for at, row in wanted.accepted {
+    expect is_same(imported.accepted[at].outcome.value, row.outcome.value)
+    expect is_same(imported.accepted[at].outcome.steps, row.outcome.steps)
+  }
+
+  expect imported.rejected.map(row => row.place) == wanted.rejected.map(row => row.place)
+  for at, row in wanted.rejected { expect is_same(imported.rejected[at].problems, row.problems) }
 }
 
 // A field may have any type, even one that allows a list.
@@ -233,4 +245,10 @@ test "a row that lacks fields has the model's problems, with a default at any le
   set_time_limit(120s)
   values = shapes.sparse_values()
   for target in shapes.defaulting_types() { check_as_fields(values, target, :respelled) }
+}
+
+test "a type whose default is NaN is imported by the rules" {
+  field = Type.one_of([Type.float.with_default(:float(F64.nan()))])
+  values = [`1`, `{}`, `{"a":null}`].map(source => coerce.from_json(source))
+  check_as_fields(values, each(field, Type.with_fields([("a", field)])), :exact)
 }

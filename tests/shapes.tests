@@ -350,6 +350,12 @@ fn without_tolerances(target: Type) -> Type {
   }
 }
 
+// A default may be NaN, and then what holds it isn't equal to itself. Two of those must print
+// alike.
+pub fn is_same<T: Equal + Shown>(a: T, b: T) -> Bool {
+  a == b or (a != a and b != b and "{a}" == "{b}")
+}
+
 // Takes off every list that only holds a list, at any depth.
 fn without_extra_lists(value: Value) -> Value {
   match value {
@@ -367,9 +373,10 @@ fn place_without_extra_lists(value: Value, place: [Segment]) -> List<Segment> {
   if value is :list([:list(_)]) { rest } else { [first] + rest }
 }
 
-fn fault_in(value: Value, target: Type) -> Refusal? {
-  _ = coerce.convert(value, target, :lossy) catch refusal { return refusal }
-  none
+// The value's refusal, if it has one.
+fn faults_in(value: Value, target: Type) -> List<Refusal> {
+  _ = coerce.convert(value, target, :lossy) catch refusal { return [refusal] }
+  []
 }
 
 // This compares two of the package's own answers, so it shares no mistake with the models.
@@ -377,10 +384,10 @@ fn check_extra_lists(value: Value, target: Type) {
   plain = without_extra_lists(value)
   if plain == value { return }
 
-  moved = fault_in(value, target)
+  moved = faults_in(value, target)
     .map(fault => Refusal { ..fault, place: place_without_extra_lists(value, fault.place) })
 
-  expect moved == fault_in(plain, target)
+  expect is_same(moved, faults_in(plain, target))
 }
 
 fn check_rules(value: Value, target: Type) {
