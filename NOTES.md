@@ -1,14 +1,5 @@
 # Notes
 
-## Open questions about the spec
-- **Should a value that has a route keep a lossy result that breaks rule 16 in one of its choices or
-  items?** The ticket says that such a value converts as it did, and also that the rule holds in
-  every choice and item. Here the rule wins. So to a list of lists of int, or else a list of int,
-  `[[[1, 2], [3, "x"]]]` gives `[1, 3]`, as it does without its outer list, and not `[[1, 3]]`.
-- **Do the fields of a record inside a list decide which choice is blamed?** The ticket only speaks
-  of a record. Here they do, if the choices would take that record out as the list's first item. So
-  as a card or a transfer, `[{"iban": "DE1", "fee": "x"}]` is refused at `[0].fee`.
-
 ## Rules that must always hold
 1. If my conversion is graded exact, reversing it gives back my original value.
 2. If my conversion is graded exact or respelled, it still means what I sent.
@@ -35,7 +26,9 @@
     at the row's place, is that this list has no route to the row type.
 16. Where I ask for a list, extra lists around mine never give it a route that it lacks without them.
     If it has none once every outer list that only holds a list is taken off, it's refused at that
-    same fault, placed in the value as I gave it. This holds in every field, item and choice.
+    same fault, placed in the value as I gave it. This holds in every field, item and choice, even
+    if another choice has a route. So to a list of lists of int, or else a list of int,
+    `[[[1, 2], [3, "x"]]]` gives `[1, 3]`, as it does without its outer list.
 17. The memory that a problem takes doesn't grow with the size of the type that belongs there.
 
 ## Other rules that a user would notice
@@ -96,6 +89,8 @@
   count as one list.
   - For a record, each record choice that names fewer of the fields that were sent than another
     record choice does is passed over first. This never changes what's accepted.
+  - That goes for a record that the choices would take out of a list too. So as a card or a transfer,
+    `[{"iban": "DE1", "fee": "x"}]` is refused at `[0].fee`.
   - A list of records isn't a record choice, so it's never passed over, and passes over no other.
 - Where a list belongs and the value is a list that only holds another list, the outer lists are
   taken off if that loses less, or if either way has no route. So `[[1, 2]]` to a list of int is
