@@ -1,5 +1,3 @@
-import sim
-
 // What converting gives, as a line such as "text_to_int (exact)".
 fn steps_of(value: Value, target: Type) -> Text {
   outcome = convert(value, target, :lossy) catch refusal { return "refused: {refusal}" }
@@ -552,26 +550,6 @@ test "a record takes a choice that it has a route to, even one that names none o
   cash = Type.with_fields([("change", Type.int.with_default(:int(0)))])
   expect result_of(`{"iban":"DE1","fee":"x"}`, :one_of([transfer_type(), cash]), :exact)
     == `{"iban":"DE1","fee":"x","change":0} (exact)`
-}
-
-// How many bytes an import asks for, if it rejects each of 1,000 copies of a row with one problem.
-fn bytes_to_reject(row: Str, row_type: Type) -> Int {
-  rows = Value.list(List.filled(1_000, from_json(row)))
-  sim.bytes_allocated(() => {
-    rejected = import_rows(rows, row_type, :lossy).rejected
-    expect rejected.count(one => one.problems.size == 1) == 1_000
-  })
-}
-
-fn record_of_ints(field_count: Size) -> Type {
-  Type.with_fields(List.filled_by(field_count, at => ("field {at}", Type.int)))
-}
-
-test "a null costs little more where a record of 200 fields belongs than where one of one does" {
-  (large, small) = (record_of_ints(200), record_of_ints(1))
-  expect bytes_to_reject("null", large) <= 2 * bytes_to_reject("null", small)
-  expect bytes_to_reject(`{"a":null}`, Type.with_fields([("a", large)]))
-    <= 2 * bytes_to_reject(`{"a":null}`, Type.with_fields([("a", small)]))
 }
 
 fn line_type() -> Type {

@@ -1,8 +1,8 @@
+import /tests/support/helpers { exactly }
+
 fn grade_of(conversion: Conversion, value: Value) -> Grade? {
   judge(conversion, value, try conversion.apply(value))
 }
-
-fn exactly(text: Str) -> Value { :decimal(Unbounded.read(text) else panic("not a number")) }
 
 test "a float becomes a whole number exactly only if it is one" {
   expect grade_of(:float_to_int, :float(3.0)) == :exact

@@ -3,6 +3,7 @@
 
 import coerce { Grade, Type, Value }
 import json
+import /tests/support/builders { Holder, wide_record }
 
 fn check<E>(what: Str, is_right: fn() -> Bool fails E) fails E {
   started = Clock.monotonic()
@@ -72,27 +73,12 @@ fn time_rows(row: Str, target: Type) -> Duration {
   Clock.monotonic() - started
 }
 
-fn record_type(field_count: Size) -> Type {
-  Type.with_fields(List.filled_by(field_count, at => ("field {at}", Type.text)))
-}
-
 // Whether rows take about as long however large a record's type is, when none of them is that
 // record. The margin is wide, for a busy machine.
 fn ignores_unused_type(row: Str, around: fn(Type) -> Type) -> Bool {
-  small = time_rows(row, around(record_type(1)))
-  large = time_rows(row, around(record_type(10_000)))
+  small = time_rows(row, around(wide_record(1)))
+  large = time_rows(row, around(wide_record(10_000)))
   large < small * 10 + 1s
-}
-
-type Holder = nothing | list | field | choice
-
-fn Holder.around(self, take held: Type) -> Type {
-  match self {
-    :nothing => held
-    :list => :list(held)
-    :field => Type.with_fields([("a", held)])
-    :choice => :one_of([:one_of([]), held])
-  }
 }
 
 fn check_unused_types() {
@@ -100,9 +86,10 @@ fn check_unused_types() {
 
   // Each row is tried against the record, wherever the type has it, before it's let through.
   rows = [`1`, `"x"`, `[]`, `[[1,2]]`, `[[[[1]],2]]`, `{}`, `{"a":1}`, `{"a":[[null,[[1]]]]}`]
+  holders = [Holder.nothing, :wrapped, :field, :choice]
   check("a large record that's tried and passed over", () => rows.all(row => {
-    Holder.all.all(outer => Holder.all.all(inner => ignores_unused_type(row, unused => {
-      Type.one_of([outer.around(inner.around(unused)), :anything])
+    holders.all(outer => holders.all(inner => ignores_unused_type(row, unused => {
+      Type.one_of([outer.around_type(inner.around_type(unused)), :anything])
     })))
   }))
 }
@@ -140,7 +127,7 @@ fn problem_count(value: Value, target: Type) -> Int {
 fn check_imports() {
   nulls = Value.list(List.filled(200_000, Value.null))
   check("200,000 nulls for a record of 10,000 fields", () => {
-    coerce.import_rows(nulls, record_type(10_000), :lossy).rejected.size == 200_000
+    coerce.import_rows(nulls, wide_record(10_000), :lossy).rejected.size == 200_000
   })
 
   check("200,000 orders", imports_half_of_the_orders)
@@ -186,7 +173,7 @@ fn check_record_choices() {
   // Searching again, once it's known which choices to pass over, would double the work at each
   // level.
   (value, target) = forks(`{"a":[[_,null]],"b":1}`, "x", item => {
-    Type.one_of([record_type(1), Type.with_fields([("a", :list(item)), ("b", :int)]), :null])
+    Type.one_of([wide_record(1), Type.with_fields([("a", :list(item)), ("b", :int)]), :null])
   })
 
   check("100 forks that each pass over a choice", () => problem_count(value, target) == 1)
@@ -203,7 +190,7 @@ fn check_defaults() {
       and imported.rejected.count(row => row.problems.size == 1) == 100_000
   })
 
-  wide = Type.with_fields(List.filled_by(200_000, at => ("field {at}", copy one)))
+  wide = wide_record(200_000, one)
   check("200,000 defaults in one record", () => reverses(good, wide, 200_000))
 
   filled = forks(`{"a":[[_,null]]}`, "1", item => {

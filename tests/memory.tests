@@ -3,14 +3,15 @@
 
 import coerce { Type, Value }
 import sim
+import ./support/builders { Holder, wide_record }
 
 // The ways in which a type can be large.
 type Bulk = fields | nested_fields | choices | levels | long_name
 
 fn Bulk.of_size(self, size: Size) -> Type {
   match self {
-    :fields => Type.with_fields(List.filled_by(size, at => ("field {at}", Type.int)))
-    :nested_fields => Type.with_fields([("inner", Bulk.fields.of_size(size))])
+    :fields => wide_record(size)
+    :nested_fields => Type.with_fields([("inner", wide_record(size))])
     // These are empty, since trying any other choice may take a few bytes that are then freed.
     :choices => :one_of(List.filled(size, Type.one_of([])))
     :levels => {
@@ -22,28 +23,30 @@ fn Bulk.of_size(self, size: Size) -> Type {
   }
 }
 
-// The ways in which a type can be inside another.
-type Holder = nothing | field | items | wrapped | unwrapped | choice | tolerance | default
-
-// A larger type and value, which hold these so that the value still meets the type.
-fn Holder.around(self, take held: Type, take value: Value) -> (Type, Value) {
-  match self {
-    :nothing => (held, value)
-    :field => (Type.with_fields([("a", held)]), Value.with_fields([("a", value)]))
-    :items => Holder.field.around(:list(held), :list([value, value, value]))
-    :wrapped => Holder.field.around(:list(held), value)
-    :unwrapped => (held, :list([value]))
-    :choice => (:one_of([:one_of([]), held]), value)
-    :tolerance => (held.with_tolerance(:exact), value)
-    :default => (held.with_default(:null), value)
-  }
+// A larger type and value that hold these. A list goes in a field, since a row type can't be one.
+fn held_by(holder: Holder, take held: Type, take value: Value) -> (Type, Value) {
+  (target, sent) = (holder.around_type(held), holder.around_value(value))
+  if target is :list(_) { held_by(:field, target, sent) } else { (target, sent) }
 }
 
+// How many bytes an import asks for, if it rejects each of this many copies of a row.
 fn bytes_to_reject(row_count: Size, row: Value, row_type: Type) -> Int {
   rows = Value.list(List.filled(row_count, row))
   sim.bytes_allocated(() => {
     expect coerce.import_rows(rows, row_type, :lossy).rejected.size == row_count
   })
+}
+
+test "a null costs little more where a record of 200 fields belongs than where one of one does" {
+  holder = each(Holder.nothing, Holder.field)
+  costs = [1, 200].map(size => {
+    (row_type, row) = held_by(holder, wide_record(size), :null)
+    rejected = coerce.import_rows(:list(List.filled(1_000, row)), row_type, :lossy).rejected
+    expect rejected.all(one => one.problems.size == 1)
+    bytes_to_reject(1_000, row, row_type)
+  })
+
+  expect costs[1] <= 2 * costs[0]
 }
 
 test "more problems cost no more if the type that belongs there is large" {
@@ -53,8 +56,8 @@ test "more problems cost no more if the type that belongs there is large" {
   for outer in Holder.all {
     for inner in Holder.all {
       costs = [1, 200].map(size => {
-        (held, value) = inner.around(bulk.of_size(size), coerce.from_json(source))
-        (row_type, row) = outer.around(held, value)
+        (held, value) = held_by(inner, bulk.of_size(size), coerce.from_json(source))
+        (row_type, row) = held_by(outer, held, value)
         bytes_to_reject(4, row, row_type) - bytes_to_reject(2, row, row_type)
       })
 

@@ -2,9 +2,7 @@
 
 import big
 import coerce { Type, Value }
-import decimal { Unbounded }
-
-fn exactly(text: Str) -> Value { :decimal(Unbounded.read(text) else panic("not a number")) }
+import ./support/helpers { exactly }
 
 // The values in a group mean the same, and no two groups do. A group has a value of each kind that
 // can hold its meaning.
