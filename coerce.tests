@@ -1,4 +1,6 @@
-import ./tests/support/helpers { accepted_lines, problem_lines, problems_of, result_of, steps_of }
+import ./tests/support/helpers {
+  accepted_lines, parcel_type, problem_lines, problems_of, result_of, steps_of,
+}
 
 test "3.0 is exactly a whole number, and 3.5 isn't" {
   whole = convert(:float(3.0), :int, :exact)
@@ -45,121 +47,6 @@ test "an exact outcome is reversed along the route that it took" {
 
 test "an outcome that isn't exact can't be reversed" {
   expect convert(:text(each("07", "7.5")), :int, :lossy).reverse() is none
-}
-
-fn order_type() -> Type {
-  line = Type.with_fields([("quantity", :int)])
-  Type.with_fields([("paid", :bool), ("note", Type.text.or_null()), ("lines", :list(line))])
-}
-
-fn line_of(take quantity: Value) -> Value { Value.with_fields([("quantity", quantity)]) }
-
-test "a record's fields are converted, and those that aren't named are kept" {
-  original =
-    Value.with_fields([("lines", line_of(:text("2"))), ("x", :text("1")), ("paid", :int(0))])
-  outcome = convert(original, order_type(), :exact)
-  expect outcome.value == Value.with_fields([
-    ("lines", :list([line_of(:int(2))])),
-    ("x", :text("1")),
-    ("paid", :bool(false)),
-  ])
-  expect outcome.reverse() == original
-  expect steps_of(original, order_type())
-    == "lines.quantity: text_to_int (exact), lines: item_to_list (exact), paid: int_to_bool (exact)"
-}
-
-test "a refusal says which field is wrong or missing" {
-  lines = Value.list([line_of(:int(1)), line_of(:null)])
-  expect steps_of(Value.with_fields([("paid", :bool(true)), ("lines", lines)]), order_type())
-    == "refused: lines[1].quantity: this null can't be converted to int"
-  expect steps_of(Value.with_fields([("paid", :bool(true))]), order_type())
-    == "refused: lines: this field is missing"
-  expect steps_of(:int(1), order_type()) == "refused: this int can't be converted to record"
-}
-
-test "a record in a list of one is unwrapped" {
-  expect steps_of(:list([line_of(:int(1))]), Type.with_fields([("quantity", :float)]))
-    == "list_to_item (exact), quantity: int_to_float (exact)"
-}
-
-test "a refusal names the type that belongs at its place" {
-  target = Type.one_of([:null, :list(Type.with_fields([("a", :list(Type.float.or_null()))]))])
-  expect steps_of(from_json(`{"a":"x"}`), target)
-    == "refused: a: this text can't be converted to one of (float, null)"
-  expect steps_of(from_json(`[[2,{"a":1}]]`), target)
-    == "refused: [0][0]: this int can't be converted to record"
-}
-
-test "a refusal's place counts the lists that would have been taken off" {
-  grid = Type.list(:list(:int))
-  expect steps_of(from_json(`[[1,"x"]]`), grid)
-    == "refused: [0][1]: this text can't be converted to int"
-  expect steps_of(from_json(`[[[1,"x"],[2]]]`), :list(grid))
-    == "refused: [0][0][1]: this text can't be converted to int"
-  expect steps_of(from_json(`[{"paid":true}]`), order_type())
-    == "refused: [0].lines: this field is missing"
-  expect convert(from_json(`[[1,"02"]]`), :list(:int), :exact) fails Refusal {
-    place: [:item(0), :item(1)],
-    ..,
-  }
-}
-
-fn parcel_type() -> Type {
-  Type.with_fields([
-    ("zip", Type.int.with_tolerance(:exact)),
-    ("qty", :int),
-    ("kg", Type.int.with_tolerance(:lossy)),
-  ])
-}
-
-test "a field's own tolerance may be stricter or looser than the call's" {
-  expect result_of(`{"zip":"10001","qty":"02","kg":"3.5"}`, parcel_type(), :respelled)
-    == `{"zip":10001,"qty":2,"kg":3} (lossy)`
-  expect result_of(`{"zip":"02134","qty":"02","kg":"3.5"}`, parcel_type(), each(Grade.all))
-    == "refused: zip: text_to_int would be respelled"
-  expect result_of(`{"zip":"10001","qty":2.5,"kg":"3.5"}`, parcel_type(), :respelled)
-    == "refused: qty: decimal_to_int would be lossy"
-}
-
-test "a cut is judged by the type that needs the item, inside the choice that was taken" {
-  fields = Type.with_fields([("a", :int), ("b", Type.int.with_tolerance(:lossy).or_null())])
-  target = fields.with_tolerance(:exact)
-  expect result_of(`{"a":"1","b":[2,3]}`, target) == `{"a":1,"b":2} (lossy)`
-  expect steps_of(from_json(`{"a":1}`), target) == ""
-  expect result_of(`{"a":[2,3],"b":1}`, target) == "refused: a: list_to_item would be lossy"
-  expect result_of(`{"a":1,"b":[null,3]}`, target) == "refused: b: list_to_item would be lossy"
-  expect result_of(`[{"a":1},{"a":2}]`, target) == "refused: list_to_item would be lossy"
-}
-
-test "if the best route is over a tolerance, no other is tried" {
-  strict = Type.int.with_tolerance(:exact)
-  other = each(Type.bool.with_tolerance(:lossy), Type.decimal)
-  expect result_of(`"07"`, :one_of([strict, other]), :respelled)
-    == "refused: text_to_int would be respelled"
-  expect steps_of(:text("07"), :one_of([:decimal, strict])) == "text_to_decimal (respelled)"
-  expect result_of(`"07"`, :one_of([:decimal, strict]), :respelled) == "7 (respelled)"
-}
-
-test "a step has the innermost tolerance around the type that it serves" {
-  item = Type.int.with_tolerance(:lossy).with_tolerance(:respelled)
-  outcome = convert(:float(2.5), :list(Type.list(item).with_tolerance(:exact)), :exact)
-  expect outcome.steps.map(step => step.tolerance?.name else "none") == ["lossy", "exact", "none"]
-}
-
-test "a tolerance doesn't hide that its type allows a list or null" {
-  grade = each(Grade.all)
-  either = Type.one_of([:int, Type.list(:int).with_tolerance(grade)]).with_tolerance(grade)
-  expect result_of("[null,1]", either.or_null())
-    == "refused: [0]: this null can't be converted to int"
-  expect result_of(`{}`, Type.with_fields([("a", Type.int.or_null().with_tolerance(grade))]))
-    == `{} (exact)`
-}
-
-test "a refusal for no route names the type without its tolerance" {
-  loose = Type.int.with_tolerance(:lossy)
-  expect convert(:text("x"), loose, :exact) fails Refusal { reason: :no_route(:text, :int), .. }
-  expect result_of(`"x"`, loose.or_null())
-    == "refused: this text can't be converted to one of (int, null)"
 }
 
 test "a bad row doesn't hold up the others, and each has its place in the value as given" {
@@ -306,127 +193,4 @@ test "a rejected row holds no value of mine, and no name that the type doesn't h
   logged = "{rejected} {rejected.map(row => row.place)}"
   expect logged.contains("zip") and logged.contains("qty") and logged.contains("kg")
   expect not logged.contains("secret") and not logged.contains("4242")
-}
-
-fn line_type() -> Type {
-  Type.with_fields([
-    ("id", :int),
-    ("qty", Type.int.with_default(:int(1))),
-    ("unit", Type.text.with_default(:text("each"))),
-  ])
-}
-
-test "a missing field gets its default, by an exact step" {
-  expect result_of(`{"id":7}`, line_type(), :exact) == `{"id":7,"qty":1,"unit":"each"} (exact)`
-  expect steps_of(from_json(`{"id":7}`), line_type())
-    == "qty: missing_to_default (exact), unit: missing_to_default (exact)"
-}
-
-test "added fields and their steps follow those that were sent" {
-  sent = `{"unit":5,"note":"x","id":"07"}`
-  expect result_of(sent, line_type(), :respelled)
-    == `{"unit":"5","note":"x","id":7,"qty":1} (respelled)`
-  expect steps_of(from_json(sent), line_type())
-    == "unit: int_to_text (exact), id: text_to_int (respelled), qty: missing_to_default (exact)"
-}
-
-test "a field that was sent isn't missing, even if it's null, blank or has no route" {
-  sent = `{"id":7,"qty":"3","unit":""}`
-  expect result_of(sent, line_type(), :respelled) == `{"id":7,"qty":3,"unit":""} (exact)`
-  expect steps_of(from_json(sent), line_type()) == "qty: text_to_int (exact)"
-
-  bad = from_json(sent.replace(`"3"`, each("null", `""`, `"x"`)))
-  expect convert(bad, line_type(), :respelled) fails Refusal {
-    place: [:field("qty")],
-    reason: :no_route(_, :int),
-  }
-}
-
-test "defaults are added at any depth" {
-  target = Type.with_fields([
-    ("lines", :list(line_type())),
-    ("tags", Type.list(:text).with_default(:list([]))),
-  ])
-  sent = `{"lines":[{"id":1,"qty":2,"unit":"kg"},{"id":2,"unit":"kg"}]}`
-  expect result_of(sent, target, :respelled)
-    == `{"lines":[{"id":1,"qty":2,"unit":"kg"},{"id":2,"unit":"kg","qty":1}],"tags":[]} (exact)`
-  expect steps_of(from_json(sent), target)
-    == "lines[1].qty: missing_to_default (exact), tags: missing_to_default (exact)"
-}
-
-test "a field may have a default and a tolerance, in either order" {
-  kg = each(
-    Type.int.with_tolerance(:lossy).with_default(:int(0)),
-    Type.int.with_default(:int(0)).with_tolerance(:lossy),
-  )
-  target = Type.with_fields([("kg", kg)])
-  expect result_of(`{}`, target, :respelled) == `{"kg":0} (exact)`
-  expect result_of(`{"kg":2.5}`, target, :respelled) == `{"kg":2} (lossy)`
-  expect convert(from_json(`{}`), target.with_tolerance(:exact), :respelled).steps
-    is [Step { tolerance: some(:lossy), default: some(:int(0)), .. }]
-}
-
-test "reversing takes out the added fields, and keeps one that was sent with its default's value" {
-  sent = each(`{"id":"7"}`, `{"qty":1,"note":"x","id":7}`, `[[{"id":1},[{"unit":5,"id":2}]]]`)
-  outcome = convert(from_json(sent), :list(line_type()), :exact)
-  expect to_json(outcome.reverse() else panic("it's exact")) == sent
-}
-
-test "a default that doesn't have its field's type is never added" {
-  wrong = each(
-    Type.int.with_default(:text("1")),
-    Type.int.or_null().with_default(:float(1.0)),
-    Type.one_of([:int, :list(:int)]).with_default(from_json(`[1,"2"]`)),
-    Type.one_of([:int, line_type()]).with_default(from_json(`{"id":1}`)),
-  )
-  target = Type.with_fields([("a", wrong)])
-  expect result_of(`{}`, target)
-    == "refused: a: this field is missing, and its default doesn't have its type"
-  expect result_of(`{"a":"2"}`, target) == `{"a":2} (exact)`
-}
-
-test "a field that allows null gets its default if it's missing, and not if it's null" {
-  qty = each(Type.int.or_null().with_default(:int(1)), Type.int.with_default(:int(1)).or_null())
-  target = Type.with_fields([("qty", qty)])
-  expect result_of(`{}`, target) == `{"qty":1} (exact)`
-  expect result_of(`{"qty":null}`, target) == `{"qty":null} (exact)`
-  expect result_of(`{"qty":""}`, target) == `{"qty":null} (respelled)`
-}
-
-test "a field's default is the outermost, or else its first choice's" {
-  one = Type.int.with_default(:int(1))
-  two = Type.int.with_default(:int(2))
-  qty = each(two.with_default(:int(1)), Type.one_of([:text, one, two]))
-  expect result_of(`{}`, Type.with_fields([("qty", qty)])) == `{"qty":1} (exact)`
-}
-
-test "a default does nothing on a type that isn't a field's, and makes no record" {
-  one = Type.int.with_default(:int(1))
-  expect result_of("[]", :list(one)) == "[] (exact)"
-  expect result_of("null", one) == "refused: this null can't be converted to int"
-  expect result_of(`{}`, Type.with_fields([("a", Type.with_fields([("b", one)]))]))
-    == "refused: a: this field is missing"
-}
-
-test "among choices, adding a default counts as any other exact step does" {
-  target = Type.one_of([Type.with_fields([("unit", :int)]), line_type()])
-  expect result_of(`{"id":1,"unit":5}`, target) == `{"id":1,"unit":5} (exact)`
-  expect result_of(`{"id":1,"unit":"5"}`, target) == `{"id":1,"unit":5} (exact)`
-  expect result_of(`{"id":1,"unit":"05"}`, target) == `{"id":1,"unit":"05","qty":1} (exact)`
-  expect result_of(`{"id":1}`, :one_of([line_type(), :anything])) == `{"id":1} (exact)`
-}
-
-test "an import fills its rows, and leaves the fields that it would fill out of the problems" {
-  sent = from_json(`[{"id":1},{"unit":"kg"},{"id":"x","qty":2.5}]`)
-  imported = import_rows(sent, line_type(), :respelled)
-  expect accepted_lines(imported) == [`[0]: {"id":1,"qty":1,"unit":"each"} (exact)`]
-  expect problem_lines(imported) == [
-    ["[1].id: this field is missing"],
-    ["[2].id: this text can't be converted to int", "[2].qty: decimal_to_int would be lossy"],
-  ]
-}
-
-test "the last of a repeated name wins" {
-  expect to_json(Value.with_fields([("a", :int(1)), ("a", :int(2))])) == `{"a":2}`
-  expect result_of(`{"a":1}`, Type.with_fields([("a", :bool), ("a", :text)])) == `{"a":"1"} (exact)`
 }

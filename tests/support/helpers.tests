@@ -44,3 +44,11 @@ pub fn problem_lines(imported: Imported) -> List<List<Text>> {
 pub fn problems_of(source: Str, row_type: Type, tolerance: Grade) -> List<List<Text>> {
   problem_lines(import_rows(from_json(source), row_type, tolerance))
 }
+
+pub fn parcel_type() -> Type {
+  Type.with_fields([
+    ("zip", Type.int.with_tolerance(:exact)),
+    ("qty", :int),
+    ("kg", Type.int.with_tolerance(:lossy)),
+  ])
+}
