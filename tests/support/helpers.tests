@@ -52,3 +52,5 @@ pub fn parcel_type() -> Type {
     ("kg", Type.int.with_tolerance(:lossy)),
   ])
 }
+
+pub fn entry_type() -> Type { Type.with_fields([("id", :int)]) }
