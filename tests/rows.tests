@@ -1,104 +1,10 @@
-// Tries imports against a slow model of a row's problems, which follows NOTES.md. It asks the model
-// in shapes.tests for the best route of each part, and knows nothing of the search's dead ends.
+// Tries imports against the slow models.
 
-import coerce { AcceptedRow, Grade, Imported, Reason, Refusal, RejectedRow, Segment, Type, Value }
-import ./shapes { Sample, Shape, allows_list, core_of, expected, is_same }
-
-// `depth` counts the items and fields that lead to it, but not the lists that were taken off.
-type Problem { place: List<Segment> = [], reason: Reason, depth: Int = 0 }
-
-fn inside(place: [Segment], depth: Int, problems: [Problem]) -> List<Problem> {
-  problems.map(found => Problem { ..found, place: place + found.place, depth: depth + found.depth })
-}
-
-// The problem that a value is refused for, if it has no route.
-fn first_fault(problems: [Problem]) -> Problem? {
-  problems.first_where(problem => problem.reason is not :over_tolerance(_, _))
-}
-
-fn bare(target: Type) -> Type {
-  if target is :tolerating(_, inner) | :defaulting(_, inner) { bare(inner) } else { target }
-}
-
-// Nested choices as one list, each with the tolerance that applies to it.
-fn flat_choices(target: Type, tolerance: Grade) -> List<Type> {
-  match target {
-    :tolerating(own, inner) => flat_choices(inner, own)
-    :defaulting(_, inner) => flat_choices(inner, tolerance)
-    :one_of(choices) => choices.flat_map(choice => flat_choices(choice, tolerance))
-    else => [target.with_tolerance(tolerance)]
-  }
-}
-
-// Whether both are record choices, and the first names fewer of the fields that were sent.
-fn names_fewer(choice: Type, other: Type, value: Value) -> Bool {
-  match (bare(choice), bare(other), value) {
-    (_, _, :list([first, ..])) => names_fewer(choice, other, first)
-    (:record(types), :record(others), :record(fields)) =>
-      types.keys().count(name => fields.has(name)) < others.keys().count(name => fields.has(name))
-    else => false
-  }
-}
-
-fn problems_of(value: Value, target: Type, tolerance: Grade) -> List<Problem> {
-  if expected(value, target) is some(route) {
-    over = route.refusals(tolerance)
-    return over.group_by(refusal => refusal.place).map((place, there) => {
-      worst =
-        there.first_where(refusal => refusal.reason is :over_tolerance(_, :lossy)) else there[0]
-      Problem { place, reason: worst.reason }
-    })
-  }
-
-  match (value, target) {
-    (_, :tolerating(own, inner)) => problems_of(value, inner, own)
-    (_, :defaulting(_, inner)) => problems_of(value, inner, tolerance)
-    (_, :one_of(_)) => {
-      choices = flat_choices(target, tolerance)
-      may_cut = not (allows_list(target) and shapes.has_many_items(value))
-      allowed = choices.filter(
-        choice => (may_cut or allows_list(choice))
-          and not choices.any(other => names_fewer(choice, other, value))
-      )
-      no_way: List<Problem> = [Problem { reason: :no_route(value.kind(), Frozen.of(target)) }]
-      ways = [no_way] + allowed.map(choice => problems_of(value, choice, tolerance))
-      ways.sorted_by(way => -(first_fault(way) else panic("this choice has a route")).depth)[0]
-    }
-    (:list(items), :list(item_type)) => {
-      (place, core) = core_of(items)
-      var found = List<Problem>()
-      for index, item in core {
-        found += inside(place + [:item(index)], 1, problems_of(item, item_type, tolerance))
-      }
-
-      found
-    }
-    (_, :list(item_type)) => problems_of(value, item_type, tolerance)
-    (:list([first, ..]), _) => inside([:item(0)], 0, problems_of(first, target, tolerance))
-    (:record(fields), :record(types)) => {
-      var found = List<Problem>()
-      for name, wanted in types {
-        if fields.has(name) { continue }
-        reason = shapes.fault_if_missing(wanted) else continue
-        found.push(Problem { place: [:field(name)], reason, depth: 1 })
-      }
-
-      for name, field in fields {
-        wanted = types.get(name) else continue
-        found += inside([:field(name)], 1, problems_of(field, wanted, tolerance))
-      }
-
-      found
-    }
-    else => [Problem { reason: :no_route(value.kind(), Frozen.of(target)) }]
-  }
-}
-
-fn rows_of(value: Value) -> List<(List<Segment>, Value)> {
-  :list(items) = value else return [([], value)]
-  (place, core) = core_of(items)
-  List.filled_by(core.size, index => (place + [Segment.item(index)], core[index]))
-}
+import coerce { AcceptedRow, Grade, Imported, Refusal, RejectedRow, Type, Value }
+import ./models/row_problems { expected_problems, first_fault, inside, rows_of }
+import ./models/terms { allows_list, bare, has_many_items }
+import ./shapes { is_same }
+import ./support/generators { Sample, Shape }
 
 fn check_import(value: Value, row_type: Type, tolerance: Grade) {
   if allows_list(row_type) {
@@ -108,13 +14,13 @@ fn check_import(value: Value, row_type: Type, tolerance: Grade) {
 
   var wanted = Imported {}
   for (place, row) in rows_of(value) {
-    if shapes.has_many_items(row) {
+    if has_many_items(row) {
       problem = Refusal { place, reason: :no_route(:list, Frozen.of(bare(row_type))) }
       wanted.rejected.push(RejectedRow { place, problems: [problem] })
       continue
     }
 
-    problems = inside(place, 0, problems_of(row, row_type, tolerance))
+    problems = inside(place, 0, expected_problems(row, row_type, tolerance))
     outcome = coerce.convert(row, row_type, tolerance) catch alone {
       // The model's way is the one that the row's own refusal points into.
       named = first_fault(problems) else problems[0]
@@ -172,30 +78,30 @@ test "any rows are imported as any type with their fields by the rules" (
 
 test "every small value has the model's problems, for every small type" {
   set_time_limit(120s)
-  values = shapes.small_values()
-  for target in shapes.small_types() {
+  values = generators.small_values()
+  for target in generators.small_types() {
     for tolerance in Grade.all { check_as_fields(values, target, tolerance) }
   }
 }
 
 test "every small value is imported as a row by the rules" {
-  rows = Value.list(shapes.small_values())
-  for row_type in shapes.small_types() + shapes.tolerant_types(:exact, :lossy) {
+  rows = Value.list(generators.small_values())
+  for row_type in generators.small_types() + generators.tolerant_types(:exact, :lossy) {
     for tolerance in Grade.all { check_import(rows, row_type, tolerance) }
   }
 }
 
 test "a row with several problems has the model's, with a tolerance at any level" {
   set_time_limit(120s)
-  values = shapes.mixed_values()
+  values = generators.mixed_values()
   (inner, outer, call) =
     each((Grade.exact, Grade.lossy, Grade.respelled), (Grade.lossy, Grade.respelled, Grade.exact))
-  for target in shapes.tolerant_types(inner, outer) { check_as_fields(values, target, call) }
+  for target in generators.tolerant_types(inner, outer) { check_as_fields(values, target, call) }
 }
 
 test "of two choices that both have problems, only one's are given" {
   set_time_limit(120s)
-  values = shapes.mixed_values()
+  values = generators.mixed_values()
   leaves: List<Type> = [:int, Type.bool.with_tolerance(:lossy), :list(:int)]
   choices = leaves.flat_map(leaf => [
     Type.list(leaf),
@@ -243,8 +149,8 @@ test "of three choices, however they're nested, a record's problems are the mode
 
 test "a row that lacks fields has the model's problems, with a default at any level" {
   set_time_limit(120s)
-  values = shapes.sparse_values()
-  for target in shapes.defaulting_types() { check_as_fields(values, target, :respelled) }
+  values = generators.sparse_values()
+  for target in generators.defaulting_types() { check_as_fields(values, target, :respelled) }
 }
 
 test "a type whose default is NaN is imported by the rules" {
