@@ -1,7 +1,9 @@
 // Which choice of type is taken, and which one a refusal blames.
 
-import coerce { Refusal, Type, Value, convert }
+import coerce { Refusal, Type, Value, convert, from_json }
+import ./support/generators { mixed_values }
 import ./support/helpers { ints, problems_of, result_of, rows_with, steps_of }
+import ./support/import_checks { check_as_fields, check_import }
 
 fn card_type() -> Type { Type.with_fields([("number", :int), ("cvc", :int)]) }
 
@@ -107,4 +109,52 @@ test "only a record choice is passed over, and nested choices count as one list"
     == "refused: iban.a.number: this field is missing"
   expect result_of(sent, :one_of([:one_of([deep, transfers]), transfer_type()]))
     == "refused: iban.number: this field is missing"
+}
+
+test "of two choices that both have problems, only one's are given" {
+  set_time_limit(120s)
+  values = mixed_values()
+  leaves: List<Type> = [:int, Type.bool.with_tolerance(:lossy), :list(:int)]
+  choices = leaves.flat_map(leaf => [
+    Type.list(leaf),
+    Type.with_fields([("a", leaf)]),
+    Type.with_fields([("c", :int), ("b", leaf), ("a", leaf)]),
+    Type.list(Type.with_fields([("a", leaf), ("b", :int)])).or_null().with_tolerance(:respelled),
+  ])
+  for first in choices {
+    for second in choices { check_as_fields(values, :one_of([first, second]), :exact) }
+  }
+}
+
+test "of three choices, however they're nested, a record's problems are the model's" {
+  set_time_limit(120s)
+  sources = [
+    `{}`,
+    `{"a":"x"}`,
+    `{"b":"x","c":"01"}`,
+    `{"a":{"a":"x"},"b":1}`,
+    `{"c":"x","a":{},"b":1}`,
+  ]
+  values = sources.flat_map(source => {
+    ["_", "[[_]]", `[_,{"c":1}]`].map(around => from_json(around.replace("_", source)))
+  })
+
+  a = Type.with_fields([("a", :int)])
+  choices: List<Type> = [
+    a,
+    Type.with_fields([("a", a)]).with_tolerance(:lossy),
+    Type.with_fields([("b", :int), ("a", :int)]),
+    Type.with_fields([("c", :int), ("b", :int), ("d", :int)]).with_default(:null),
+    Type.list(Type.with_fields([("a", a)])),
+    :null,
+  ]
+  (first, second, third) = (each(choices), each(choices), each(choices))
+  for target in [
+    Type.one_of([first, second, third]),
+    Type.one_of([Type.one_of([first, second]).with_tolerance(:respelled), third]),
+    Type.one_of([first, :one_of([second.or_null(), third])]),
+  ] {
+    check_as_fields(values, target, :exact)
+    check_import(:list(values), target, :exact)
+  }
 }

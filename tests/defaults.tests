@@ -1,7 +1,10 @@
 // Defaults for missing fields.
 
 import coerce { Refusal, Step, Type, convert, from_json, import_rows, to_json }
+import ./support/convert_checks { check_rules }
+import ./support/generators { defaulting_types, sparse_values }
 import ./support/helpers { accepted_lines, problem_lines, result_of, steps_of }
+import ./support/import_checks { check_as_fields }
 
 fn line_type() -> Type {
   Type.with_fields([
@@ -119,4 +122,24 @@ test "an import fills its rows, and leaves the fields that it would fill out of 
     ["[1].id: this field is missing"],
     ["[2].id: this text can't be converted to int", "[2].qty: decimal_to_int would be lossy"],
   ]
+}
+
+test "a default at any level fills just the fields that are missing" {
+  set_time_limit(120s)
+  values = sparse_values()
+  for target in defaulting_types() {
+    for value in values { check_rules(value, target) }
+  }
+}
+
+test "a row that lacks fields has the model's problems, with a default at any level" {
+  set_time_limit(120s)
+  values = sparse_values()
+  for target in defaulting_types() { check_as_fields(values, target, :respelled) }
+}
+
+test "a type whose default is NaN is imported by the rules" {
+  field = Type.one_of([Type.float.with_default(:float(F64.nan()))])
+  values = [`1`, `{}`, `{"a":null}`].map(source => from_json(source))
+  check_as_fields(values, each(field, Type.with_fields([("a", field)])), :exact)
 }

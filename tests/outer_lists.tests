@@ -1,6 +1,8 @@
 // Lists that only hold a list: when they're taken off, and that they cost no items.
 
-import coerce { Type, Value, convert }
+import coerce { Type, Value, convert, from_json }
+import ./support/convert_checks { check_rules }
+import ./support/generators { Fields, Sample, Shape, small_types }
 import ./support/helpers { ints, result_of, rows_with }
 
 fn table_type() -> Type { :list(:list(:int)) }
@@ -68,4 +70,57 @@ test "a list that has a route without its outer lists takes the best, with or wi
 test "a choice that only had a route by the outer lists gives way to one that has its own" {
   sent = each(`[[1,2],[3,"x"]]`, `[[[1,2],[3,"x"]]]`)
   expect result_of(sent, :one_of([table_type(), :list(:int)])) == "[1,3] (lossy)"
+}
+
+test "a list in a list follows the rules, whichever of its items have routes" {
+  set_time_limit(120s)
+  items = [`1`, `"01"`, `0.5`, `"x"`, `[]`, `[1,2]`, `[1,"x"]`, `[[1,"x"]]`, `[[0.5,1]]`]
+  types = small_types()
+  for first in items {
+    for second in items {
+      for source in ["[[{first},{second}]]", "[[[{first},{second}]]]"] {
+        for item_type in types { check_rules(from_json(source), :list(item_type)) }
+      }
+    }
+  }
+}
+
+// These are the values for which the package goes by a forecast, and doesn't try both ways.
+test "a list in a list follows the rules, if it holds another" (
+  first: Sample,
+  rest: List<Sample>,
+  shape: Shape,
+) {
+  inner = Sample.boxed(:list([first] + rest))
+  for held in [inner, :record(Fields { a: [inner], b: rest })] {
+    for items in [copy [held][..], [held] + rest, rest + [held]] {
+      check_rules(Sample.boxed(:list(items)).value(), :list(shape.target()))
+    }
+  }
+}
+
+test "a list follows the rules at any depth, whichever choices and lists of one are around it" {
+  set_time_limit(120s)
+  sent = each(`[1,"x"]`, `[null,1]`, `[1,[2,3]]`, `[0.5,"01"]`, `[[1,"x"],[[2,3]]]`, `[[[1]],[]]`)
+  for around in ["_", "[_]", "[[_]]", "[_,1]", "[[[_],1]]", `[[{"a":_},{"a":[[1]]}]]`] {
+    value = from_json(around.replace("_", sent))
+    for inner in small_types() {
+      for target in [inner, Type.with_fields([("a", inner)])] {
+        check_rules(value, :one_of([:one_of([:int, :null]), target]))
+        check_rules(value, :list(target))
+        check_rules(value, :list(:one_of([:list(target), :int])))
+      }
+    }
+  }
+}
+
+test "a record in a list in a list follows the rules" {
+  fields = [`{}`, `{"a":[[1,2]]}`, `{"a":[["01","x"]],"b":0.5}`, `{"a":[[0.5]],"b":[[1]]}`, `1`]
+  record = Shape.record(each(Shape.int, :list(:int), :list(:list(:bool))), each(Shape.int, :float))
+  target = each(record, :list(record), :either(record, :list(record)), :either(:int, record))
+  for first in fields {
+    for second in fields {
+      check_rules(from_json("[[{first},{second}]]"), :list(target.target()))
+    }
+  }
 }

@@ -1,7 +1,10 @@
 // Tolerances that are part of a type.
 
 import coerce { Grade, Refusal, Type, convert, from_json }
+import ./support/convert_checks { check_tolerances, without_tolerances }
+import ./support/generators { mixed_values, tolerant_types }
 import ./support/helpers { parcel_type, result_of, steps_of }
+import ./support/import_checks { check_as_fields }
 
 test "a field's own tolerance may be stricter or looser than the call's" {
   expect result_of(`{"zip":"10001","qty":"02","kg":"3.5"}`, parcel_type(), :respelled)
@@ -51,4 +54,20 @@ test "a refusal for no route names the type without its tolerance" {
   expect convert(:text("x"), loose, :exact) fails Refusal { reason: :no_route(:text, :int), .. }
   expect result_of(`"x"`, loose.or_null())
     == "refused: this text can't be converted to one of (int, null)"
+}
+
+test "a tolerance at any level judges its own steps, and doesn't change the route" {
+  set_time_limit(120s)
+  types = each(tolerant_types(:exact, :lossy), tolerant_types(:lossy, :respelled))
+  for value in mixed_values() {
+    for target in types { check_tolerances(value, target, without_tolerances(target)) }
+  }
+}
+
+test "a row with several problems has the model's, with a tolerance at any level" {
+  set_time_limit(120s)
+  values = mixed_values()
+  (inner, outer, call) =
+    each((Grade.exact, Grade.lossy, Grade.respelled), (Grade.lossy, Grade.respelled, Grade.exact))
+  for target in tolerant_types(inner, outer) { check_as_fields(values, target, call) }
 }
