@@ -138,8 +138,12 @@ test "a row that lacks fields has the model's problems, with a default at any le
   for target in defaulting_types() { check_as_fields(values, target, :respelled) }
 }
 
-test "a type whose default is NaN is imported by the rules" {
-  field = Type.one_of([Type.float.with_default(:float(F64.nan()))])
+// NaN isn't equal to itself, and JSON can hold neither of these.
+test "a default that's NaN or an infinity follows the rules, in a row too" {
+  field = Type.one_of([Type.float.with_default(:float(each(F64.nan(), F64.infinity())))])
+  record = Type.with_fields([("a", field)])
+  target = each(field, record, Type.list(record), record.or_null().with_tolerance(:exact))
   values = [`1`, `{}`, `{"a":null}`].map(source => from_json(source))
-  check_as_fields(values, each(field, Type.with_fields([("a", field)])), :exact)
+  for value in values { check_rules(value, target) }
+  check_as_fields(values, target, :exact)
 }

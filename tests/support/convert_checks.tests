@@ -4,6 +4,7 @@ import coerce { Grade, Refusal, Segment, Step, Type, Value }
 import ../models/best_grade { can_convert }
 import ../models/best_value { expected }
 import ../models/terms { allows_list, core_of, has_many_items, has_type }
+import ./sameness { are_same_refusals, are_same_steps, is_same_value }
 
 pub fn check_rules(value: Value, target: Type) {
   plain = without_tolerances(target)
@@ -27,9 +28,7 @@ fn check_route(value: Value, target: Type) {
       continue
     }
 
-    // Unlike `==`, the JSON also shows the order of the fields.
-    expect outcome.value == wanted?.value
-    expect coerce.to_json(outcome.value) == coerce.to_json(wanted?.value else Value.null)
+    expect is_same_value(outcome.value, wanted?.value)
     expect (outcome.grade() != :lossy) == is_lossless
     expect Int(outcome.grade()) <= Int(tolerance)
     expect has_type(outcome.value, target)
@@ -38,7 +37,7 @@ fn check_route(value: Value, target: Type) {
 
     var replayed = copy value
     for step in outcome.steps { replay(step, step.place, edit replayed) }
-    expect replayed == outcome.value
+    expect is_same_value(replayed, outcome.value)
   }
 }
 
@@ -62,8 +61,8 @@ pub fn check_tolerances(value: Value, target: Type, plain: Type) {
     }
 
     expect over.is_empty()
-    expect outcome.value == route.value and outcome.reverse() == route.reverse()
-    expect outcome.steps.map(step => Step { ..step, tolerance: none }) == route.steps
+    expect is_same_value(outcome.value, route.value) and outcome.reverse() == route.reverse()
+    expect are_same_steps(outcome.steps.map(step => Step { ..step, tolerance: none }), route.steps)
   }
 }
 
@@ -75,7 +74,7 @@ fn check_extra_lists(value: Value, target: Type) {
   moved = faults_in(value, target)
     .map(fault => Refusal { ..fault, place: place_without_extra_lists(value, fault.place) })
 
-  expect is_same(moved, faults_in(plain, target))
+  expect are_same_refusals(moved, faults_in(plain, target))
 }
 
 // Makes one listed step again, and checks that it has the grade that it has when it's made alone.
@@ -98,7 +97,7 @@ fn replay(step: Step, place: [Segment], edit value: Value) {
     }
     none => {
       after = step.conversion.apply(value) else panic("the step doesn't apply")
-      back = step.conversion.inverse.map(inverse => inverse.apply(after) == value)
+      back = step.conversion.inverse.map(inverse => is_same_value(inverse.apply(after), value))
       expect (step.grade == :exact) == (back == true)
       value = after
     }
@@ -171,10 +170,4 @@ fn place_without_extra_lists(value: Value, place: [Segment]) -> List<Segment> {
 fn faults_in(value: Value, target: Type) -> List<Refusal> {
   _ = coerce.convert(value, target, :lossy) catch refusal { return [refusal] }
   []
-}
-
-// A default may be NaN, and then what holds it isn't equal to itself. Two of those must print
-// alike.
-pub fn is_same<T: Equal + Shown>(a: T, b: T) -> Bool {
-  a == b or (a != a and b != b and "{a}" == "{b}")
 }

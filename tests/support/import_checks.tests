@@ -3,7 +3,7 @@
 import coerce { AcceptedRow, Grade, Imported, Refusal, RejectedRow, Type, Value }
 import ../models/row_problems { expected_problems, first_fault, inside, rows_of }
 import ../models/terms { allows_list, bare, has_many_items }
-import ./convert_checks { is_same }
+import ./sameness { are_same_refusals, are_same_steps, is_same_value }
 
 pub fn check_import(value: Value, row_type: Type, tolerance: Grade) {
   if allows_list(row_type) {
@@ -24,7 +24,7 @@ pub fn check_import(value: Value, row_type: Type, tolerance: Grade) {
       // The model's way is the one that the row's own refusal points into.
       named = first_fault(problems) else problems[0]
       expect named.place == place + alone.place
-      expect is_same(Refusal { reason: named.reason }, Refusal { reason: alone.reason })
+      expect are_same_refusals([Refusal { ..alone, reason: named.reason }], [alone])
         or first_fault(problems) is none
 
       refusals = problems.map(problem => Refusal { place: problem.place, reason: problem.reason })
@@ -48,10 +48,12 @@ pub fn check_as_fields(values: [Value], target: Type, tolerance: Grade) {
 fn check_same_rows(imported: Imported, wanted: Imported) {
   expect imported.accepted.map(row => row.place) == wanted.accepted.map(row => row.place)
   for at, row in wanted.accepted {
-    expect is_same(imported.accepted[at].outcome.value, row.outcome.value)
-    expect is_same(imported.accepted[at].outcome.steps, row.outcome.steps)
+    expect is_same_value(imported.accepted[at].outcome.value, row.outcome.value)
+    expect are_same_steps(imported.accepted[at].outcome.steps, row.outcome.steps)
   }
 
   expect imported.rejected.map(row => row.place) == wanted.rejected.map(row => row.place)
-  for at, row in wanted.rejected { expect is_same(imported.rejected[at].problems, row.problems) }
+  for at, row in wanted.rejected {
+    expect are_same_refusals(imported.rejected[at].problems, row.problems)
+  }
 }
