@@ -124,6 +124,16 @@ test "an import fills its rows, and leaves the fields that it would fill out of 
   ]
 }
 
+test "any record is a good row, if every field is optional or has a default" {
+  row_type = Type.with_fields([("id", Type.int.or_null()), ("qty", Type.int.with_default(:int(1)))])
+  timeout = import_rows(from_json(`{"error":"timeout"}`), row_type, :exact)
+  expect accepted_lines(timeout) == [`{"error":"timeout","qty":1} (exact)`]
+  expect timeout.rejected.is_empty()
+
+  misspelled = import_rows(from_json(`[{"id":1,"Qty":12}]`), row_type, :exact)
+  expect accepted_lines(misspelled) == [`[0]: {"id":1,"Qty":12,"qty":1} (exact)`]
+}
+
 test "a default at any level fills just the fields that are missing" {
   set_time_limit(120s)
   values = sparse_values()

@@ -98,3 +98,11 @@ test "a row that's a list of several items has one problem, whatever they are" {
     ["[2]: this list can't be converted to int"],
   ]
 }
+
+test "a row that's an empty list is rejected, with or without a list of one around it" {
+  imported = import_rows(from_json("[[],[[]],[1]]"), :int, each(Grade.all))
+  expect accepted_lines(imported) == ["[2]: 1 (exact)"]
+  expect imported.rejected.map(row => coerce.place_text(row.place)) == ["[0]", "[1]"]
+  expect imported.rejected.map(row => "{row}")
+    == ["[0]: this list can't be converted to int", "[1][0]: this list can't be converted to int"]
+}

@@ -1,6 +1,6 @@
 // Reading and writing JSON.
 
-import coerce { NotFinite, Value, convert, from_json, to_json }
+import coerce { NotFinite, Type, Value, convert, from_json, to_json }
 import json
 import ./support/helpers { result_of, steps_of }
 
@@ -43,4 +43,10 @@ test "the caller sets how deep JSON may be" {
 test "a float is written as the number that it stands for, if it is one" {
   expect to_json(:list([:float(0.1), :float(1152921504606846976.0)])) == "[0.1,1152921504606846976]"
   expect to_json(:list([:float(each(F64.nan(), F64.infinity()))])) fails NotFinite {}
+}
+
+test "NaN is accepted as a float, which then can't be written" {
+  outcome = convert(from_json(`"NaN"`), Type.float.or_null(), :exact)
+  expect outcome.value is :float(float) and float.is_nan()
+  expect to_json(outcome.value) fails NotFinite {}
 }

@@ -1,6 +1,6 @@
 // Wrapping an item, cutting a list, and converting each item.
 
-import coerce { Refusal, Type, Value, convert }
+import coerce { Refusal, Type, Value, convert, from_json }
 import ./support/helpers { ints, result_of, steps_of }
 
 test "a single item is wrapped where a list belongs" {
@@ -35,4 +35,17 @@ test "any other list is cut to its first item, where a single item belongs" {
   expect result_of("[null,1,2]", Type.int.or_null()) == "null (lossy)"
   expect result_of(`[[{"id":1},{"id":[2,3]}]]`, :list(:list(Type.with_fields([("id", :int)]))))
     == `[[{"id":1},{"id":2}]] (lossy)`
+}
+
+test "a list is never wrapped whole, but each of its items is" {
+  point = "[51.5,-0.12]"
+  points = Type.list(:list(:float))
+  expect result_of(point, points, :exact) == "[[51.5],[-0.12]] (exact)"
+  expect convert(from_json(point), points, :exact).reverse() == from_json(point)
+}
+
+test "null or a blank becomes a list of one, if its item type can hold it" {
+  expect result_of("null", :list(Type.text.or_null())) == "[null] (exact)"
+  expect result_of(`""`, Type.list(:text).or_null()) == `[""] (exact)`
+  expect result_of(`""`, Type.list(:int).or_null()) == "null (respelled)"
 }

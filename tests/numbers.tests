@@ -2,7 +2,7 @@
 
 import big
 import coerce { Type, Value }
-import ./support/helpers { exactly }
+import ./support/helpers { exactly, result_of }
 
 // The values in a group mean the same, and no two groups do. A group has a value of each kind that
 // can hold its meaning.
@@ -137,6 +137,13 @@ test "a lossy single value gives these answers" {
   expect lossily(exactly("1e-400"), :float) == Value.float(0.0)
   expect lossily(exactly("1e400"), each(Type.float, Type.int)) is none
   expect lossily(:float(each(F64.nan(), F64.infinity())), each(Type.int, Type.decimal)) is none
+}
+
+test "a code that looks like a number is read as one, and a lossy int is never rounded" {
+  expect result_of(`"12E3"`, :int) == "12000 (respelled)"
+  expect result_of(`"1.000"`, :int) == "1 (respelled)"
+  expect result_of("28.999999999999996", :int) == "28 (lossy)"
+  expect lossily(:float(28.999999999999996), :int) == Value.int(28)
 }
 
 test "long digits are that very integer wherever they are, or are refused" (high: u16, low: u64) {

@@ -1,6 +1,6 @@
 // Lists that only hold a list: when they're taken off, and that they cost no items.
 
-import coerce { Type, Value, convert, from_json }
+import coerce { Grade, Type, Value, convert, from_json }
 import ./support/convert_checks { check_rules }
 import ./support/generators { Fields, Sample, Shape, small_types }
 import ./support/helpers { ints, result_of, rows_with }
@@ -13,6 +13,15 @@ test "an extra list around a list is taken off, if that saves its items" {
   expect outcome.value == Value.list([:text("1"), :text("2")])
   expect outcome.reverse() == original
   expect convert(original, :list(:list(:int)), :exact).value == Value.list([ints([1, 2])])
+}
+
+test "taking off an outer list may give an exact result of another shape" {
+  sent = "[[1,null,3]]"
+  target = Type.list(Type.list(:int).or_null())
+  expect result_of(sent, target, :exact) == "[[1],null,[3]] (exact)"
+  expect convert(from_json(sent), target, :exact).reverse() == from_json(sent)
+  expect result_of("[[1,null,3],[4,5,6]]", target, each(Grade.all))
+    == "refused: [0][1]: this null can't be converted to int"
 }
 
 test "if something has to be lost, items are kept where they can be" {

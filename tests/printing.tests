@@ -12,6 +12,13 @@ test "a rejected row prints as its problems, and any row's place as text" {
     == "[0][1].id: this field is missing; [0][1].qty: this text can't be converted to int"
 }
 
+test "a row that's the whole value has empty text as its place, and its problems name only fields" {
+  row_type = Type.with_fields([("id", :int), ("qty", :int)])
+  rejected = coerce.import_rows(coerce.from_json(`{"qty":"x"}`), row_type, :lossy).rejected
+  expect rejected.map(row => coerce.place_text(row.place)) == [""]
+  expect "{rejected[0]}" == "id: this field is missing; qty: this text can't be converted to int"
+}
+
 test "a place's text has a dot before each field but the first, and the empty place has none" {
   expect coerce.place_text([:field("lines"), :item(2), :field("qty")]) == "lines[2].qty"
   expect coerce.place_text([]) == ""

@@ -40,6 +40,19 @@ test "a step has the innermost tolerance around the type that it serves" {
   expect outcome.steps.map(step => step.tolerance?.name else "none") == ["lossy", "exact", "none"]
 }
 
+test "a tolerance can't be tightened from outside" {
+  target = Type.int.with_tolerance(:lossy).with_tolerance(:exact)
+  expect result_of("3.5", target, each(Grade.all)) == "3 (lossy)"
+}
+
+test "a tolerance that's given before or_null doesn't cover the null" {
+  before = Type.int.with_tolerance(:exact).or_null()
+  expect result_of("[null,5]", before) == "null (lossy)"
+  expect result_of("[4,5]", before) == "refused: list_to_item would be lossy"
+  expect result_of("[null,5]", Type.int.or_null().with_tolerance(:exact))
+    == "refused: list_to_item would be lossy"
+}
+
 test "a tolerance doesn't hide that its type allows a list or null" {
   grade = each(Grade.all)
   either = Type.one_of([:int, Type.list(:int).with_tolerance(grade)]).with_tolerance(grade)
