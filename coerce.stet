@@ -11,26 +11,26 @@ import decimal
 import json
 import ./src/batches { item_count }
 import ./src/conversions
-import ./src/defaults
-import ./src/digits
 import ./src/grades
 import ./src/json_text
-import ./src/meanings { is_proved_harmless, means_the_same, still_says }
 import ./src/numbers
 import ./src/places
 import ./src/problems
-import ./src/reach { most_lost, reaches }
 import ./src/refusals
-import ./src/replay
 import ./src/routes
-import ./src/rows { row_at, row_count, row_index }
 import ./src/search
 import ./src/steps as step_list { Converted }
-import ./src/tolerances { has_tolerance, names_tolerance }
 import ./src/type_copies { TypeCopies }
 import ./src/types
-import ./src/undoing { undone }
 import ./src/values
+import ./src/specs/defaults
+import ./src/specs/digits
+import ./src/specs/meanings { is_proved_harmless, means_the_same, still_says }
+import ./src/specs/reach { most_lost, reaches }
+import ./src/specs/replay
+import ./src/specs/rows { row_at, row_count, row_index }
+import ./src/specs/tolerances { has_tolerance, names_tolerance }
+import ./src/specs/undoing { undone }
 
 pub type Value = values.Value
 pub type Kind = values.Kind

@@ -1,8 +1,8 @@
 // Rules about several calls, which are proved for every value and type.
 
 import ./coerce { Grade, Type, Value }
-import ./src/extra_lists { has_extra_lists }
 import ./src/steps
+import ./src/specs/extra_lists { has_extra_lists }
 
 // Converts a value and reverses the outcome. Only `convert` makes an Outcome, so this covers every
 // call of `reverse`.

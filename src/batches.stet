@@ -1,10 +1,10 @@
-// Rule 8. A batch is a list of two or more items, with any lists of one that are around it. Where
-// the type allows a list, a batch is never cut to its first item.
+// A batch is a list of two or more items, with any lists of one that are around it. Where the type
+// allows a list, a batch is never cut to its first item.
 
-import ./reach { innermost }
-import ./rows { outer_lists }
 import ./types { Type, has_type }
 import ./values { Value }
+import ./specs/reach { innermost }
+import ./specs/rows { outer_lists }
 
 // allow(deep-input): it only goes as deep as the value that the caller has built.
 pub fn is_batch(items: [Value]) -> Bool {

@@ -6,10 +6,10 @@
 
 import ./batches { is_cut }
 import ./losses { Loss }
-import ./reach { all_reach, cuts_only_item, innermost, is_least, reaches }
 import ./routes
 import ./types { Type }
 import ./values { Value }
+import ./specs/reach { all_reach, cuts_only_item, innermost, is_least, reaches }
 
 // What a value would lose on its way to some type, and what each of its items would lose on its way
 // to that same type. `is_cut` says that the value is a batch, and that the type allows no list.

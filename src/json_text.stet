@@ -1,9 +1,9 @@
 // Reads values from JSON and writes them back, without rounding any number.
 
 import json
-import ./digits { holds_float }
 import ./numbers
 import ./values { Value }
+import ./specs/digits { holds_float }
 
 // allow(may-not-terminate): it walks a parsed document, whose depth the parser has limited.
 pub fn read(node: json.Node) -> Value fails json.Error {

@@ -10,10 +10,10 @@ import ./places { Segment }
 import ./refusals { Reason, Refusal }
 import ./search
 import ./steps { Step, place_before }
-import ./tolerances { all_tolerated }
 import ./type_copies { TypeCopies }
 import ./types { Type }
 import ./values { Value }
+import ./specs/tolerances { all_tolerated }
 
 // `place` is where the value is in a larger one, and every problem's place begins with it.
 pub fn find_all(

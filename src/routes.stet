@@ -1,11 +1,11 @@
 // Finds the best route through the table for a single value.
 
 import ./conversions { Conversion }
-import ./digits { converts_a_float, is_read_from }
 import ./grades
-import ./replay { leads }
 import ./steps { Converted, Step }
 import ./values { Kind, Value }
+import ./specs/digits { converts_a_float, is_read_from }
+import ./specs/replay { leads }
 
 type Route { source: Kind, target: Kind, conversions: List<Conversion> }
 

@@ -6,20 +6,20 @@
 
 import ./batches { is_batch, is_cut, item_count, keeps_batches }
 import ./dead_ends { Cause, DeadEnd, Move, can_retrace, unwrapped }
-import ./defaults { fills_only_gaps, names_default }
-import ./digits { converts_a_float, holds_float, keeps_digits }
 import ./forecasts
 import ./grades { Grade }
 import ./losses { Loss }
 import ./misses { Miss }
 import ./places { Segment }
-import ./reach { all_reach, innermost, reaches }
-import ./replay { is_rebuilt, leads, part_of, rebuilds, replayed, with_part }
 import ./routes
 import ./steps { Converted, Step, adds_a_field, loses_at_most }
-import ./tolerances { all_tolerated, carries, keeps_tolerances, names_tolerance }
 import ./types { Type, default_of, has_type, may_be_missing }
 import ./values { Value }
+import ./specs/defaults { fills_only_gaps, names_default }
+import ./specs/digits { converts_a_float, holds_float, keeps_digits }
+import ./specs/reach { all_reach, innermost, reaches }
+import ./specs/replay { is_rebuilt, leads, part_of, rebuilds, replayed, with_part }
+import ./specs/tolerances { all_tolerated, carries, keeps_tolerances, names_tolerance }
 
 // allow(deep-input): it only goes as deep as the value and the type that the caller has built.
 pub fn best(value: Value, target: Type) -> Converted fails DeadEnd {

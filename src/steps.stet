@@ -1,14 +1,14 @@
 // The record of what was done to a value.
 
 import ./conversions { Conversion }
-import ./digits { converts_a_float }
 import ./grades { Grade }
 import ./losses { Loss }
 import ./places { Segment }
-import ./replay { are_alike, replayed }
-import ./tolerances { all_tolerated }
-import ./undoing { applied_at, undone }
 import ./values { Value }
+import ./specs/digits { converts_a_float }
+import ./specs/replay { are_alike, replayed }
+import ./specs/tolerances { all_tolerated }
+import ./specs/undoing { applied_at, undone }
 
 // One conversion that was made. Its place is in the value as the steps before it left it.
 pub data Step {

@@ -1,9 +1,9 @@
 // The types that a caller can ask for.
 
-import ./defaults { names_default }
 import ./grades { Grade }
-import ./tolerances { names_tolerance }
 import ./values { Kind, Value }
+import ./specs/defaults { names_default }
+import ./specs/tolerances { names_tolerance }
 
 pub type Type =
   | anything

@@ -1,8 +1,9 @@
-// Rule 5 in a proof's terms: where the integers in a result come from.
+// Digits never pass through a float on the way to an int. This says where the ints in a result come
+// from.
 
-import ./numbers
-import ./steps { Step }
-import ./values { Value }
+import ../numbers
+import ../steps { Step }
+import ../values { Value }
 
 // Whether each int that came from text or a decimal was read straight from its digits. It follows
 // items and fields, through any lists that were taken off or put on.

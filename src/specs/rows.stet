@@ -1,8 +1,8 @@
-// Rule 10 in a proof's terms: which rows a value has, and where they are.
+// Every row of an import is reported once. This says which rows a value has, and where they are.
 
-import ./places { Segment }
+import ../places { Segment }
+import ../values { Value }
 import ./reach { innermost }
-import ./values { Value }
 
 pub spec fn row_count(value: Value) -> Int {
   if value is :list(items) { innermost(items).size } else { 1 }

@@ -1,10 +1,10 @@
-// Rule 3 in a proof's terms: which tolerance applies to each part of a value.
+// No step is graded worse than its tolerance. This says which one applies to each part of a value.
 
-import ./grades { Grade }
-import ./routes
-import ./steps { Step }
-import ./types { Type, has_type }
-import ./values { Kind, Value }
+import ../grades { Grade }
+import ../routes
+import ../steps { Step }
+import ../types { Type, has_type }
+import ../values { Kind, Value }
 
 // Whether each single value was converted, and each list was cut, within the innermost tolerance
 // around its type. It goes by the two values and the type, so it doesn't trust what the steps say.

@@ -1,10 +1,10 @@
-// Rule 1 in a proof's terms: what undoing a list of steps gives.
+// Reversing an exact conversion gives back the original. This says what undoing some steps gives.
 
-import ./conversions { Conversion, made_of }
-import ./places { Segment }
+import ../conversions { Conversion, made_of }
+import ../places { Segment }
+import ../steps { Step }
+import ../values { Value }
 import ./replay { leads, made_at, part_of, replayed, with_part }
-import ./steps { Step }
-import ./values { Value }
 
 // Returns none if a step has no inverse, or its inverse can't be made at its place.
 pub spec fn undone(value: Value, steps: [Step]) -> Value? {

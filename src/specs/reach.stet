@@ -1,12 +1,13 @@
-// Rule 4 in a proof's terms: which types a value can reach, and at what loss.
+// If some route loses nothing, one that does is never taken. This says which types a value can
+// reach, and at what loss.
 
-import ./batches { is_cut, item_count }
-import ./grades { Grade }
-import ./losses { Loss }
-import ./routes
-import ./steps { loses_at_most }
-import ./types { Type, has_type, may_be_missing }
-import ./values { Kind, Value }
+import ../batches { is_cut, item_count }
+import ../grades { Grade }
+import ../losses { Loss }
+import ../routes
+import ../steps { loses_at_most }
+import ../types { Type, has_type, may_be_missing }
+import ../values { Kind, Value }
 
 // Whether there's some way to convert the value that loses no more than `limit`. It tries every
 // choice of type, and takes off any number of outer lists, but cuts no batch where the type allows
@@ -116,7 +117,8 @@ pub proof fn wider_limit_reaches(value: Value, target: Type, limit: Loss, wider:
   }
 }
 
-// So the ways that rule 8 leaves out are all lossy, and it never stands in the way of rule 4.
+// A cut is always lossy. So ruling it out where the type allows a list never rules out a route that
+// loses nothing.
 pub proof fn a_cut_loses_items(value: Value, target: Type, limit: Loss) {
   claim if is_cut(value, target) and reaches(value, target, limit) { Loss.items.is_within(limit) }
 
@@ -220,7 +222,8 @@ pub proof fn wrapping_whole_adds_nothing(value: Value, item_type: Type, limit: L
   }
 }
 
-// So the ways that rule 16 leaves out are all lossy, and it never stands in the way of rule 4.
+// A way that only outer lists give is always lossy. So ruling it out never rules out a route that
+// loses nothing.
 pub proof fn only_a_loss_needs_outer_lists(items: List<Value>, item_type: Type, limit: Loss) {
   require limit.is_within(:spelling), all_reach(items, item_type, limit)
   claim all_reach(innermost(items), item_type, limit)

@@ -1,9 +1,10 @@
-// Rule 16 in a proof's terms: which values differ only by outer lists that only hold a list.
+// Extra lists around a list never give it a route that it lacks without them. This says which
+// values differ only by such lists.
 
-import ./batches { item_count }
+import ../batches { item_count }
+import ../types { Type }
+import ../values { Value }
 import ./reach { reaches }
-import ./types { Type }
-import ./values { Value }
 
 // Whether `sent` is `plain` with any number of extra lists around any of its lists, at any depth.
 pub spec fn has_extra_lists(sent: Value, plain: Value) -> Bool {

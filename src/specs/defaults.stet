@@ -1,8 +1,9 @@
-// Rules 13 and 14 in a proof's terms: where the fields of a result come from.
+// A default replaces nothing that was sent, and only a default adds a field. This says where the
+// fields of a result come from.
 
+import ../types { Type, default_of, has_type }
+import ../values { Value }
 import ./tolerances { keeps_tolerances }
-import ./types { Type, default_of, has_type }
-import ./values { Value }
 
 // Whether everything that was sent is converted from what was sent, and each record gained just its
 // missing fields' defaults. It goes by the two values and the type, so it doesn't trust what the

@@ -1,10 +1,11 @@
-// Rule 7 in a proof's terms: what a list of steps says was done to a value.
+// Every conversion that was made is listed, with its place and its grade. This says what a list of
+// steps claims was done to a value.
 
-import ./conversions { made_of }
-import ./grades { deserved }
-import ./places { Segment }
-import ./steps { Step }
-import ./values { Value }
+import ../conversions { made_of }
+import ../grades { deserved }
+import ../places { Segment }
+import ../steps { Step }
+import ../values { Value }
 
 // Whether making the listed steps in order, on the original, gives just the converted value.
 pub spec fn leads(original: Value, steps: [Step], converted: Value) -> Bool {

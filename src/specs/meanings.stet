@@ -1,12 +1,13 @@
-// Rule 2 in a proof's terms: what a whole value says, and that a step without loss keeps that.
+// An exact or respelled result still means what was sent. This says what a whole value means, and
+// proves that a step without loss keeps that.
 
 import decimal
-import ./grades { Meaning, deserved, meaning }
-import ./numbers
-import ./places { Segment }
+import ../grades { Meaning, deserved, meaning }
+import ../numbers
+import ../places { Segment }
+import ../steps { Step, adds_a_field }
+import ../values { Value }
 import ./replay { leads, made_at, part_of, replayed }
-import ./steps { Step, adds_a_field }
-import ./values { Value }
 
 // Whether two values say the same at every place. So they have the same items and the same fields.
 pub spec fn means_the_same(a: Value, b: Value) -> Bool {
