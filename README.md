@@ -12,7 +12,7 @@ that it made, and grades each one by what happened to the actual value.
 
 Your tolerance is the worst grade that you'll accept. The route with the best grade is always the
 one taken, so a wider tolerance never makes a result worse. Any part of your type may have a
-tolerance of its own, a field may have a default, and a batch of rows can be imported with all of
+tolerance of its own, a field may have a default, and a list of rows can be imported with all of
 its problems listed at once.
 
 Where your type allows a list, even as one of several choices, a list that you send there keeps all

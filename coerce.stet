@@ -9,22 +9,24 @@ pub module
 
 import decimal
 import json
-import ./src/batches { item_count }
 import ./src/conversions
 import ./src/grades
 import ./src/json_text
 import ./src/numbers
+import ./src/outer_lists
 import ./src/places
 import ./src/problems
 import ./src/refusals
 import ./src/routes
 import ./src/search
+import ./src/several_items { has_several_items, item_count }
 import ./src/steps as step_list { Converted }
 import ./src/type_copies { TypeCopies }
 import ./src/types
 import ./src/values
 import ./src/specs/defaults
 import ./src/specs/digits
+import ./src/specs/lists
 import ./src/specs/meanings { is_proved_harmless, means_the_same, still_says }
 import ./src/specs/reach { most_lost, reaches }
 import ./src/specs/replay
@@ -65,7 +67,7 @@ pub fn convert(value: Value, target: Type, tolerance: Grade) -> Outcome fails Re
   claim if succeeds and result.steps.is_empty() { identical(result.value, value) }
 
   // Where the type allows a list, a list that was sent there loses none of its items.
-  claim if succeeds { batches.keeps_batches(value, target, result.value) }
+  claim if succeeds { lists.keeps_items(value, target, result.value) }
 
   // A missing field gets its default, and no default replaces anything that was sent.
   claim if succeeds { defaults.fills_only_gaps(value, target, result.value) }
@@ -245,7 +247,7 @@ pub fn import_rows(value: Value, row_type: Type, tolerance: Grade) -> Imported
 
   var imported = Imported {}, copies = TypeCopies.new()
   if value is :list(items) {
-    (outer_count, core) = batches.without_outer_lists(items)
+    (outer_count, core) = outer_lists.take_off(items)
     outer = List.filled(outer_count, Segment.item(0))
     for index, row in core {
       invariant imported.accepted.size + imported.rejected.size == index
@@ -270,7 +272,7 @@ fn Imported.add(
   edit copies: TypeCopies,
 ) {
   // It may be a page of rows, and converting it would keep only the first.
-  if row is :list(items) and batches.is_batch(items) {
+  if has_several_items(row) {
     problem = problems.of_whole_list(row_type, place, edit copies)
     @rejected.push(RejectedRow { place, problems: [problem] })
     return

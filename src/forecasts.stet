@@ -1,18 +1,20 @@
 // Works out what a conversion would lose, without making it.
 //
-// A list that only holds another list can be converted in two ways. Trying both doubles the work at
-// each level where that happens, since both visit the same items. A forecast covers a list and all
-// the lists inside it at once, so it visits each part of the value once for each part of the type.
+// An outer list can be left on or taken off. Trying both ways doubles the work at each level that
+// has one, since both visit the same items. A forecast covers a list and all the lists inside it at
+// once, so it visits each part of the value once for each part of the type.
 
-import ./batches { is_cut }
 import ./losses { Loss }
+import ./outer_lists { core_of }
 import ./routes
+import ./several_items { is_cut }
 import ./types { Type }
 import ./values { Value }
-import ./specs/reach { all_reach, cuts_only_item, innermost, is_least, reaches }
+import ./specs/reach { all_reach, cuts_only_item, is_least, reaches }
 
 // What a value would lose on its way to some type, and what each of its items would lose on its way
-// to that same type. `is_cut` says that the value is a batch, and that the type allows no list.
+// to that same type. `is_cut` says that the value has several items, and that the type allows no
+// list.
 type Forecast { loss: Loss, is_cut: Bool = false, items: List<Forecast> = [] }
 
 spec fn Forecast.is_right(self, value: Value, target: Type) -> Bool {
@@ -26,16 +28,16 @@ spec fn Forecast.is_right(self, value: Value, target: Type) -> Bool {
     }
 }
 
-// Whether a list that only holds a list should have its outer lists taken off, on its way to a list
-// of `item_type`. It should if that loses less, or if either way has no route.
-pub fn favors_unnesting(list: Value, item_type: Type) -> Bool {
+// Whether a list should have its outer lists taken off, on its way to a list of `item_type`. It
+// should if that loses less, or if either way has no route.
+pub fn favors_core(list: Value, item_type: Type) -> Bool {
   proved require not is_cut(list, item_type)
 
   // The way that it favors is as good as any.
   claim if list is :list(items) {
     every limit: Loss {
       if reaches(list, :list(item_type), limit) {
-        all_reach(if result { innermost(items) } else { items }, item_type, limit)
+        all_reach(if result { core_of(items) } else { items }, item_type, limit)
       }
     }
   }
@@ -57,7 +59,7 @@ pub fn favors_unnesting(list: Value, item_type: Type) -> Bool {
 
     prove every limit: Loss {
       if least.is_within(limit) and least.is_less_than(nested) {
-        all_reach(innermost(items), item_type, limit)
+        all_reach(core_of(items), item_type, limit)
       }
     } by {
       reach.none_or_all(items, item_type, least)
@@ -112,11 +114,12 @@ fn uniform(value: Value, loss: Loss) -> Forecast {
   :list(items) = value else return Forecast { loss }
   var parts = List<Forecast>()
   for item in items { parts.push(uniform(item, loss)) }
-  Forecast { loss, is_cut: loss is :everything and is_list_cut(parts), items: parts }
+  Forecast { loss, is_cut: loss is :everything and has_several_items(parts), items: parts }
 }
 
-// Whether a list is a batch, given its items' forecasts for a type that allows no list.
-fn is_list_cut(parts: [Forecast]) -> Bool {
+// Whether a list has several items, given its items' forecasts for a type that allows no list.
+// Asking the list itself would go through its outer lists again at each level.
+fn has_several_items(parts: [Forecast]) -> Bool {
   if parts is [only] { only.is_cut } else { parts.size > 1 }
 }
 
@@ -128,7 +131,7 @@ fn better_of(a: Forecast, b: Forecast) -> Forecast {
   Forecast { loss: chosen_loss(a, b), is_cut: a.is_cut and b.is_cut, items }
 }
 
-// A choice that cuts a batch doesn't count beside one that allows a list.
+// A choice that cuts a list of several items doesn't count beside one that allows a list.
 fn chosen_loss(a: Forecast, b: Forecast) -> Loss {
   if a.is_cut == b.is_cut { return losses.smaller(a.loss, b.loss) }
   if a.is_cut { b.loss } else { a.loss }
@@ -205,7 +208,7 @@ fn by_first_items(value: Value, target: Type) -> Forecast {
 
   first = parts.first()?.loss else Loss.everything
   loss = if items.size > 1 { losses.larger(first, :items) } else { first }
-  Forecast { loss, is_cut: is_list_cut(parts), items: parts }
+  Forecast { loss, is_cut: has_several_items(parts), items: parts }
 }
 
 fn direct_loss(value: Value, target: Type) -> Loss {

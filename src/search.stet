@@ -4,20 +4,22 @@
 // A list is unwrapped before its item is converted, and an item is wrapped after. So a step's place
 // is never longer than the type is deep, however deeply the input is nested.
 
-import ./batches { is_batch, is_cut, item_count, keeps_batches }
 import ./dead_ends { Cause, DeadEnd, Move, can_retrace, unwrapped }
 import ./forecasts
 import ./grades { Grade }
 import ./losses { Loss }
 import ./misses { Miss }
+import ./outer_lists { core_of }
 import ./places { Segment }
 import ./routes
+import ./several_items { has_several_items, is_cut, item_count }
 import ./steps { Converted, Step, adds_a_field, loses_at_most }
 import ./types { Type, default_of, has_type, may_be_missing }
 import ./values { Value }
 import ./specs/defaults { fills_only_gaps, names_default }
 import ./specs/digits { converts_a_float, holds_float, keeps_digits }
-import ./specs/reach { all_reach, innermost, reaches }
+import ./specs/lists { keeps_items }
+import ./specs/reach { all_reach, reaches }
 import ./specs/replay { is_rebuilt, leads, part_of, rebuilds, replayed, with_part }
 import ./specs/tolerances { all_tolerated, carries, keeps_tolerances, names_tolerance }
 
@@ -26,7 +28,7 @@ pub fn best(value: Value, target: Type) -> Converted fails DeadEnd {
   claim terminates
   claim if succeeds { has_type(result.value, target) }
   claim if has_type(value, target) { succeeds and result.steps.is_empty() }
-  claim if succeeds { keeps_batches(value, target, result.value) }
+  claim if succeeds { keeps_items(value, target, result.value) }
   claim if succeeds { rebuilds(value, result.steps, result.value) }
   claim if succeeds { keeps_digits(value, result.value) }
   claim if succeeds and converts_a_float(result.steps) { holds_float(value) }
@@ -57,7 +59,7 @@ pub fn best(value: Value, target: Type) -> Converted fails DeadEnd {
     :defaulting(_, inner) => return best(value, inner)
     :list(item_type) => return to_list(value, item_type)
     :one_of(choices) => {
-      needs_list = value is :list(items) and is_batch(items) and target.allows_list()
+      needs_list = has_several_items(value) and target.allows_list()
       return best_choice(value, choices, needs_list) catch miss {
         fail (miss.closest(value, target) else no_route(value))
       }
@@ -77,8 +79,9 @@ pub fn best(value: Value, target: Type) -> Converted fails DeadEnd {
 
 fn no_route(value: Value) -> DeadEnd { DeadEnd { cause: :no_route(value.kind()) } }
 
-// `needs_list` says that the value is a batch, and that one of these choices, or of those that
-// they're nested in, allows a list. Any choice that allows none would cut it, and is passed over.
+// `needs_list` says that the value has several items, and that one of these choices, or of those
+// that they're nested in, allows a list. Any choice that allows none would cut it, and is passed
+// over.
 fn best_choice(value: Value, choices: [Type], needs_list: Bool) -> Converted fails Miss {
   proved require if needs_list { item_count(value) > 1 }
   proved require every choice in choices {
@@ -87,7 +90,7 @@ fn best_choice(value: Value, choices: [Type], needs_list: Bool) -> Converted fai
 
   claim if succeeds {
     any choice in choices {
-      has_type(result.value, choice) and keeps_batches(value, choice, result.value)
+      has_type(result.value, choice) and keeps_items(value, choice, result.value)
     }
   }
 
@@ -159,7 +162,7 @@ fn as_choice(value: Value, choice: Type, needs_list: Bool) -> Converted fails Mi
   proved require if item_count(value) > 1 and not is_cut(value, choice) { needs_list }
   claim if succeeds { has_type(result.value, choice) }
   claim if has_type(value, choice) { succeeds and result.steps.is_empty() }
-  claim if succeeds { keeps_batches(value, choice, result.value) }
+  claim if succeeds { keeps_items(value, choice, result.value) }
   claim if succeeds and needs_list { item_count(result.value) == item_count(value) }
   claim if succeeds { rebuilds(value, result.steps, result.value) }
   claim if succeeds { keeps_digits(value, result.value) }
@@ -203,7 +206,7 @@ fn from_first_item(items: [Value], target: Type, take made: List<Step>) -> Conve
     | :tolerating(_, _)
     | :defaulting(_, _)
   claim if succeeds { has_type(result.value, target) }
-  claim if succeeds { keeps_batches(:list(items), target, result.value) }
+  claim if succeeds { keeps_items(:list(items), target, result.value) }
   claim if succeeds { keeps_digits(:list(items), result.value) }
   claim if succeeds and converts_a_float(result.steps) {
     converts_a_float(old made) or holds_float(:list(items))
@@ -278,7 +281,7 @@ fn preceded_by(take made: List<Step>, take converted: Converted) -> Converted {
 fn to_list(value: Value, item_type: Type) -> Converted fails DeadEnd {
   claim if succeeds { has_type(result.value, :list(item_type)) }
   claim if has_type(value, :list(item_type)) { succeeds and result.steps.is_empty() }
-  claim if succeeds { keeps_batches(value, :list(item_type), result.value) }
+  claim if succeeds { keeps_items(value, :list(item_type), result.value) }
   claim if succeeds { rebuilds(value, result.steps, result.value) }
   claim if succeeds { keeps_digits(value, result.value) }
   claim if succeeds and converts_a_float(result.steps) { holds_float(value) }
@@ -309,8 +312,8 @@ fn to_list(value: Value, item_type: Type) -> Converted fails DeadEnd {
 
   prove every limit: Loss {
     reaches(value, :list(item_type), limit)
-      == (all_reach(innermost(items), item_type, limit)
-        or (all_reach(items, item_type, limit) and all_reach(innermost(items), item_type, :items)))
+      == (all_reach(core_of(items), item_type, limit)
+        or (all_reach(items, item_type, limit) and all_reach(core_of(items), item_type, :items)))
   } by {
     reach.none_or_all(items, item_type, limit)
   }
@@ -322,39 +325,28 @@ fn to_list(value: Value, item_type: Type) -> Converted fails DeadEnd {
 
   proof if all_reach(items, item_type, :nothing) {
     reach.only_a_loss_needs_outer_lists(items, item_type, :nothing)
-    prove every item in innermost(items) { reaches(item, item_type, :items) } by {
+    prove every item in core_of(items) { reaches(item, item_type, :items) } by {
       reach.wider_limit_reaches(item, item_type, :nothing, :items)
     }
   }
 
   // [[1, 2]] would lose its 2 on the way to a list of int, unless the outer list is taken off.
-  if is_batch(items) and not item_type.allows_list() { return unnested(items, item_type, []) }
+  if has_several_items(value) and not item_type.allows_list() {
+    return from_core(items, item_type, [])
+  }
 
   // Otherwise the outer lists may stay on, but only if there's a route without them too, as there
   // always is when nothing is lost. Trying both ways is quickest, unless the same question would
   // come up again inside each.
-  if forks_again(items) {
-    if forecasts.favors_unnesting(value, item_type) { return unnested(items, item_type, []) }
+  if outer_lists.has_more_in_core(items) {
+    if forecasts.favors_core(value, item_type) { return from_core(items, item_type, []) }
     return each_item(items, item_type)
   }
 
-  nested = each_item(items, item_type) catch _ { return unnested(items, item_type, []) }
+  nested = each_item(items, item_type) catch _ { return from_core(items, item_type, []) }
   if nested.grade() is :exact { return nested }
-  flat = unnested(items, item_type, [])
+  flat = from_core(items, item_type, [])
   if flat.is_better_than(nested) { flat } else { nested }
-}
-
-// Whether there's another list that only holds a list, inside what `unnested` would leave of this.
-fn forks_again(items: [Value]) -> Bool {
-  if items is [:list(inner)] { forks_again(inner) } else { items.any(holds_fork) }
-}
-
-fn holds_fork(value: Value) -> Bool {
-  match value {
-    :list(items) => items is [:list(_)] or items.any(holds_fork)
-    :record(fields) => fields.any((_, field) => holds_fork(field))
-    else => false
-  }
 }
 
 fn wrapped(take item: Converted) -> Converted {
@@ -364,9 +356,9 @@ fn wrapped(take item: Converted) -> Converted {
 
 // Takes off every outer list that only holds another list. Taking off fewer never has a better
 // grade, since the items can be wrapped again.
-fn unnested(items: [Value], item_type: Type, take made: List<Step>) -> Converted fails DeadEnd {
+fn from_core(items: [Value], item_type: Type, take made: List<Step>) -> Converted fails DeadEnd {
   claim if succeeds { has_type(result.value, :list(item_type)) }
-  claim if succeeds { keeps_batches(:list(items), :list(item_type), result.value) }
+  claim if succeeds { keeps_items(:list(items), :list(item_type), result.value) }
   claim if succeeds { keeps_digits(:list(items), result.value) }
   claim if succeeds and converts_a_float(result.steps) {
     converts_a_float(old made) or holds_float(:list(items))
@@ -407,12 +399,12 @@ fn unnested(items: [Value], item_type: Type, take made: List<Step>) -> Converted
 
   claim every limit: Loss {
     (succeeds and loses_at_most(result.steps, limit))
-      == (loses_at_most(old made, limit) and all_reach(innermost(items), item_type, limit))
+      == (loses_at_most(old made, limit) and all_reach(core_of(items), item_type, limit))
   }
 
   if items is [:list(inner)] {
     made.push(Step { conversion: :list_to_item, grade: :exact })
-    return unnested(inner, item_type, made)
+    return from_core(inner, item_type, made)
   }
 
   found = each_item(items, item_type) catch dead_end { fail dead_end.by_way_of(:unwrap(made.size)) }
@@ -426,7 +418,7 @@ fn each_item(items: [Value], item_type: Type) -> Converted fails DeadEnd {
     succeeds and result.steps.is_empty()
   }
 
-  claim if succeeds { keeps_batches(:list(items), :list(item_type), result.value) }
+  claim if succeeds { keeps_items(:list(items), :list(item_type), result.value) }
   claim if succeeds { rebuilds(:list(items), result.steps, result.value) }
   claim if succeeds { keeps_digits(:list(items), result.value) }
   claim if succeeds and converts_a_float(result.steps) { holds_float(:list(items)) }
@@ -489,7 +481,7 @@ fn to_record(value: Value, field_types: Map<Text, Type>) -> Converted? fails Dea
   }
 
   claim if succeeds and result is some(found) {
-    keeps_batches(value, :record(field_types), found.value)
+    keeps_items(value, :record(field_types), found.value)
   }
 
   claim if succeeds and result is some(found) { rebuilds(value, found.steps, found.value) }
@@ -571,7 +563,7 @@ fn to_record(value: Value, field_types: Map<Text, Type>) -> Converted? fails Dea
 
     invariant every done, converted in results {
       fields.get(done) is some(part)
-        and if field_types.get(done) is some(wanted) { keeps_batches(part, wanted, converted) }
+        and if field_types.get(done) is some(wanted) { keeps_items(part, wanted, converted) }
     }
 
     invariant every outside: Grade {
@@ -692,7 +684,7 @@ fn add_defaults(
 fn best_at(segment: Segment, part: Value, target: Type) -> Converted fails DeadEnd {
   claim if succeeds { has_type(result.value, target) }
   claim if has_type(part, target) { succeeds and result.steps.is_empty() }
-  claim if succeeds { keeps_batches(part, target, result.value) }
+  claim if succeeds { keeps_items(part, target, result.value) }
   claim if succeeds { keeps_digits(part, result.value) }
   claim if succeeds and converts_a_float(result.steps) { holds_float(part) }
   claim if succeeds {

@@ -16,10 +16,9 @@ fn reverses(value: Value, target: Type, step_count: Int) -> Bool {
   outcome.steps.size == step_count and outcome.reverse() == value
 }
 
-// Repeats a level around a text and an int that may be null. Each has a list that only holds a
-// list, where a list belongs, so there are two ways to convert it. `level` is JSON, with `_` for
-// what it goes around.
-fn forks(level: Str, core: Str, around: fn(Type) -> Type) -> (Value, Type) {
+// Repeats a level around a text and an int that may be null. Each has an outer list where a list
+// belongs, so there are two ways to convert it. `level` is JSON, with `_` for what it goes around.
+fn levels_of(level: Str, core: Str, around: fn(Type) -> Type) -> (Value, Type) {
   var source = "\"{core}\"", target = Type.int.or_null()
   for _ in 0..100 {
     source = level.replace("_", source)
@@ -37,31 +36,32 @@ fn grade_of(request: (Value, Type)) -> Grade? {
 
 fn list_in_field(item: Type) -> Type { Type.with_fields([("a", :list(item))]) }
 
-fn check_forks() {
-  plain = forks(`{"a":[[_]]}`, "01", list_in_field)
-  check("100 forks", () => grade_of(plain) == :respelled)
+fn check_outer_lists() {
+  plain = levels_of(`{"a":[[_]]}`, "01", list_in_field)
+  check("100 outer lists", () => grade_of(plain) == :respelled)
 
-  unnested = forks(`{"a":[[_,null]]}`, "01", item => list_in_field(item).or_null())
-  check("100 forks that are taken off", () => grade_of(unnested) == :respelled)
+  taken_off = levels_of(`{"a":[[_,null]]}`, "01", item => list_in_field(item).or_null())
+  check("100 outer lists that are taken off", () => grade_of(taken_off) == :respelled)
 
-  kept = forks(`{"a":[[[_,[null,1]],null]]}`, "01", item => list_in_field(:list(item)).or_null())
-  check("100 forks that are kept", () => grade_of(kept) == :lossy)
+  kept =
+    levels_of(`{"a":[[[_,[null,1]],null]]}`, "01", item => list_in_field(:list(item)).or_null())
+  check("100 outer lists that are kept", () => grade_of(kept) == :lossy)
 
-  unkept = forks(`{"a":[[[_,"x"],null]]}`, "01", item => list_in_field(:list(item)).or_null())
-  check("100 forks that only have a route if they're kept", () => grade_of(unkept) is none)
+  unkept = levels_of(`{"a":[[[_,"x"],null]]}`, "01", item => list_in_field(:list(item)).or_null())
+  check("100 outer lists that only have a route if they're kept", () => grade_of(unkept) is none)
 
-  uncut = forks(`{"a":[[_,"x"]]}`, "01", item => list_in_field(item).or_null())
-  check("100 forks that may not be cut", () => grade_of(uncut) is none)
+  uncut = levels_of(`{"a":[[_,"x"]]}`, "01", item => list_in_field(item).or_null())
+  check("100 outer lists that may not be cut", () => grade_of(uncut) is none)
 
   optional =
-    forks(`[[_,[null,0.5]]]`, "01", item => Type.list(:one_of([item, :list(:int)])).or_null())
-  check("100 forks under choices that may not cut them", () => grade_of(optional) is none)
+    levels_of(`[[_,[null,0.5]]]`, "01", item => Type.list(:one_of([item, :list(:int)])).or_null())
+  check("100 outer lists under choices that may not cut them", () => grade_of(optional) is none)
 
-  refused = forks(`{"a":[[_,null]]}`, "x", item => list_in_field(item).or_null())
-  check("100 forks with no route", () => grade_of(refused) is none)
+  refused = levels_of(`{"a":[[_,null]]}`, "x", item => list_in_field(item).or_null())
+  check("100 outer lists with no route", () => grade_of(refused) is none)
 
-  lists = forks(`[[_,1]]`, "01", item => :list(:list(item)))
-  check("100 forks with no records", () => grade_of(lists) == :respelled)
+  lists = levels_of(`[[_,1]]`, "01", item => :list(:list(item)))
+  check("100 outer lists with no records", () => grade_of(lists) == :respelled)
 }
 
 // How long it takes to convert many copies of some JSON.
@@ -141,16 +141,16 @@ fn check_imports() {
 
   // Each level has a problem of its own, after the deeper ones or before them.
   for level in [`{"a":[[_,"x"]]}`, `{"a":[["x",_]]}`] {
-    (value, target) = forks(level, "01", item => list_in_field(item).or_null())
-    check("100 forks of {level}", () => problem_count(value, target) == 101)
+    (value, target) = levels_of(level, "01", item => list_in_field(item).or_null())
+    check("100 levels of {level}", () => problem_count(value, target) == 101)
   }
 
   // Each level's null and 0.5 fit the next level's type, with a loss. The innermost pair is tried
   // as a list of int, and has two problems beside the "01".
   (value, target) =
-    forks(`[[_,[null,0.5]]]`, "01", item => Type.list(:one_of([item, :list(:int)])).or_null())
+    levels_of(`[[_,[null,0.5]]]`, "01", item => Type.list(:one_of([item, :list(:int)])).or_null())
   check(
-    "100 forks under choices, with all their problems",
+    "100 outer lists under choices, with all their problems",
     () => problem_count(value, target) == 102,
   )
 
@@ -172,11 +172,11 @@ fn check_record_choices() {
 
   // Searching again, once it's known which choices to pass over, would double the work at each
   // level.
-  (value, target) = forks(`{"a":[[_,null]],"b":1}`, "x", item => {
+  (value, target) = levels_of(`{"a":[[_,null]],"b":1}`, "x", item => {
     Type.one_of([wide_record(1), Type.with_fields([("a", :list(item)), ("b", :int)]), :null])
   })
 
-  check("100 forks that each pass over a choice", () => problem_count(value, target) == 1)
+  check("100 outer lists that each pass over a choice", () => problem_count(value, target) == 1)
 }
 
 fn check_defaults() {
@@ -193,11 +193,11 @@ fn check_defaults() {
   wide = wide_record(200_000, one)
   check("200,000 defaults in one record", () => reverses(good, wide, 200_000))
 
-  filled = forks(`{"a":[[_,null]]}`, "1", item => {
+  filled = levels_of(`{"a":[[_,null]]}`, "1", item => {
     Type.with_fields([("a", :list(item)), ("b", one)]).or_null()
   })
 
-  check("100 forks that each need a default", () => grade_of(filled) == :exact)
+  check("100 outer lists that each need a default", () => grade_of(filled) == :exact)
 }
 
 fn main() {
@@ -218,7 +218,7 @@ fn main() {
   })
 
   check("10,000 levels", () => reverses(deep, :list(:list(:list(:bool))), 109_997))
-  check_forks()
+  check_outer_lists()
   check_unused_types()
   check("400 nested choices", () => ignores_nesting_of_choices(inner => inner.or_null()))
   check("400 nested choices with tolerances", () => {

@@ -1,7 +1,7 @@
-// Extra lists around a list never give it a route that it lacks without them. This says which
-// values differ only by such lists.
+// Extra outer lists never give a list a route that it lacks without them. This says which values
+// differ only by those.
 
-import ../batches { item_count }
+import ../several_items { item_count }
 import ../types { Type }
 import ../values { Value }
 import ./reach { reaches }

@@ -1,18 +1,19 @@
 // If some route loses nothing, one that does is never taken. This says which types a value can
 // reach, and at what loss.
 
-import ../batches { is_cut, item_count }
 import ../grades { Grade }
 import ../losses { Loss }
+import ../outer_lists { core_of }
 import ../routes
+import ../several_items { is_cut, item_count }
 import ../steps { loses_at_most }
 import ../types { Type, has_type, may_be_missing }
 import ../values { Kind, Value }
 
 // Whether there's some way to convert the value that loses no more than `limit`. It tries every
-// choice of type, and takes off any number of outer lists, but cuts no batch where the type allows
-// a list, and only leaves an outer list on if there's a way without it. It pays no heed to the
-// type's tolerances.
+// choice of type, and takes off any number of outer lists, but cuts no list of several items where
+// the type allows a list, and only leaves an outer list on if there's a way without it. It pays no
+// heed to the type's tolerances.
 pub spec fn reaches(value: Value, target: Type, limit: Loss) -> Bool {
   match target {
     :anything => true
@@ -42,7 +43,7 @@ pub spec fn reaches(value: Value, target: Type, limit: Loss) -> Bool {
   }
 }
 
-// Whether this is a list of one around a batch, which would be cut if it stood for an item.
+// Whether this is an outer list around several items, which would be cut if they stood for one.
 pub spec fn cuts_only_item(items: [Value], item_type: Type) -> Bool {
   items.size == 1 and is_cut(items[0], item_type)
 }
@@ -73,11 +74,6 @@ pub spec fn is_least(loss: Loss, value: Value, target: Type) -> Bool {
 // Whether a list can be converted item by item.
 pub spec fn all_reach(items: [Value], target: Type, limit: Loss) -> Bool {
   not cuts_only_item(items, target) and every item in items { reaches(item, target, limit) }
-}
-
-// The items that are left once every outer list that only holds another list is taken off.
-pub spec fn innermost(items: [Value]) -> [Value] {
-  if items is [:list(inner)] { innermost(inner) } else { items }
 }
 
 pub proof fn wider_limit_reaches(value: Value, target: Type, limit: Loss, wider: Loss) {
@@ -174,8 +170,8 @@ pub proof fn list_of_one_reaches(list: Value, item: Value, target: Type, limit: 
 // Taking off some of the outer lists is never better than taking off none or all of them.
 pub proof fn none_or_all(items: List<Value>, item_type: Type, limit: Loss) {
   claim reaches(:list(items), :list(item_type), limit)
-    == (all_reach(innermost(items), item_type, limit)
-      or (all_reach(items, item_type, limit) and all_reach(innermost(items), item_type, :items)))
+    == (all_reach(core_of(items), item_type, limit)
+      or (all_reach(items, item_type, limit) and all_reach(core_of(items), item_type, :items)))
 
   if items is [:list(inner)] {
     none_or_all(inner, item_type, limit)
@@ -226,7 +222,7 @@ pub proof fn wrapping_whole_adds_nothing(value: Value, item_type: Type, limit: L
 // loses nothing.
 pub proof fn only_a_loss_needs_outer_lists(items: List<Value>, item_type: Type, limit: Loss) {
   require limit.is_within(:spelling), all_reach(items, item_type, limit)
-  claim all_reach(innermost(items), item_type, limit)
+  claim all_reach(core_of(items), item_type, limit)
 
   if items is [:list(inner)] {
     wrapping_whole_adds_nothing(items[0], item_type, limit)

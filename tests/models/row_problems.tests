@@ -4,7 +4,7 @@
 
 import coerce { Grade, Reason, Segment, Type, Value }
 import ./best_value { expected }
-import ./terms { allows_list, bare, core_of, fault_if_missing, has_many_items }
+import ./terms { allows_list, bare, core_of, fault_if_missing, has_several_items }
 
 // `depth` counts the items and fields that lead to it, but not the lists that were taken off.
 pub data Problem { place: List<Segment> = [], reason: Reason, depth: Int = 0 }
@@ -53,7 +53,7 @@ pub fn expected_problems(value: Value, target: Type, tolerance: Grade) -> List<P
     (_, :defaulting(_, inner)) => expected_problems(value, inner, tolerance)
     (_, :one_of(_)) => {
       choices = flat_choices(target, tolerance)
-      may_cut = not (allows_list(target) and has_many_items(value))
+      may_cut = not (allows_list(target) and has_several_items(value))
       allowed = choices.filter(
         choice => (may_cut or allows_list(choice))
           and not choices.any(other => names_fewer(choice, other, value))

@@ -60,6 +60,6 @@ pub fn core_of(items: [Value]) -> (List<Segment>, List<Value>) {
 }
 
 // Whether this is a list of two or more items, inside any number of lists of one.
-pub fn has_many_items(value: Value) -> Bool {
-  value is :list(items) and (items.size > 1 or items.any(has_many_items))
+pub fn has_several_items(value: Value) -> Bool {
+  value is :list(items) and (items.size > 1 or items.any(has_several_items))
 }

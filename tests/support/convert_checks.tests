@@ -3,7 +3,7 @@
 import coerce { Grade, Refusal, Segment, Step, Type, Value }
 import ../models/best_grade { can_convert }
 import ../models/best_value { expected }
-import ../models/terms { allows_list, core_of, has_many_items, has_type }
+import ../models/terms { allows_list, core_of, has_several_items, has_type }
 import ./sameness { are_same_refusals, are_same_steps, is_same_value }
 
 pub fn check_rules(value: Value, target: Type) {
@@ -124,7 +124,8 @@ fn is_at_fault(value: Value, refusal: Refusal, tolerance: Grade) -> Bool {
     :missing_field | :wrong_default => false
     :no_route(kind, wanted) => part.kind() == kind
       and expected(part, wanted.value) is none
-      and not (allows_list(wanted.value) and has_many_items(part))  // The fault is in one of those.
+      // The fault is in one of those.
+      and not (allows_list(wanted.value) and has_several_items(part))
     :over_tolerance(:list_to_item, _) => part is :list(items) and items.size > 1
     :over_tolerance(_, _) => part is not :list(_)
       and [Type.null, :bool, :int, :float, :decimal, :text].any(single => {

@@ -2,7 +2,7 @@
 
 import coerce { AcceptedRow, Grade, Imported, Refusal, RejectedRow, Type, Value }
 import ../models/row_problems { expected_problems, first_fault, inside, rows_of }
-import ../models/terms { allows_list, bare, has_many_items }
+import ../models/terms { allows_list, bare, has_several_items }
 import ./sameness { are_same_refusals, are_same_steps, is_same_value }
 
 pub fn check_import(value: Value, row_type: Type, tolerance: Grade) {
@@ -13,7 +13,7 @@ pub fn check_import(value: Value, row_type: Type, tolerance: Grade) {
 
   var wanted = Imported {}
   for (place, row) in rows_of(value) {
-    if has_many_items(row) {
+    if has_several_items(row) {
       problem = Refusal { place, reason: :no_route(:list, Frozen.of(bare(row_type))) }
       wanted.rejected.push(RejectedRow { place, problems: [problem] })
       continue
