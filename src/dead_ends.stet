@@ -5,7 +5,7 @@
 
 import ./places { Segment }
 import ./refusals { Reason, Refusal }
-import ./types { Type, may_be_missing }
+import ./types { Type, bare_of, may_be_missing }
 import ./values { Kind, Value }
 
 // One move of the search. Passing a tolerance or a default isn't one.
@@ -15,10 +15,9 @@ pub type Move =
   | wrap            // Into a list's item type, with the same value.
   | choose(Size)    // Into the choice of type at this index, with the same value.
 
-pub type Cause = no_route(Kind) | missing_field | wrong_default
-
-// The moves that led here are listed from the last to the first.
-pub data DeadEnd { moves: List<Move> = [], cause: Cause }
+// The moves that led here are listed from the last to the first. `kind` is that of the value that's
+// there, or none if the last move was into a field that's missing.
+pub data DeadEnd { moves: List<Move> = [], kind: Kind? }
 
 // The same dead end, as it's seen from before `move` was made.
 pub fn DeadEnd.by_way_of(take self, take move: Move) -> DeadEnd {
@@ -30,33 +29,33 @@ pub fn DeadEnd.by_way_of(take self, take move: Move) -> DeadEnd {
 pub fn DeadEnd.depth(self) -> Int { @moves.count(move => move is :enter(_)) }
 
 // `target` is the type that the search began with.
-pub fn DeadEnd.refusal(self, target: Type) -> Refusal {
+pub fn DeadEnd.refusal(take self, target: Type) -> Refusal {
+  wanted = type_after(@moves, target)
+  reason: Reason = match @kind {
+    some(kind) => :no_route(kind, Frozen.of(copy wanted.bare()))
+    none => refusals.for_missing(wanted)
+  }
+
   var place = List<Segment>()
-  for move in reverse @moves {
-    match move {
+  while @moves.pop() is some(move) {
+    match take move {
       :enter(segment) => place.push(segment)
       :unwrap(lists) => place.grow_by(lists, :item(0))
       :wrap | :choose(_) => {}
     }
   }
 
-  reason: Reason = match @cause {
-    :no_route(kind) => :no_route(kind, Frozen.of(type_after(@moves, target)))
-    :missing_field => :missing_field
-    :wrong_default => :wrong_default
-  }
-
   Refusal { place, reason }
 }
 
 // allow(deep-input): it only goes as deep as the search did.
-fn type_after(moves: [Move], target: Type) -> Type {
+fn type_after(moves: [Move], target: Type) -> read Type {
+  from target
   claim terminates
 
-  if target is :tolerating(_, inner) | :defaulting(_, inner) { return type_after(moves, inner) }
-  move = moves.last() else return copy target
+  move = moves.last() else return target
   later = moves[..moves.size - 1]
-  match (move, target) {
+  match (move, target.bare()) {
     (:unwrap(_), _) => type_after(later, target)
     (:enter(:item(_)) | :wrap, :list(item_type)) => type_after(later, item_type)
     (:enter(:field(name)), :record(field_types)) if field_types.get(name) is some(field_type) =>
@@ -71,7 +70,7 @@ fn type_after(moves: [Move], target: Type) -> Type {
 pub spec fn can_retrace(moves: [Move], value: Value, target: Type) -> Bool {
   move = moves.last() else return true
   later = moves[..moves.size - 1]
-  match (move, value, bare(target)) {
+  match (move, value, bare_of(target)) {
     (:choose(index), _, :one_of(choices)) =>
       index < choices.size and can_retrace(later, value, choices[index])
     (:wrap, _, :list(item_type)) => can_retrace(later, value, item_type)
@@ -88,12 +87,6 @@ pub spec fn can_retrace(moves: [Move], value: Value, target: Type) -> Bool {
   }
 }
 
-spec fn bare(target: Type) -> Type {
-  claim result is not :tolerating(_, _) | :defaulting(_, _)
-
-  if target is :tolerating(_, inner) | :defaulting(_, inner) { bare(inner) } else { target }
-}
-
 // What's left once this many lists are each cut to their first item, if there are that many.
 pub spec fn unwrapped(value: Value, lists: Int) -> Value? {
   if lists <= 0 { return value }
@@ -102,5 +95,5 @@ pub spec fn unwrapped(value: Value, lists: Int) -> Value? {
 
 proof fn moves_go_by_the_bare_type(moves: [Move], value: Value, target: Type) {
   about can_retrace(moves, value, target)
-  claim can_retrace(moves, value, target) == can_retrace(moves, value, bare(target))
+  claim can_retrace(moves, value, target) == can_retrace(moves, value, bare_of(target))
 }

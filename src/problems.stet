@@ -109,8 +109,7 @@ fn Survey.retrace(
         invariant fields.has(stuck) or _rest.has(stuck) or @problems.size > (old @problems).size
 
         if not fields.has(name) and not field_type.allows_missing() {
-          has_default = field_type.default() is not none
-          @report([:field(name)], if has_default { :wrong_default } else { :missing_field })
+          @report([:field(name)], refusals.for_missing(field_type))
         }
       }
 

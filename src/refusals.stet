@@ -12,6 +12,11 @@ pub type Reason =
   | wrong_default  // The field isn't there, and its default doesn't have its type.
   | over_tolerance(Conversion, Grade)  // The best route has this step, which has this grade.
 
+// The reason for a field that isn't there, if its type doesn't allow that.
+pub fn for_missing(field_type: Type) -> Reason {
+  if field_type.default() is none { :missing_field } else { :wrong_default }
+}
+
 // Its place is in the value as it was given. It never holds the value, so it's safe to log.
 pub data Refusal { place: List<Segment> = [], reason: Reason }
 

@@ -4,7 +4,7 @@
 // A list is unwrapped before its item is converted, and an item is wrapped after. So a step's place
 // is never longer than the type is deep, however deeply the input is nested.
 
-import ./dead_ends { Cause, DeadEnd, Move, can_retrace, unwrapped }
+import ./dead_ends { DeadEnd, Move, can_retrace, unwrapped }
 import ./forecasts
 import ./grades { Grade }
 import ./losses { Loss }
@@ -77,7 +77,7 @@ pub fn best(value: Value, target: Type) -> Converted fails DeadEnd {
   found else fail no_route(value)
 }
 
-fn no_route(value: Value) -> DeadEnd { DeadEnd { cause: :no_route(value.kind()) } }
+fn no_route(value: Value) -> DeadEnd { DeadEnd { kind: value.kind() } }
 
 // `needs_list` says that the value has several items, and that one of these choices, or of those
 // that they're nested in, allows a list. Any choice that allows none would cut it, and is passed
@@ -533,13 +533,11 @@ fn to_record(value: Value, field_types: Map<Text, Type>) -> Converted? fails Dea
     }
 
     if fields.has(name) { continue }
-    has_default = field_type.default() is not none
     if not field_type.allows_missing() {
-      cause: Cause = if has_default { :wrong_default } else { :missing_field }
-      fail DeadEnd { moves: [:enter(:field(name))], cause }
+      fail DeadEnd { moves: [:enter(:field(name))], kind: none }
     }
 
-    if has_default { needs_defaults = true }
+    if field_type.default() is not none { needs_defaults = true }
   }
 
   var results = Map<Text, Value>(), made = List<Step>()

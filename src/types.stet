@@ -76,7 +76,15 @@ internal fn Type.own_tolerance(self) -> Grade? {
 
 // The same type, without the tolerances and defaults around it.
 internal fn Type.bare(self) -> read Type {
+  claim identical(result, bare_of(self))
+
   if self is :tolerating(_, inner) | :defaulting(_, inner) { inner.bare() } else { self }
+}
+
+pub spec fn bare_of(target: Type) -> Type {
+  claim result is not :tolerating(_, _) | :defaulting(_, _)
+
+  if target is :tolerating(_, inner) | :defaulting(_, inner) { bare_of(inner) } else { target }
 }
 
 // The kind of value that this asks for, if it's a single value's type with nothing around it.
