@@ -15,13 +15,12 @@ import ./src/json_text
 import ./src/numbers
 import ./src/outer_lists
 import ./src/places
-import ./src/problems
+import ./src/problems { Survey }
 import ./src/refusals
 import ./src/routes
 import ./src/search
 import ./src/several_items { has_several_items, item_count }
 import ./src/steps as step_list { Converted }
-import ./src/type_copies { TypeCopies }
 import ./src/types
 import ./src/values
 import ./src/specs/defaults
@@ -245,7 +244,7 @@ pub fn import_rows(value: Value, row_type: Type, tolerance: Grade) -> Imported
 
   if row_type.allows_list() { fail RowTypeAllowsList {} }
 
-  var imported = Imported {}, copies = TypeCopies.new()
+  var imported = Imported {}, survey = Survey.new()
   if value is :list(items) {
     (outer_count, core) = outer_lists.take_off(items)
     outer = List.filled(outer_count, Segment.item(0))
@@ -254,10 +253,10 @@ pub fn import_rows(value: Value, row_type: Type, tolerance: Grade) -> Imported
       invariant every done in imported.accepted { row_index(done.place) < index }
       invariant every done in imported.rejected { row_index(done.place) < index }
 
-      imported.add(outer + [:item(index)], row, row_type, tolerance, edit copies)
+      imported.add(outer + [:item(index)], row, row_type, tolerance, edit survey)
     }
   } else {
-    imported.add([], value, row_type, tolerance, edit copies)
+    imported.add([], value, row_type, tolerance, edit survey)
   }
 
   imported
@@ -269,18 +268,18 @@ fn Imported.add(
   row: Value,
   row_type: Type,
   tolerance: Grade,
-  edit copies: TypeCopies,
+  edit survey: Survey,
 ) {
   // It may be a page of rows, and converting it would keep only the first.
   if has_several_items(row) {
-    problem = problems.of_whole_list(row_type, place, edit copies)
+    problem = survey.refuse_list(row_type, place)
     @rejected.push(RejectedRow { place, problems: [problem] })
     return
   }
 
   // This doesn't call `convert`, whose refusal would copy a type for each row.
   outcome = judged(search.best(row, row_type), tolerance) catch _ {
-    found = problems.find_all(row, row_type, tolerance, place, edit copies)
+    found = survey.find_all(row, row_type, tolerance, place)
     @rejected.push(RejectedRow { place, problems: found })
     return
   }

@@ -51,6 +51,7 @@ pub fn DeadEnd.refusal(take self, target: Type) -> Refusal {
 // allow(deep-input): it only goes as deep as the search did.
 fn type_after(moves: [Move], target: Type) -> read Type {
   from target
+  decreases moves.size
   claim terminates
 
   move = moves.last() else return target
