@@ -15,7 +15,7 @@ import ./routes
 import ./several_items { has_several_items, is_cut, item_count }
 import ./steps { Converted, Step, adds_a_field, loses_at_most }
 import ./types { Type, default_of, has_type, may_be_missing }
-import ./values { Value }
+import ./values { Kind, Value }
 import ./specs/defaults { fills_only_gaps, names_default }
 import ./specs/digits { converts_a_float, holds_float, keeps_digits }
 import ./specs/lists { keeps_items }
@@ -53,28 +53,33 @@ pub fn best(value: Value, target: Type) -> Converted fails DeadEnd {
   }
 
   proof digits.unchanged_keeps_digits(value)
-  found = match target {
-    :anything => return Converted { value: copy value }
-    :tolerating(tolerance, inner) => return best(value, inner).tolerating(tolerance)
-    :defaulting(_, inner) => return best(value, inner)
-    :list(item_type) => return to_list(value, item_type)
+  match target {
+    :anything => Converted { value: copy value }
+    :tolerating(tolerance, inner) => best(value, inner).tolerating(tolerance)
+    :defaulting(_, inner) => best(value, inner)
+    :list(item_type) => to_list(value, item_type)
     :one_of(choices) => {
       needs_list = has_several_items(value) and target.allows_list()
-      return best_choice(value, choices, needs_list) catch miss {
+      best_choice(value, choices, needs_list) catch miss {
         fail (miss.closest(value, target) else no_route(value))
       }
     }
-    _ if value is :list(items) and not items.is_empty() => return from_first_item(items, target, [])
-    :record(field_types) => to_record(value, field_types)
-    :null => routes.best_route(value, :null)
-    :bool => routes.best_route(value, :bool)
-    :int => routes.best_route(value, :int)
-    :float => routes.best_route(value, :float)
-    :decimal => routes.best_route(value, :decimal)
-    :text => routes.best_route(value, :text)
+    _ if value is :list(items) and not items.is_empty() => from_first_item(items, target, [])
+    :record(field_types) => {
+      :record(fields) = value else fail no_route(value)
+      to_record(fields, field_types)
+    }
+    :null => to_single(value, :null)
+    :bool => to_single(value, :bool)
+    :int => to_single(value, :int)
+    :float => to_single(value, :float)
+    :decimal => to_single(value, :decimal)
+    :text => to_single(value, :text)
   }
+}
 
-  found else fail no_route(value)
+fn to_single(value: Value, kind: Kind) -> Converted fails DeadEnd {
+  routes.best_route(value, kind) else fail no_route(value)
 }
 
 fn no_route(value: Value) -> DeadEnd { DeadEnd { kind: value.kind() } }
@@ -473,55 +478,53 @@ fn each_item(items: [Value], item_type: Type) -> Converted fails DeadEnd {
   Converted { value: :list(results), steps: made }
 }
 
-// Returns none if the value isn't a record.
-fn to_record(value: Value, field_types: Map<Text, Type>) -> Converted? fails DeadEnd {
-  claim if succeeds and result is some(found) { has_type(found.value, :record(field_types)) }
-  claim if has_type(value, :record(field_types)) {
-    succeeds and result is some(found) and found.steps.is_empty()
+fn to_record(fields: Map<Text, Value>, field_types: Map<Text, Type>) -> Converted fails DeadEnd {
+  claim if succeeds { has_type(result.value, :record(field_types)) }
+  claim if has_type(:record(fields), :record(field_types)) { succeeds and result.steps.is_empty() }
+
+  claim if succeeds {
+    keeps_items(:record(fields), :record(field_types), result.value)
   }
 
-  claim if succeeds and result is some(found) {
-    keeps_items(value, :record(field_types), found.value)
+  claim if succeeds { rebuilds(:record(fields), result.steps, result.value) }
+
+  claim if succeeds { keeps_digits(:record(fields), result.value) }
+  claim if succeeds and converts_a_float(result.steps) { holds_float(:record(fields)) }
+
+  claim if succeeds {
+    fills_only_gaps(:record(fields), :record(field_types), result.value)
   }
 
-  claim if succeeds and result is some(found) { rebuilds(value, found.steps, found.value) }
-
-  claim if succeeds and result is some(found) { keeps_digits(value, found.value) }
-  claim if succeeds and result is some(found) and converts_a_float(found.steps) {
-    holds_float(value)
-  }
-
-  claim if succeeds and result is some(found) {
-    fills_only_gaps(value, :record(field_types), found.value)
-  }
-
-  claim if succeeds and result is some(found) and adds_a_field(found.steps) {
-    names_default(:record(field_types))
-  }
+  claim if succeeds and adds_a_field(result.steps) { names_default(:record(field_types)) }
 
   claim every own: Grade {
-    if succeeds and result is some(found) and carries(found.steps, own) {
-      names_tolerance(:record(field_types), own)
-    }
+    if succeeds and carries(result.steps, own) { names_tolerance(:record(field_types), own) }
   }
 
   claim every outside: Grade {
-    if succeeds and result is some(found) and all_tolerated(found.steps, outside) {
-      keeps_tolerances(value, :record(field_types), outside, found.value)
+    if succeeds and all_tolerated(result.steps, outside) {
+      keeps_tolerances(:record(fields), :record(field_types), outside, result.value)
     }
   }
 
-  claim if fails DeadEnd(stuck) { can_retrace(stuck.moves, value, :record(field_types)) }
-
-  claim every limit: Loss {
-    value is :list(_)
-      or (succeeds and result is some(found) and loses_at_most(found.steps, limit))
-        == reaches(value, :record(field_types), limit)
+  claim if fails DeadEnd(stuck) {
+    can_retrace(stuck.moves, :record(fields), :record(field_types))
   }
 
-  claim if value is not :record(_) { succeeds and result is none }
+  claim every limit: Loss {
+    (succeeds and loses_at_most(result.steps, limit))
+      == reaches(:record(fields), :record(field_types), limit)
+  }
 
-  :record(fields) = value else return none
+  needs_defaults = check_missing_fields(fields, field_types)
+  var (results, made) = each_field(fields, field_types)
+  if needs_defaults { add_defaults(field_types, edit results, edit made) }
+  Converted { value: :record(results), steps: made }
+}
+
+// Fails at the first field that's missing and may not be. Returns whether any needs its default.
+fn check_missing_fields(fields: Map<Text, Value>, field_types: Map<Text, Type>) -> Bool
+    fails DeadEnd {
   var needs_defaults = false
   for name, field_type in field_types {
     invariant needs_defaults == any done, wanted in field_types {
@@ -540,11 +543,19 @@ fn to_record(value: Value, field_types: Map<Text, Type>) -> Converted? fails Dea
     if field_type.default() is not none { needs_defaults = true }
   }
 
+  needs_defaults
+}
+
+// Converts the fields that the type names, and keeps the others as they are.
+fn each_field(
+  fields: Map<Text, Value>,
+  field_types: Map<Text, Type>,
+) -> (Map<Text, Value>, List<Step>) fails DeadEnd {
   var results = Map<Text, Value>(), made = List<Step>()
   for name, field in fields {
     invariant results.size + _rest.size() == fields.size
     invariant every at in 0..results.size { results.key_at(at) == fields.key_at(at) }
-    invariant replayed(value, made) is some(:record(now))
+    invariant replayed(:record(fields), made) is some(:record(now))
       and now.size == fields.size
       and every at in 0..now.size {
         now.key_at(at) == fields.key_at(at)
@@ -607,14 +618,7 @@ fn to_record(value: Value, field_types: Map<Text, Type>) -> Converted? fails Dea
     made.append(take converted.steps)
   }
 
-  if needs_defaults { add_defaults(field_types, edit results, edit made) }
-
-  // This keeps the proof quick.
-  prove every name, field in fields {
-    results.get(name) is some(converted) and keeps_digits(field, converted)
-  }
-
-  Converted { value: :record(results), steps: made }
+  (results, made)
 }
 
 // Adds each missing field that has a default, and its step, in the type's order.
