@@ -17,7 +17,6 @@ import ./src/outer_lists
 import ./src/places
 import ./src/problems { Survey }
 import ./src/refusals
-import ./src/routes
 import ./src/search
 import ./src/several_items { has_several_items, item_count }
 import ./src/steps as step_list { Converted }

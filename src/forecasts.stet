@@ -10,7 +10,7 @@ import ./routes
 import ./several_items { is_cut }
 import ./types { Type }
 import ./values { Value }
-import ./specs/reach { all_reach, cuts_only_item, is_least, reaches }
+import ./specs/reach { all_reach, is_least, reaches }
 
 // What a value would lose on its way to some type, and what each of its items would lose on its way
 // to that same type. `is_cut` says that the value has several items, and that the type allows no

@@ -1,10 +1,11 @@
 // Finds the best conversion of a whole value to a type, whatever its grade. A tolerance in the type
-// is only noted on the steps, for the caller to judge.
+// is only noted on the steps, for the caller to judge. specs/results.stet says what a good result
+// is.
 //
 // A list is unwrapped before its item is converted, and an item is wrapped after. So a step's place
 // is never longer than the type is deep, however deeply the input is nested.
 
-import ./dead_ends { DeadEnd, Move, can_retrace, unwrapped }
+import ./dead_ends { DeadEnd, Move, can_retrace }
 import ./forecasts
 import ./grades { Grade }
 import ./losses { Loss }
@@ -12,45 +13,25 @@ import ./misses { Miss }
 import ./outer_lists { core_of }
 import ./places { Segment }
 import ./routes
-import ./several_items { has_several_items, is_cut, item_count }
-import ./steps { Converted, Step, adds_a_field, loses_at_most }
+import ./several_items { has_several_items, is_cut }
+import ./steps { Converted, Step, loses_at_most }
 import ./types { Type, default_of, has_type, may_be_missing }
 import ./values { Kind, Value }
-import ./specs/defaults { fills_only_gaps, names_default }
-import ./specs/digits { converts_a_float, holds_float, keeps_digits }
-import ./specs/lists { keeps_items }
+import ./specs/digits
+import ./specs/progress {
+  can_retrace_from_outside, has_best_fields, has_best_items, is_best_at, is_good_after,
+  knows_need_of_list,
+}
 import ./specs/reach { all_reach, reaches }
-import ./specs/replay { is_rebuilt, leads, part_of, rebuilds, replayed, with_part }
-import ./specs/tolerances { all_tolerated, carries, keeps_tolerances, names_tolerance }
+import ./specs/replay { rebuilds, replayed }
+import ./specs/results { are_called_for, has_no_route, is_best, is_dead_end, is_good, is_unbeaten }
+import ./specs/tolerances { all_tolerated }
 
 // allow(deep-input): it only goes as deep as the value and the type that the caller has built.
 pub fn best(value: Value, target: Type) -> Converted fails DeadEnd {
   claim terminates
-  claim if succeeds { has_type(result.value, target) }
-  claim if has_type(value, target) { succeeds and result.steps.is_empty() }
-  claim if succeeds { keeps_items(value, target, result.value) }
-  claim if succeeds { rebuilds(value, result.steps, result.value) }
-  claim if succeeds { keeps_digits(value, result.value) }
-  claim if succeeds and converts_a_float(result.steps) { holds_float(value) }
-
-  claim if succeeds { fills_only_gaps(value, target, result.value) }
-  claim if succeeds and adds_a_field(result.steps) { names_default(target) }
-
-  claim every own: Grade {
-    if succeeds and carries(result.steps, own) { names_tolerance(target, own) }
-  }
-
-  claim every outside: Grade {
-    if succeeds and all_tolerated(result.steps, outside) {
-      keeps_tolerances(value, target, outside, result.value)
-    }
-  }
-
-  claim if fails DeadEnd(stuck) { can_retrace(stuck.moves, value, target) }
-
-  claim every limit: Loss {
-    (succeeds and loses_at_most(result.steps, limit)) == reaches(value, target, limit)
-  }
+  claim if succeeds { is_best(value, target, result.steps, result.value) }
+  claim if fails DeadEnd(stuck) { is_dead_end(stuck.moves, value, target) }
 
   proof digits.unchanged_keeps_digits(value)
   match target {
@@ -88,59 +69,20 @@ fn no_route(value: Value) -> DeadEnd { DeadEnd { kind: value.kind() } }
 // that they're nested in, allows a list. Any choice that allows none would cut it, and is passed
 // over.
 fn best_choice(value: Value, choices: [Type], needs_list: Bool) -> Converted fails Miss {
-  proved require if needs_list { item_count(value) > 1 }
-  proved require every choice in choices {
-    if item_count(value) > 1 and not is_cut(value, choice) { needs_list }
-  }
-
+  spec target = Type.one_of(choices)
+  spec is_passed_over = needs_list and is_cut(value, target)
+  proved require knows_need_of_list(value, target, needs_list)
   claim if succeeds {
-    any choice in choices {
-      has_type(result.value, choice) and keeps_items(value, choice, result.value)
-    }
+    is_best(value, target, result.steps, result.value) and not is_passed_over
   }
 
-  claim if succeeds and needs_list { item_count(result.value) == item_count(value) }
-
-  claim if any choice in choices { has_type(value, choice) } {
-    succeeds and result.steps.is_empty()
-  }
-
-  claim if succeeds { rebuilds(value, result.steps, result.value) }
-  claim if succeeds { keeps_digits(value, result.value) }
-  claim if succeeds and converts_a_float(result.steps) { holds_float(value) }
-
-  claim if succeeds {
-    any choice in choices {
-      has_type(result.value, choice) and fills_only_gaps(value, choice, result.value)
-    }
-  }
-
-  claim if succeeds and adds_a_field(result.steps) { names_default(:one_of(choices)) }
-
-  claim every own: Grade {
-    if succeeds and carries(result.steps, own) {
-      any choice in choices { names_tolerance(choice, own) }
-    }
-  }
-
-  claim every outside: Grade {
-    if succeeds and all_tolerated(result.steps, outside) {
-      any choice in choices {
-        has_type(result.value, choice) and keeps_tolerances(value, choice, outside, result.value)
-      }
-    }
-  }
-
-  claim if fails Miss(miss) { miss.can_retrace(value, :one_of(choices)) }
-
-  claim every limit: Loss {
-    (succeeds and loses_at_most(result.steps, limit)) == (any choice in choices {
-      reaches(value, choice, limit) and not (needs_list and is_cut(value, choice))
-    })
-  }
+  claim if fails { has_no_route(value, target) or is_passed_over }
+  claim if fails Miss(miss) { miss.can_retrace(value, target) }
 
   var chosen: Converted? = none, misses = List<(Size, Miss)>()
   for index, choice in choices {
+    invariant if chosen is some(so_far) { is_good(value, target, so_far.steps, so_far.value) }
+    invariant every tried in choices[..index] { not has_type(value, tried) }
     invariant every limit: Loss {
       (chosen is some(so_far) and loses_at_most(so_far.steps, limit))
         == (any tried in choices[..index] {
@@ -148,6 +90,7 @@ fn best_choice(value: Value, choices: [Type], needs_list: Bool) -> Converted fai
         })
     }
 
+    proof reach.own_type_is_not_cut(value, choice)
     found = as_choice(value, choice, needs_list) catch miss {
       if miss.got_inside() { misses.push((index, miss)) }
       continue
@@ -163,35 +106,14 @@ fn best_choice(value: Value, choices: [Type], needs_list: Bool) -> Converted fai
 
 // Hands `needs_list` down to nested choices, since asking again at each level would be quadratic.
 fn as_choice(value: Value, choice: Type, needs_list: Bool) -> Converted fails Miss {
-  proved require if needs_list { item_count(value) > 1 }
-  proved require if item_count(value) > 1 and not is_cut(value, choice) { needs_list }
-  claim if succeeds { has_type(result.value, choice) }
-  claim if has_type(value, choice) { succeeds and result.steps.is_empty() }
-  claim if succeeds { keeps_items(value, choice, result.value) }
-  claim if succeeds and needs_list { item_count(result.value) == item_count(value) }
-  claim if succeeds { rebuilds(value, result.steps, result.value) }
-  claim if succeeds { keeps_digits(value, result.value) }
-  claim if succeeds and converts_a_float(result.steps) { holds_float(value) }
-
-  claim if succeeds { fills_only_gaps(value, choice, result.value) }
-  claim if succeeds and adds_a_field(result.steps) { names_default(choice) }
-
-  claim every own: Grade {
-    if succeeds and carries(result.steps, own) { names_tolerance(choice, own) }
+  spec is_passed_over = needs_list and is_cut(value, choice)
+  proved require knows_need_of_list(value, choice, needs_list)
+  claim if succeeds {
+    is_best(value, choice, result.steps, result.value) and not is_passed_over
   }
 
-  claim every outside: Grade {
-    if succeeds and all_tolerated(result.steps, outside) {
-      keeps_tolerances(value, choice, outside, result.value)
-    }
-  }
-
+  claim if fails { has_no_route(value, choice) or is_passed_over }
   claim if fails Miss(miss) { miss.can_retrace(value, choice) }
-
-  claim every limit: Loss {
-    (succeeds and loses_at_most(result.steps, limit))
-      == (reaches(value, choice, limit) and not (needs_list and is_cut(value, choice)))
-  }
 
   match choice {
     :one_of(nested) => best_choice(value, nested, needs_list)
@@ -204,55 +126,16 @@ fn as_choice(value: Value, choice: Type, needs_list: Bool) -> Converted fails Mi
 
 // `made` has the steps that took off the lists around this one.
 fn from_first_item(items: [Value], target: Type, take made: List<Step>) -> Converted fails DeadEnd {
+  spec value = Value.list(items)
   proved require not items.is_empty()
-  proved require target is not :anything
-    | :list(_)
-    | :one_of(_)
-    | :tolerating(_, _)
-    | :defaulting(_, _)
-  claim if succeeds { has_type(result.value, target) }
-  claim if succeeds { keeps_items(:list(items), target, result.value) }
-  claim if succeeds { keeps_digits(:list(items), result.value) }
-  claim if succeeds and converts_a_float(result.steps) {
-    converts_a_float(old made) or holds_float(:list(items))
+  proved require target is :record(_) or target.single_kind() is not none
+  claim if succeeds {
+    is_good_after(made, value, target, result.steps, result.value)
+      and is_unbeaten(value, target, result.steps[made.size..])
   }
 
-  claim every original: Value {
-    if succeeds and leads(original, old made, :list(items)) {
-      rebuilds(original, result.steps, result.value)
-    }
-  }
-
-  claim if succeeds { fills_only_gaps(:list(items), target, result.value) }
-  claim if succeeds and adds_a_field(result.steps) {
-    adds_a_field(old made) or names_default(target)
-  }
-
-  claim every own: Grade {
-    if succeeds and carries(result.steps, own) {
-      carries(old made, own) or names_tolerance(target, own)
-    }
-  }
-
-  claim every outside: Grade {
-    if succeeds and all_tolerated(result.steps, outside) {
-      all_tolerated(old made, outside)
-        and keeps_tolerances(:list(items), target, outside, result.value)
-    }
-  }
-
-  claim every original: Value {
-    if fails DeadEnd(stuck)
-        and identical(unwrapped(original, (old made).size), some(Value.list(items))) {
-      can_retrace(stuck.moves, original, target)
-    }
-  }
-
-  claim every limit: Loss {
-    (succeeds and loses_at_most(result.steps, limit))
-      == (loses_at_most(old made, limit)
-        and (items.size == 1 or Loss.items.is_within(limit))
-        and reaches(items[0], target, limit))
+  claim if fails DeadEnd(stuck) {
+    has_no_route(value, target) and can_retrace_from_outside(stuck.moves, made.size, value, target)
   }
 
   made.push(Step {
@@ -284,56 +167,14 @@ fn preceded_by(take made: List<Step>, take converted: Converted) -> Converted {
 
 // A list is never wrapped whole, since wrapping each of its items has as good a grade.
 fn to_list(value: Value, item_type: Type) -> Converted fails DeadEnd {
-  claim if succeeds { has_type(result.value, :list(item_type)) }
-  claim if has_type(value, :list(item_type)) { succeeds and result.steps.is_empty() }
-  claim if succeeds { keeps_items(value, :list(item_type), result.value) }
-  claim if succeeds { rebuilds(value, result.steps, result.value) }
-  claim if succeeds { keeps_digits(value, result.value) }
-  claim if succeeds and converts_a_float(result.steps) { holds_float(value) }
-
-  claim if succeeds { fills_only_gaps(value, :list(item_type), result.value) }
-  claim if succeeds and adds_a_field(result.steps) { names_default(item_type) }
-
-  claim every own: Grade {
-    if succeeds and carries(result.steps, own) { names_tolerance(item_type, own) }
-  }
-
-  claim every outside: Grade {
-    if succeeds and all_tolerated(result.steps, outside) {
-      keeps_tolerances(value, :list(item_type), outside, result.value)
-    }
-  }
-
-  claim if fails DeadEnd(stuck) { can_retrace(stuck.moves, value, :list(item_type)) }
-
-  claim every limit: Loss {
-    (succeeds and loses_at_most(result.steps, limit)) == reaches(value, :list(item_type), limit)
-  }
+  claim if succeeds { is_best(value, :list(item_type), result.steps, result.value) }
+  claim if fails DeadEnd(stuck) { is_dead_end(stuck.moves, value, :list(item_type)) }
 
   :list(items) = value
     else return wrapped(best(value, item_type) catch dead_end { fail dead_end.by_way_of(:wrap) })
 
   [:list(_)] = items else return each_item(items, item_type)
-
-  prove every limit: Loss {
-    reaches(value, :list(item_type), limit)
-      == (all_reach(core_of(items), item_type, limit)
-        or (all_reach(items, item_type, limit) and all_reach(core_of(items), item_type, :items)))
-  } by {
-    reach.none_or_all(items, item_type, limit)
-  }
-
-  proof if has_type(items[0], item_type) {
-    reach.own_type_is_reached(items[0], item_type)
-    reach.a_cut_loses_items(items[0], item_type, :nothing)
-  }
-
-  proof if all_reach(items, item_type, :nothing) {
-    reach.only_a_loss_needs_outer_lists(items, item_type, :nothing)
-    prove every item in core_of(items) { reaches(item, item_type, :items) } by {
-      reach.wider_limit_reaches(item, item_type, :nothing, :items)
-    }
-  }
+  proof reach.two_ways_are_enough(items, item_type)
 
   // [[1, 2]] would lose its 2 on the way to a list of int, unless the outer list is taken off.
   if has_several_items(value) and not item_type.allows_list() {
@@ -348,10 +189,10 @@ fn to_list(value: Value, item_type: Type) -> Converted fails DeadEnd {
     return each_item(items, item_type)
   }
 
-  nested = each_item(items, item_type) catch _ { return from_core(items, item_type, []) }
-  if nested.grade() is :exact { return nested }
-  flat = from_core(items, item_type, [])
-  if flat.is_better_than(nested) { flat } else { nested }
+  left_on = each_item(items, item_type) catch _ { return from_core(items, item_type, []) }
+  if left_on.grade() is :exact { return left_on }
+  taken_off = from_core(items, item_type, [])
+  if taken_off.is_better_than(left_on) { taken_off } else { left_on }
 }
 
 fn wrapped(take item: Converted) -> Converted {
@@ -359,52 +200,23 @@ fn wrapped(take item: Converted) -> Converted {
   Converted { value: :list([take item.value]), steps: take item.steps }
 }
 
-// Takes off every outer list that only holds another list. Taking off fewer never has a better
-// grade, since the items can be wrapped again.
+// Takes off the outer lists, and converts each item of the core. `made` has the steps that took off
+// those around this one. It goes down a list at a time, which shows the prover that the search
+// ends.
 fn from_core(items: [Value], item_type: Type, take made: List<Step>) -> Converted fails DeadEnd {
-  claim if succeeds { has_type(result.value, :list(item_type)) }
-  claim if succeeds { keeps_items(:list(items), :list(item_type), result.value) }
-  claim if succeeds { keeps_digits(:list(items), result.value) }
-  claim if succeeds and converts_a_float(result.steps) {
-    converts_a_float(old made) or holds_float(:list(items))
-  }
-
-  claim every original: Value {
-    if succeeds and leads(original, old made, :list(items)) {
-      rebuilds(original, result.steps, result.value)
-    }
-  }
-
+  spec value = Value.list(items)
+  spec target = Type.list(item_type)
   claim if succeeds {
-    fills_only_gaps(:list(items), :list(item_type), result.value)
+    is_good_after(made, value, target, result.steps, result.value)
   }
 
-  claim if succeeds and adds_a_field(result.steps) {
-    adds_a_field(old made) or names_default(item_type)
-  }
-
-  claim every own: Grade {
-    if succeeds and carries(result.steps, own) {
-      carries(old made, own) or names_tolerance(item_type, own)
-    }
-  }
-
-  claim every outside: Grade {
-    if succeeds and all_tolerated(result.steps, outside) {
-      keeps_tolerances(:list(items), :list(item_type), outside, result.value)
-    }
-  }
-
-  claim every original: Value {
-    if fails DeadEnd(stuck)
-        and identical(unwrapped(original, (old made).size), some(Value.list(items))) {
-      can_retrace(stuck.moves, original, :list(item_type))
-    }
+  claim if fails DeadEnd(stuck) {
+    can_retrace_from_outside(stuck.moves, made.size, value, target)
   }
 
   claim every limit: Loss {
-    (succeeds and loses_at_most(result.steps, limit))
-      == (loses_at_most(old made, limit) and all_reach(core_of(items), item_type, limit))
+    (succeeds and loses_at_most(result.steps[made.size..], limit))
+      == all_reach(core_of(items), item_type, limit)
   }
 
   if items is [:list(inner)] {
@@ -417,57 +229,19 @@ fn from_core(items: [Value], item_type: Type, take made: List<Step>) -> Converte
 }
 
 fn each_item(items: [Value], item_type: Type) -> Converted fails DeadEnd {
+  spec value = Value.list(items)
+  spec target = Type.list(item_type)
   proved require not reach.cuts_only_item(items, item_type)
-  claim if succeeds { has_type(result.value, :list(item_type)) }
-  claim if every item in items { has_type(item, item_type) } {
-    succeeds and result.steps.is_empty()
-  }
-
-  claim if succeeds { keeps_items(:list(items), :list(item_type), result.value) }
-  claim if succeeds { rebuilds(:list(items), result.steps, result.value) }
-  claim if succeeds { keeps_digits(:list(items), result.value) }
-  claim if succeeds and converts_a_float(result.steps) { holds_float(:list(items)) }
-
-  claim if succeeds {
-    fills_only_gaps(:list(items), :list(item_type), result.value)
-  }
-
-  claim if succeeds and adds_a_field(result.steps) { names_default(item_type) }
-
-  claim every own: Grade {
-    if succeeds and carries(result.steps, own) { names_tolerance(item_type, own) }
-  }
-
-  claim every outside: Grade {
-    if succeeds and all_tolerated(result.steps, outside) {
-      keeps_tolerances(:list(items), :list(item_type), outside, result.value)
-    }
-  }
-
-  claim if fails DeadEnd(stuck) { can_retrace(stuck.moves, :list(items), :list(item_type)) }
-
+  claim if succeeds { is_good(value, target, result.steps, result.value) }
+  claim if fails DeadEnd(stuck) { can_retrace(stuck.moves, value, target) }
+  claim if has_type(value, target) { succeeds and result.steps.is_empty() }
   claim every limit: Loss {
     (succeeds and loses_at_most(result.steps, limit)) == all_reach(items, item_type, limit)
   }
 
   var results = List<Value>(), made = List<Step>()
   for index, item in items {
-    invariant results.size == index
-    invariant every limit: Loss {
-      loses_at_most(made, limit) == every at in 0..index { reaches(items[at], item_type, limit) }
-    }
-
-    invariant every outside: Grade {
-      if all_tolerated(made, outside) {
-        every at in 0..index { keeps_tolerances(items[at], item_type, outside, results[at]) }
-      }
-    }
-
-    invariant replayed(:list(items), made) is some(:list(now))
-      and now.size == items.size
-      and every at in 0..now.size {
-        if at < index { is_rebuilt(now[at], results[at]) } else { identical(now[at], items[at]) }
-      }
+    invariant results.size == index and has_best_items(items, item_type, made, results)
 
     converted = best_at(:item(index), item, item_type)
     proof replay.one_after_another(made, converted.steps)
@@ -479,52 +253,42 @@ fn each_item(items: [Value], item_type: Type) -> Converted fails DeadEnd {
 }
 
 fn to_record(fields: Map<Text, Value>, field_types: Map<Text, Type>) -> Converted fails DeadEnd {
-  claim if succeeds { has_type(result.value, :record(field_types)) }
-  claim if has_type(:record(fields), :record(field_types)) { succeeds and result.steps.is_empty() }
-
   claim if succeeds {
-    keeps_items(:record(fields), :record(field_types), result.value)
-  }
-
-  claim if succeeds { rebuilds(:record(fields), result.steps, result.value) }
-
-  claim if succeeds { keeps_digits(:record(fields), result.value) }
-  claim if succeeds and converts_a_float(result.steps) { holds_float(:record(fields)) }
-
-  claim if succeeds {
-    fills_only_gaps(:record(fields), :record(field_types), result.value)
-  }
-
-  claim if succeeds and adds_a_field(result.steps) { names_default(:record(field_types)) }
-
-  claim every own: Grade {
-    if succeeds and carries(result.steps, own) { names_tolerance(:record(field_types), own) }
-  }
-
-  claim every outside: Grade {
-    if succeeds and all_tolerated(result.steps, outside) {
-      keeps_tolerances(:record(fields), :record(field_types), outside, result.value)
-    }
+    is_best(:record(fields), :record(field_types), result.steps, result.value)
   }
 
   claim if fails DeadEnd(stuck) {
-    can_retrace(stuck.moves, :record(fields), :record(field_types))
-  }
-
-  claim every limit: Loss {
-    (succeeds and loses_at_most(result.steps, limit))
-      == reaches(:record(fields), :record(field_types), limit)
+    is_dead_end(stuck.moves, :record(fields), :record(field_types))
   }
 
   needs_defaults = check_missing_fields(fields, field_types)
   var (results, made) = each_field(fields, field_types)
   if needs_defaults { add_defaults(field_types, edit results, edit made) }
+  prove every name, field in fields {
+    results.get(name) is some(converted) and digits.keeps_digits(field, converted)
+  } by {
+    digits.unchanged_keeps_digits(field)
+  }
+
   Converted { value: :record(results), steps: made }
 }
 
 // Fails at the first field that's missing and may not be. Returns whether any needs its default.
 fn check_missing_fields(fields: Map<Text, Value>, field_types: Map<Text, Type>) -> Bool
     fails DeadEnd {
+  claim if fails DeadEnd(stuck) {
+    is_dead_end(stuck.moves, :record(fields), :record(field_types))
+  }
+
+  claim if succeeds {
+    every name, wanted in field_types { fields.has(name) or may_be_missing(wanted) }
+  }
+
+  claim if succeeds {
+    result
+      == any name, wanted in field_types { not fields.has(name) and default_of(wanted) is not none }
+  }
+
   var needs_defaults = false
   for name, field_type in field_types {
     invariant needs_defaults == any done, wanted in field_types {
@@ -551,63 +315,21 @@ fn each_field(
   fields: Map<Text, Value>,
   field_types: Map<Text, Type>,
 ) -> (Map<Text, Value>, List<Step>) fails DeadEnd {
+  claim if succeeds {
+    result.0.size == fields.size and has_best_fields(fields, field_types, result.1, result.0)
+  }
+
+  claim if fails DeadEnd(stuck) {
+    is_dead_end(stuck.moves, :record(fields), :record(field_types))
+  }
+
   var results = Map<Text, Value>(), made = List<Step>()
   for name, field in fields {
     invariant results.size + _rest.size() == fields.size
-    invariant every at in 0..results.size { results.key_at(at) == fields.key_at(at) }
-    invariant replayed(:record(fields), made) is some(:record(now))
-      and now.size == fields.size
-      and every at in 0..now.size {
-        now.key_at(at) == fields.key_at(at)
-          and if at < results.size {
-            is_rebuilt(now.value_at(at), results.value_at(at))
-          } else {
-            identical(now.value_at(at), fields.value_at(at))
-          }
-      }
-
-    invariant every done, converted in results {
-      fields.get(done) is some(part) and keeps_digits(part, converted)
-    }
-
-    invariant every done, converted in results {
-      fields.get(done) is some(part)
-        and if field_types.get(done) is some(wanted) { keeps_items(part, wanted, converted) }
-    }
-
-    invariant every outside: Grade {
-      if all_tolerated(made, outside) {
-        every done, converted in results {
-          fields.get(done) is some(part)
-            and if field_types.get(done) is some(wanted) {
-              keeps_tolerances(part, wanted, outside, converted)
-            }
-        }
-      }
-    }
-
-    invariant every done, converted in results {
-      fields.get(done) is some(part)
-        and if field_types.get(done) is some(wanted) {
-          fills_only_gaps(part, wanted, converted)
-        } else {
-          identical(part, converted)
-        }
-    }
-
     invariant every done, _ in fields { results.has(done) == not _rest.has(done) }
-    invariant every done, converted in results {
-      fields.has(done) and if field_types.get(done) is some(wanted) { has_type(converted, wanted) }
-    }
-
-    invariant every limit: Loss {
-      loses_at_most(made, limit) == every done, wanted in field_types {
-        _rest.has(done) or if fields.get(done) is some(part) { reaches(part, wanted, limit) }
-      }
-    }
+    invariant has_best_fields(fields, field_types, made, results)
 
     field_type = field_types.get(name) else {
-      proof digits.unchanged_keeps_digits(field)
       results[name] = field
       continue
     }
@@ -639,10 +361,9 @@ fn add_defaults(
     }
   }
 
-  claim converts_a_float(made) == converts_a_float(old made)
-  claim every own: Grade {
-    if carries(made, own) {
-      carries(old made, own) or names_tolerance(:record(field_types), own)
+  claim every sent: Value {
+    if are_called_for(sent, :record(field_types), old made) {
+      are_called_for(sent, :record(field_types), made)
     }
   }
 
@@ -684,42 +405,13 @@ fn add_defaults(
 
 // Converts a part of a value, and gives places as they're seen from the whole.
 fn best_at(segment: Segment, part: Value, target: Type) -> Converted fails DeadEnd {
-  claim if succeeds { has_type(result.value, target) }
-  claim if has_type(part, target) { succeeds and result.steps.is_empty() }
-  claim if succeeds { keeps_items(part, target, result.value) }
-  claim if succeeds { keeps_digits(part, result.value) }
-  claim if succeeds and converts_a_float(result.steps) { holds_float(part) }
   claim if succeeds {
-    every whole: Value {
-      if identical(part_of(whole, segment), some(part)) {
-        replayed(whole, result.steps) is some(changed)
-          and part_of(changed, segment) is some(made)
-          and is_rebuilt(made, result.value)
-          and identical(changed, with_part(whole, segment, made))
-      }
-    }
-  }
-
-  claim if succeeds { fills_only_gaps(part, target, result.value) }
-  claim if succeeds and adds_a_field(result.steps) { names_default(target) }
-
-  claim every own: Grade {
-    if succeeds and carries(result.steps, own) { names_tolerance(target, own) }
-  }
-
-  claim every outside: Grade {
-    if succeeds and all_tolerated(result.steps, outside) {
-      keeps_tolerances(part, target, outside, result.value)
-    }
+    is_best_at(segment, part, target, result.steps, result.value)
   }
 
   claim if fails DeadEnd(stuck) {
     stuck.moves.last() == Move.enter(segment)
-      and can_retrace(stuck.moves[..stuck.moves.size - 1], part, target)
-  }
-
-  claim every limit: Loss {
-    (succeeds and loses_at_most(result.steps, limit)) == reaches(part, target, limit)
+      and is_dead_end(stuck.moves[..stuck.moves.size - 1], part, target)
   }
 
   var converted = best(part, target) catch dead_end { fail dead_end.by_way_of(:enter(segment)) }

@@ -5,7 +5,7 @@ import ../grades { Grade }
 import ../losses { Loss }
 import ../outer_lists { core_of }
 import ../routes
-import ../several_items { is_cut, item_count }
+import ../several_items { is_cut }
 import ../steps { loses_at_most }
 import ../types { Type, has_type, may_be_missing }
 import ../values { Kind, Value }
@@ -227,5 +227,42 @@ pub proof fn only_a_loss_needs_outer_lists(items: List<Value>, item_type: Type, 
   if items is [:list(inner)] {
     wrapping_whole_adds_nothing(items[0], item_type, limit)
     if all_reach(inner, item_type, limit) { only_a_loss_needs_outer_lists(inner, item_type, limit) }
+  }
+}
+
+pub proof fn own_type_is_not_cut(value: Value, target: Type) {
+  claim if has_type(value, target) {
+    reaches(value, target, :nothing) and not is_cut(value, target)
+  }
+
+  if has_type(value, target) {
+    own_type_is_reached(value, target)
+    a_cut_loses_items(value, target, :nothing)
+  }
+}
+
+// The search only has to try a list with all of its outer lists on, and with all of them off. If
+// the first way loses nothing, the second is sure to have a route.
+pub proof fn two_ways_are_enough(items: List<Value>, item_type: Type) {
+  require items is [:list(_)]
+  claim every limit: Loss {
+    reaches(:list(items), :list(item_type), limit)
+      == (all_reach(core_of(items), item_type, limit)
+        or (all_reach(items, item_type, limit) and all_reach(core_of(items), item_type, :items)))
+  } by {
+    none_or_all(items, item_type, limit)
+  }
+
+  claim if has_type(items[0], item_type) { all_reach(items, item_type, :nothing) }
+  claim if all_reach(items, item_type, :nothing) {
+    all_reach(core_of(items), item_type, :nothing) and all_reach(core_of(items), item_type, :items)
+  }
+
+  own_type_is_not_cut(items[0], item_type)
+  if all_reach(items, item_type, :nothing) {
+    only_a_loss_needs_outer_lists(items, item_type, :nothing)
+    prove every item in core_of(items) { reaches(item, item_type, :items) } by {
+      wider_limit_reaches(item, item_type, :nothing, :items)
+    }
   }
 }
