@@ -7,15 +7,15 @@
 
 import ./dead_ends { DeadEnd, Move, can_retrace }
 import ./forecasts
-import ./grades { Grade }
 import ./losses { Loss }
 import ./misses { Miss }
+import ./missing_fields
 import ./outer_lists { core_of }
 import ./places { Segment }
 import ./routes
 import ./several_items { has_several_items, is_cut }
 import ./steps { Converted, Step, loses_at_most }
-import ./types { Type, default_of, has_type, may_be_missing }
+import ./types { Type, has_type }
 import ./values { Kind, Value }
 import ./specs/digits
 import ./specs/progress {
@@ -23,9 +23,8 @@ import ./specs/progress {
   knows_need_of_list,
 }
 import ./specs/reach { all_reach, reaches }
-import ./specs/replay { rebuilds, replayed }
-import ./specs/results { are_called_for, has_no_route, is_best, is_dead_end, is_good, is_unbeaten }
-import ./specs/tolerances { all_tolerated }
+import ./specs/replay { replayed }
+import ./specs/results { has_no_route, is_best, is_dead_end, is_good, is_unbeaten }
 
 // allow(deep-input): it only goes as deep as the value and the type that the caller has built.
 pub fn best(value: Value, target: Type) -> Converted fails DeadEnd {
@@ -148,21 +147,7 @@ fn from_first_item(items: [Value], target: Type, take made: List<Step>) -> Conve
   }
 
   found = best(items[0], target) catch dead_end { fail dead_end.by_way_of(:unwrap(made.size)) }
-  preceded_by(made, found)
-}
-
-fn preceded_by(take made: List<Step>, take converted: Converted) -> Converted {
-  claim identical(result.steps, old made + (old converted).steps),
-    identical(result.value, (old converted).value)
-  claim every original: Value {
-    if replayed(original, old made) is some(between) {
-      identical(replayed(original, result.steps), replayed(between, (old converted).steps))
-    }
-  }
-
-  proof replay.one_after_another(made, converted.steps)
-  made.append(take converted.steps)
-  Converted { value: take converted.value, steps: made }
+  found.preceded_by(made)
 }
 
 // A list is never wrapped whole, since wrapping each of its items has as good a grade.
@@ -170,8 +155,10 @@ fn to_list(value: Value, item_type: Type) -> Converted fails DeadEnd {
   claim if succeeds { is_best(value, :list(item_type), result.steps, result.value) }
   claim if fails DeadEnd(stuck) { is_dead_end(stuck.moves, value, :list(item_type)) }
 
-  :list(items) = value
-    else return wrapped(best(value, item_type) catch dead_end { fail dead_end.by_way_of(:wrap) })
+  :list(items) = value else {
+    item = best(value, item_type) catch dead_end { fail dead_end.by_way_of(:wrap) }
+    return item.wrapped()
+  }
 
   [:list(_)] = items else return each_item(items, item_type)
   proof reach.two_ways_are_enough(items, item_type)
@@ -193,11 +180,6 @@ fn to_list(value: Value, item_type: Type) -> Converted fails DeadEnd {
   if left_on.grade() is :exact { return left_on }
   taken_off = from_core(items, item_type, [])
   if taken_off.is_better_than(left_on) { taken_off } else { left_on }
-}
-
-fn wrapped(take item: Converted) -> Converted {
-  item.steps.push(Step { conversion: :item_to_list, grade: :exact })
-  Converted { value: :list([take item.value]), steps: take item.steps }
 }
 
 // Takes off the outer lists, and converts each item of the core. `made` has the steps that took off
@@ -225,7 +207,7 @@ fn from_core(items: [Value], item_type: Type, take made: List<Step>) -> Converte
   }
 
   found = each_item(items, item_type) catch dead_end { fail dead_end.by_way_of(:unwrap(made.size)) }
-  preceded_by(made, found)
+  found.preceded_by(made)
 }
 
 fn each_item(items: [Value], item_type: Type) -> Converted fails DeadEnd {
@@ -261,9 +243,12 @@ fn to_record(fields: Map<Text, Value>, field_types: Map<Text, Type>) -> Converte
     is_dead_end(stuck.moves, :record(fields), :record(field_types))
   }
 
-  needs_defaults = check_missing_fields(fields, field_types)
+  needs_defaults = missing_fields.check(fields, field_types)
   var (results, made) = each_field(fields, field_types)
-  if needs_defaults { add_defaults(field_types, edit results, edit made) }
+  if needs_defaults {
+    missing_fields.add_defaults(field_types, edit results, edit made)
+  }
+
   prove every name, field in fields {
     results.get(name) is some(converted) and digits.keeps_digits(field, converted)
   } by {
@@ -271,43 +256,6 @@ fn to_record(fields: Map<Text, Value>, field_types: Map<Text, Type>) -> Converte
   }
 
   Converted { value: :record(results), steps: made }
-}
-
-// Fails at the first field that's missing and may not be. Returns whether any needs its default.
-fn check_missing_fields(fields: Map<Text, Value>, field_types: Map<Text, Type>) -> Bool
-    fails DeadEnd {
-  claim if fails DeadEnd(stuck) {
-    is_dead_end(stuck.moves, :record(fields), :record(field_types))
-  }
-
-  claim if succeeds {
-    every name, wanted in field_types { fields.has(name) or may_be_missing(wanted) }
-  }
-
-  claim if succeeds {
-    result
-      == any name, wanted in field_types { not fields.has(name) and default_of(wanted) is not none }
-  }
-
-  var needs_defaults = false
-  for name, field_type in field_types {
-    invariant needs_defaults == any done, wanted in field_types {
-      not _rest.has(done) and not fields.has(done) and default_of(wanted) is not none
-    }
-
-    invariant every done, wanted in field_types {
-      _rest.has(done) or fields.has(done) or may_be_missing(wanted)
-    }
-
-    if fields.has(name) { continue }
-    if not field_type.allows_missing() {
-      fail DeadEnd { moves: [:enter(:field(name))], kind: none }
-    }
-
-    if field_type.default() is not none { needs_defaults = true }
-  }
-
-  needs_defaults
 }
 
 // Converts the fields that the type names, and keeps the others as they are.
@@ -341,66 +289,6 @@ fn each_field(
   }
 
   (results, made)
-}
-
-// Adds each missing field that has a default, and its step, in the type's order.
-fn add_defaults(
-  field_types: Map<Text, Type>,
-  edit fields: Map<Text, Value>,
-  edit made: List<Step>,
-) {
-  claim every name, sent in old fields { identical(fields.get(name), some(sent)) }
-  claim every name, _ in fields { (old fields).has(name) or field_types.has(name) }
-  claim every name, field_type in field_types {
-    (old fields).has(name) or identical(fields.get(name), default_of(field_type)?.value)
-  }
-
-  claim every original: Value {
-    if rebuilds(original, old made, :record(old fields)) {
-      rebuilds(original, made, :record(fields))
-    }
-  }
-
-  claim every sent: Value {
-    if are_called_for(sent, :record(field_types), old made) {
-      are_called_for(sent, :record(field_types), made)
-    }
-  }
-
-  claim every outside: Grade {
-    all_tolerated(made, outside) == all_tolerated(old made, outside)
-  }
-
-  claim every limit: Loss { loses_at_most(made, limit) == loses_at_most(old made, limit) }
-
-  for name, field_type in field_types {
-    invariant every done, wanted in field_types {
-      (old fields).has(done)
-        or if _rest.has(done) {
-          not fields.has(done)
-        } else {
-          identical(fields.get(done), default_of(wanted)?.value)
-        }
-    }
-
-    invariant every original: Value {
-      if rebuilds(original, old made, :record(old fields)) {
-        rebuilds(original, made, :record(fields))
-      }
-    }
-
-    default = field_type.default() else continue
-    if fields.has(name) { continue }
-
-    fields[name] = default.value
-    made.push(Step {
-      place: [:field(name)],
-      conversion: :missing_to_default,
-      grade: :exact,
-      tolerance: field_type.own_tolerance(),
-      default,
-    })
-  }
 }
 
 // Converts a part of a value, and gives places as they're seen from the whole.

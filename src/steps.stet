@@ -134,6 +134,26 @@ pub fn Converted.tolerating(take self, tolerance: Grade) -> Converted {
   self
 }
 
+// The same result, as the one item of a list.
+pub fn Converted.wrapped(take self) -> Converted {
+  @steps.push(Step { conversion: :item_to_list, grade: :exact })
+  Converted { value: :list([take @value]), steps: take @steps }
+}
+
+// The same result, with the steps that were `made` before its own.
+pub fn Converted.preceded_by(take self, take made: List<Step>) -> Converted {
+  claim identical(result.steps, old made + old @steps), identical(result.value, old @value)
+  claim every original: Value {
+    if replayed(original, old made) is some(between) {
+      identical(replayed(original, result.steps), replayed(between, old @steps))
+    }
+  }
+
+  proof replay.one_after_another(made, @steps)
+  made.append(take @steps)
+  Converted { value: take @value, steps: made }
+}
+
 // The grade decides, and between two that are lossy, the smaller loss.
 pub fn Converted.is_better_than(self, other: Converted) -> Bool {
   @loss().is_less_than(other.loss())
