@@ -19,17 +19,18 @@ import ./src/problems { Survey }
 import ./src/refusals
 import ./src/search
 import ./src/several_items { has_several_items, item_count }
-import ./src/steps as step_list { Converted }
-import ./src/types
+import ./src/steps as step_list { Converted, adds_a_field }
+import ./src/types { has_type }
 import ./src/values
-import ./src/specs/defaults
-import ./src/specs/digits
-import ./src/specs/lists
+import ./src/specs/defaults { fills_only_gaps, names_default }
+import ./src/specs/digits { converts_a_float, holds_float, keeps_digits }
+import ./src/specs/lists { keeps_items }
 import ./src/specs/meanings { is_proved_harmless, means_the_same, still_says }
 import ./src/specs/reach { most_lost, reaches }
-import ./src/specs/replay
+import ./src/specs/replay { leads }
+import ./src/specs/results
 import ./src/specs/rows { row_at, row_count, row_index }
-import ./src/specs/tolerances { has_tolerance, names_tolerance }
+import ./src/specs/tolerances { has_tolerance, is_within, keeps_tolerances, names_tolerance }
 import ./src/specs/undoing { undone }
 
 pub type Value = values.Value
@@ -50,79 +51,68 @@ pub type Outcome { pub readonly value: Value, pub readonly steps: List<Step> }
 // if a step is graded worse than its tolerance. That's the innermost one around the part of the
 // type that the step serves, or else `tolerance`. No tolerance changes which route is taken.
 pub fn convert(value: Value, target: Type, tolerance: Grade) -> Outcome fails Refusal {
-  claim if succeeds {
-    every step in result.steps { Int(step.grade) <= Int(step.tolerance else tolerance) }
-  }
-
-  claim if succeeds {
-    tolerances.keeps_tolerances(value, target, tolerance, result.value)
-  }
-
-  claim if succeeds and not has_tolerance(target) { Int(result.grade()) <= Int(tolerance) }
-
-  claim if succeeds { types.has_type(result.value, target) }
-  claim if types.has_type(value, target) { succeeds and result.steps.is_empty() }
+  // Type. The result has it, and a value that already had it is left alone.
+  claim if succeeds { has_type(result.value, target) }
+  claim if has_type(value, target) { succeeds and result.steps.is_empty() }
   claim if succeeds and result.steps.is_empty() { identical(result.value, value) }
 
-  // Where the type allows a list, a list that was sent there loses none of its items.
-  claim if succeeds { lists.keeps_items(value, target, result.value) }
+  // Steps. Making them in order, each at its place, turns the value into the result. Each has the
+  // grade that it deserves there.
+  claim if succeeds { leads(value, result.steps, result.value) }
 
-  // A missing field gets its default, and no default replaces anything that was sent.
-  claim if succeeds { defaults.fills_only_gaps(value, target, result.value) }
-  claim if succeeds and step_list.adds_a_field(result.steps) { defaults.names_default(target) }
-
-  // An int is read straight from its digits, and a float is only converted if the caller sent one.
-  claim if succeeds { digits.keeps_digits(value, result.value) }
-  claim if succeeds and digits.converts_a_float(result.steps) { digits.holds_float(value) }
-
+  // Reversing. Undoing the steps of an exact result gives back the value.
   claim if succeeds and result.grade() is :exact {
     identical(undone(result.value, result.steps), some(value))
   }
 
+  // Meaning. A result without loss says what the value did, and only a default adds to that.
   claim if succeeds and every step in result.steps { is_proved_harmless(step) } {
     still_says(value, result.value)
-      and (step_list.adds_a_field(result.steps) or means_the_same(value, result.value))
+      and (adds_a_field(result.steps) or means_the_same(value, result.value))
   }
 
-  // Making the listed steps in order, each at its place, turns the value into the result. Each has
-  // the grade that it deserves there.
-  claim if succeeds { replay.leads(value, result.steps, result.value) }
+  // Tolerance. Each step is within the one that it shows, and each part of the value was converted
+  // within the one around its type.
+  claim if succeeds {
+    every step in result.steps { is_within(step.grade, step.tolerance else tolerance) }
+  }
 
-  // With only the call's tolerance, it's accepted just when some way of converting it is within
-  // that.
+  claim if succeeds { keeps_tolerances(value, target, tolerance, result.value) }
+
+  // The best route. Whatever the tolerances, no way has a better grade than the one that's taken.
+  claim if succeeds {
+    every grade: Grade {
+      if reaches(value, target, most_lost(grade)) { is_within(result.grade(), grade) }
+    }
+  }
+
+  // Accepting. It's accepted or over a tolerance just when there's some way to convert it.
+  claim reaches(value, target, :items)
+    == (succeeds or fails Refusal { reason: :over_tolerance(_, _), .. })
+
+  // With only the call's tolerance, it's accepted just when some way is within that.
   claim if not has_tolerance(target) { succeeds == reaches(value, target, most_lost(tolerance)) }
 
   // With others, it's accepted at least when some way is within them all.
   claim every grade: Grade {
-    if reaches(value, target, most_lost(grade)) and grade.is_within(tolerance) {
-      succeeds or any own: Grade { names_tolerance(target, own) and not grade.is_within(own) }
+    if reaches(value, target, most_lost(grade)) and is_within(grade, tolerance) {
+      succeeds or any own: Grade { names_tolerance(target, own) and not is_within(grade, own) }
     }
   }
 
-  // Whatever the tolerances, it's accepted or over one of them just when there's some way.
-  claim reaches(value, target, :items)
-    == (succeeds or fails Refusal { reason: :over_tolerance(_, _), .. })
+  // Lists. Where the type allows a list, one that was sent there loses none of its items.
+  claim if succeeds { keeps_items(value, target, result.value) }
 
-  // Whatever the tolerances, no way has a better grade than the one that's taken.
-  claim if succeeds {
-    every grade: Grade {
-      if reaches(value, target, most_lost(grade)) { result.grade().is_within(grade) }
-    }
-  }
+  // Defaults. A missing field gets its default, and no default replaces anything that was sent.
+  claim if succeeds { fills_only_gaps(value, target, result.value) }
+  claim if succeeds and adds_a_field(result.steps) { names_default(target) }
+
+  // Digits. An int is read straight from them, and a float is only converted if one was sent.
+  claim if succeeds { keeps_digits(value, result.value) }
+  claim if succeeds and converts_a_float(result.steps) { holds_float(value) }
 
   found = search.best(value, target) catch dead_end { fail dead_end.refusal(target) }
-  proof if replay.replayed(value, found.steps) is some(made) {
-    replay.rebuilt_is_identical(made, found.value)
-  }
-
-  proof if every step in found.steps { step.grade is :exact } {
-    undoing.exact_steps_are_undone(value, found.steps, found.value)
-  }
-
-  proof if every step in found.steps { is_proved_harmless(step) } {
-    meanings.harmless_steps_keep_meaning(value, found.steps, found.value)
-  }
-
+  proof results.follows_from_the_steps(value, found.steps, found.value)
   judged(found, tolerance)
 }
 
@@ -187,7 +177,7 @@ pub RowTypeAllowsList is Shown {
 // row. A row that's a list of two or more items is rejected, so pages of rows aren't joined or cut.
 pub fn import_rows(value: Value, row_type: Type, tolerance: Grade) -> Imported
     fails RowTypeAllowsList {
-  claim fails == types.has_type(:list([]), row_type)
+  claim fails == has_type(:list([]), row_type)
 
   // Every row is reported once: there are as many reports as rows, and neither list repeats one.
   claim if succeeds {
@@ -293,7 +283,7 @@ pub fn place_text(place: [Segment]) -> Text { places.spell(place) }
 // Reads JSON. A number becomes an int if it's written as one and fits, and otherwise a decimal, so
 // none is rounded. `options` has the limits on size and depth.
 pub fn from_json(source: [u8], options: json.Options = json.Options {}) -> Value fails json.Error {
-  claim if succeeds { not digits.holds_float(result) }
+  claim if succeeds { not holds_float(result) }
 
   json_text.read(json.parse_with(source, options).root())
 }

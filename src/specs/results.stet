@@ -10,9 +10,11 @@ import ../values { Value }
 import ./defaults { fills_only_gaps, names_default }
 import ./digits { converts_a_float, holds_float, keeps_digits }
 import ./lists { keeps_items }
+import ./meanings { is_proved_harmless, means_the_same, still_says }
 import ./reach { reaches }
-import ./replay { rebuilds }
+import ./replay { leads, rebuilds, replayed }
 import ./tolerances { all_tolerated, carries, keeps_tolerances, names_tolerance }
+import ./undoing { undone }
 
 // Whether these steps, which gave `after`, are a good way to convert `before`, and none is better.
 pub spec fn is_best(before: Value, target: Type, steps: [Step], after: Value) -> Bool {
@@ -61,4 +63,27 @@ pub spec fn has_no_route(value: Value, target: Type) -> Bool {
 // Whether the search was right to stop at the dead end that these moves lead to.
 pub spec fn is_dead_end(moves: [Move], value: Value, target: Type) -> Bool {
   has_no_route(value, target) and can_retrace(moves, value, target)
+}
+
+// The rules on reversing and meaning aren't among those above, since they hold for any steps that
+// rebuild the result.
+pub proof fn follows_from_the_steps(before: Value, steps: [Step], after: Value) {
+  require rebuilds(before, steps, after)
+  claim leads(before, steps, after)
+  claim if every step in steps { step.grade is :exact } {
+    identical(undone(after, steps), some(before))
+  }
+
+  claim if every step in steps { is_proved_harmless(step) } {
+    still_says(before, after) and (adds_a_field(steps) or means_the_same(before, after))
+  }
+
+  if replayed(before, steps) is some(made) { replay.rebuilt_is_identical(made, after) }
+  if every step in steps { step.grade is :exact } {
+    undoing.exact_steps_are_undone(before, steps, after)
+  }
+
+  if every step in steps { is_proved_harmless(step) } {
+    meanings.harmless_steps_keep_meaning(before, steps, after)
+  }
 }

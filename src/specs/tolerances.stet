@@ -6,6 +6,9 @@ import ../steps { Step }
 import ../types { Type, has_type }
 import ../values { Kind, Value }
 
+// Whether a tolerance allows a grade. The code has its own test, which is `Grade.is_within`.
+pub spec fn is_within(grade: Grade, tolerance: Grade) -> Bool { Int(grade) <= Int(tolerance) }
+
 // Whether each single value was converted, and each list was cut, within the innermost tolerance
 // around its type. It goes by the two values and the type, so it doesn't trust what the steps say.
 // It follows items and fields, through a choice that the result has and any lists that were taken
@@ -44,11 +47,11 @@ spec fn is_routed_within(before: Value, kind: Kind, tolerance: Grade, after: Val
   opaque
   routes.best_route(before, kind) is some(found)
     and identical(found.value, after)
-    and every step in found.steps { Int(step.grade) <= Int(tolerance) }
+    and every step in found.steps { is_within(step.grade, tolerance) }
 }
 
 pub spec fn all_tolerated(steps: [Step], outside: Grade) -> Bool {
-  every step in steps { Int(step.grade) <= Int(step.tolerance else outside) }
+  every step in steps { is_within(step.grade, step.tolerance else outside) }
 }
 
 // Whether the type has this tolerance anywhere in it.
