@@ -33,6 +33,8 @@ import ./src/specs/rows { row_at, row_count, row_index }
 import ./src/specs/tolerances { has_tolerance, is_within, keeps_tolerances, names_tolerance }
 import ./src/specs/undoing { undone }
 
+part src/judging
+
 pub type Value = values.Value
 pub type Kind = values.Kind
 pub type Type = types.Type
@@ -116,19 +118,6 @@ pub fn convert(value: Value, target: Type, tolerance: Grade) -> Outcome fails Re
   judged(found, tolerance)
 }
 
-// Fails at the first step that's over its tolerance.
-fn judged(take found: Converted, tolerance: Grade) -> Outcome fails Refusal {
-  if found.steps.find_where(step => not step.is_tolerated(tolerance)) is some(at) {
-    step = found.steps[at]
-    fail Refusal {
-      place: step_list.place_before(found.steps[..at], step.place),
-      reason: :over_tolerance(step.conversion, step.grade),
-    }
-  }
-
-  Outcome { value: found.value, steps: found.steps }
-}
-
 // The worst grade of any step. It's exact if there were no steps.
 pub fn Outcome.grade(self) -> Grade { step_list.worst_grade(@steps) }
 
@@ -196,84 +185,31 @@ pub fn import_rows(value: Value, row_type: Type, tolerance: Grade) -> Imported
     }
   }
 
-  // A row that's accepted has no second item, which would have been dropped with its list.
-  claim if succeeds {
-    every row in result.accepted {
-      row_at(value, row.place) is some(sent) and item_count(sent) <= 1
-    }
-  }
-
-  // No row is in both lists, since it goes by that and by what converting it alone would do.
+  // A row is accepted if it isn't a list of several items and `convert` accepts it, and then it has
+  // that very outcome.
   claim if succeeds {
     every row in result.accepted {
       row_at(value, row.place) is some(sent)
+        and item_count(sent) <= 1
         and convert(sent, row_type, tolerance) returns alone
         and identical(row.outcome, alone)
     }
   }
 
+  // Only the other rows are rejected, so none is in both lists. Each has a problem that says why.
   claim if succeeds {
     every row in result.rejected {
       row_at(value, row.place) is some(sent)
-        and if convert(sent, row_type, tolerance) returns _ { item_count(sent) > 1 }
+        and if item_count(sent) > 1 {
+          row.problems is [Refusal { place, reason: :no_route(:list, _) }] and place == row.place
+        } else {
+          row.problems.size > 0 and not convert(sent, row_type, tolerance) returns _
+        }
     }
-  }
-
-  claim if succeeds {
-    every row in result.rejected {
-      if row_at(value, row.place) is some(sent) and item_count(sent) > 1 {
-        row.problems is [Refusal { place, reason: :no_route(:list, _) }] and place == row.place
-      }
-    }
-  }
-
-  claim if succeeds {
-    every row in result.rejected { row.problems.size > 0 }
   }
 
   if row_type.allows_list() { fail RowTypeAllowsList {} }
-
-  var imported = Imported {}, survey = Survey.new()
-  if value is :list(items) {
-    (outer_count, core) = outer_lists.take_off(items)
-    outer = List.filled(outer_count, Segment.item(0))
-    for index, row in core {
-      invariant imported.accepted.size + imported.rejected.size == index
-      invariant every done in imported.accepted { row_index(done.place) < index }
-      invariant every done in imported.rejected { row_index(done.place) < index }
-
-      imported.add(outer + [:item(index)], row, row_type, tolerance, edit survey)
-    }
-  } else {
-    imported.add([], value, row_type, tolerance, edit survey)
-  }
-
-  imported
-}
-
-fn Imported.add(
-  edit self,
-  take place: List<Segment>,
-  row: Value,
-  row_type: Type,
-  tolerance: Grade,
-  edit survey: Survey,
-) {
-  // It may be a page of rows, and converting it would keep only the first.
-  if has_several_items(row) {
-    problem = survey.refuse_list(row_type, place)
-    @rejected.push(RejectedRow { place, problems: [problem] })
-    return
-  }
-
-  // This doesn't call `convert`, whose refusal would copy a type for each row.
-  outcome = judged(search.best(row, row_type), tolerance) catch _ {
-    found = survey.find_all(row, row_type, tolerance, place)
-    @rejected.push(RejectedRow { place, problems: found })
-    return
-  }
-
-  @accepted.push(AcceptedRow { place, outcome })
+  import_each_row(value, row_type, tolerance)
 }
 
 // The place of a row, a step or a refusal, spelled as in a problem, such as "[0][1]" or
