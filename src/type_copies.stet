@@ -30,7 +30,9 @@ pub fn TypeCopies.id_of(edit self, outer: TypeId, part: Part) -> TypeId {
 // The shared copy of the type that has this id, without the tolerances and defaults around it.
 pub fn TypeCopies.share(edit self, id: TypeId, target: Type) -> Frozen<Type> {
   edit made = if id == row_type_id { @whole } else { @parts.value_at(id - 1) }
-  shared = made else Frozen.of(copy target.bare())
+  if made is some(earlier) { return earlier }
+
+  shared = Frozen.of(copy target.bare())
   made = shared
   shared
 }
