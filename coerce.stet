@@ -196,7 +196,8 @@ pub fn import_rows(value: Value, row_type: Type, tolerance: Grade) -> Imported
     }
   }
 
-  // Only the other rows are rejected, so none is in both lists. Each has a problem that says why.
+  // Only the other rows are rejected, so none is in both lists. A list of several items has one
+  // problem, at its place, and any other row has at least one.
   claim if succeeds {
     every row in result.rejected {
       row_at(value, row.place) is some(sent)
