@@ -235,10 +235,7 @@ pub proof fn own_type_is_not_cut(value: Value, target: Type) {
     reaches(value, target, :nothing) and not is_cut(value, target)
   }
 
-  if has_type(value, target) {
-    own_type_is_reached(value, target)
-    a_cut_loses_items(value, target, :nothing)
-  }
+  if has_type(value, target) { own_type_is_reached(value, target) }
 }
 
 // The search only has to try a list with all of its outer lists on, and with all of them off. If
